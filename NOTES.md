@@ -1,0 +1,18 @@
+# Notes
+
+## Open questions
+The spec leaves these open. Each says what the program does until the owner decides.
+
+- **May the portions weigh more than their sample?** No. The spec allows a loss and not a gain, so even 1 mg too much means no grade.
+- **Whose is the weight that was lost within the allowance?** It counts as part of the rest, never as a defect. A finding is divided by the sample's starting weight, so an inspector's spill can't downgrade a lot.
+- **Is a finding rounded before it meets a limit?** No. 2.001% breaks a limit of 2.00%, and is printed as 2.01%. A depot that rounds first would pass it.
+- **How do several moisture readings combine?** By their plain mean, however far apart they are.
+- **Do stones and chaff hold as much water as grain?** The forecasts take it so: cleaning leaves the moisture as it was, and drying leaves each defect's share as it was.
+
+## Rules that must always hold
+1. My lot gets the best grade whose limits it meets in full, and never one with a limit that it breaks.
+2. No grade is issued unless the portions of every sample account for its weight in milligrams, within the allowed loss.
+3. What is picked from a small sample counts against my lot for just the share that the sample stands for.
+4. If my lot is downgraded, I'm told every limit that kept it out of the next better grade, and the printed figures bear that out.
+5. Drying never changes the amount of dry matter, and never adds weight.
+6. Cleaning takes out only what the cleaner is said to remove, and never adds weight.
