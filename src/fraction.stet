@@ -1,0 +1,51 @@
+// Exact arithmetic for shares and weights. Each division of a sample multiplies a denominator by
+// another weight in milligrams, which soon outgrows a machine word, so these use big numbers.
+import big { Nat }
+
+pub type Percent = Decimal(2) where 0 <= it <= 100
+
+// 100%, in the units of a Percent.
+pub const whole_percent = 10_000
+
+// A fraction that isn't negative. It's not kept in lowest terms, so don't compare two with `==`.
+pub data Fraction { top: Nat, bottom: Nat } where not bottom.is_zero()
+
+pub fn nat(n: Int) -> Nat {
+  require n >= 0
+  claim result.value() == n
+
+  Nat.from_u64(u64(n))
+}
+
+pub fn Fraction.of_percent(percent: Percent) -> Fraction {
+  claim result.top.value() == percent.units and result.bottom.value() == 10_000
+
+  Fraction { top: nat(percent.units), bottom: nat(whole_percent) }
+}
+
+pub spec fn at_most(share: Fraction, limit: Percent) -> Bool {
+  share.top.value() * 10_000 <= limit.units * share.bottom.value()
+}
+
+pub fn Fraction.is_within(self, limit: Percent) -> Bool {
+  claim result == at_most(self, limit)
+
+  @top.mul(nat(whole_percent)).compare(@bottom.mul(nat(limit.units))) <= 0
+}
+
+// Returns the share in hundredths of a percent, rounded up. Any other rounding could print a
+// finding as equal to a limit that it breaks.
+pub fn Fraction.shown_percent(self) -> Nat {
+  claim every limit: Percent { (result.value() <= limit.units) == at_most(self, limit) }
+
+  division = @top.mul(nat(whole_percent)).div_rem(@bottom) else never
+  if division.remainder.is_zero() { division.quotient } else { division.quotient.add(nat(1)) }
+}
+
+// Returns the nearest whole number. A half goes up.
+pub fn Fraction.rounded(self) -> Nat {
+  claim -@bottom.value() < 2 * (result.value() * @bottom.value() - @top.value()) <= @bottom.value()
+
+  division = @top.add(@top).add(@bottom).div_rem(@bottom.add(@bottom)) else never
+  division.quotient
+}
