@@ -1,0 +1,17 @@
+{
+  "name": "Example wheat standard",
+  "grades": ["Grade I", "Grade II", "Grade III"],
+  "stages": [
+    {"name": "whole lot", "allowed_loss_percent": 0.2, "defects": ["stones", "chaff"]},
+    {"name": "clean grain", "allowed_loss_percent": 0.2, "defects": ["broken"]},
+    {"name": "whole kernels", "allowed_loss_percent": 0.5, "defects": ["damaged", "weevilled"]}
+  ],
+  "max_moisture_percent": [12, 13, 14],
+  "factors": [
+    {"name": "stones", "defects": ["stones"], "basis": "whole lot", "max_percent": [0.25, 0.5, 1]},
+    {"name": "foreign matter", "defects": ["stones", "chaff"], "basis": "whole lot", "max_percent": [0.75, 1.5, 2.5]},
+    {"name": "broken", "defects": ["broken"], "basis": "clean grain", "max_percent": [2, 4, 6]},
+    {"name": "damaged", "defects": ["damaged", "weevilled"], "basis": "clean grain", "max_percent": [2, 4, 6]},
+    {"name": "total defects", "defects": ["stones", "chaff", "broken", "damaged", "weevilled"], "basis": "whole lot", "max_percent": [4, 7, null]}
+  ]
+}

@@ -1,0 +1,106 @@
+// A depot's grading standard: how its samples are divided, and the limits of each grade.
+import json { Json }
+import ./fraction { Percent }
+
+pub type Name = Text where not it.is_blank(), "can't be blank"
+
+// The most that each grade allows, in the order of the grades. None means that it sets no limit.
+pub type Limits = List<Percent?>
+
+// One division of the sample. These defects are picked out, and the next stage's sample is taken
+// from the rest.
+pub data Stage { name: Name, allowed_loss_percent: Percent, defects: List<Name> }
+
+// One defect, or several added together, as a share of the material that the stage named by
+// `basis` starts with.
+pub data Factor { name: Name, defects: List<Name>, basis: Name, max_percent: Limits }
+
+pub data Standard {
+  name: Name,
+  grades: List<Name>,  // The best grade is first.
+  stages: List<Stage>,
+  max_moisture_percent: Limits,
+  factors: List<Factor>,
+}
+
+pub Standard is Json
+
+// Moisture is graded beside the factors, under this name.
+pub const moisture_name = "moisture"
+
+pub type StandardError =
+  | no_grades
+  | no_stages
+  | repeated_name(kind: Text, name: Text)
+  | wrong_limit_count(factor: Text, limits: Int, grades: Int)
+  | no_defects(factor: Text)
+  | unknown_basis(factor: Text, basis: Text)
+  | unknown_defect(user: Text, defect: Text)
+  | outside_basis(factor: Text, defect: Text)
+
+pub StandardError is Shown {
+  fn text(self) -> Text {
+    match self {
+      :no_grades => "there are no grades"
+      :no_stages => "there are no stages"
+      :repeated_name(kind, name) => "the {kind} \"{name}\" is listed twice"
+      :wrong_limit_count(factor, limits, grades) =>
+        "\"{factor}\" needs one limit for each grade, which is {grades}, but has {limits}"
+      :no_defects(factor) => "\"{factor}\" counts no defects"
+      :unknown_basis(factor, basis) =>
+        "the basis of \"{factor}\" is \"{basis}\", which isn't a stage"
+      :unknown_defect(user, defect) => "\"{user}\" names \"{defect}\", which no stage picks out"
+      :outside_basis(factor, defect) =>
+        "\"{factor}\" counts \"{defect}\", which is picked out before its basis"
+    }
+  }
+}
+
+pub fn Standard.find_stage(self, name: Str) -> Size? {
+  @stages.find_where(stage => stage.name == name)
+}
+
+// Fails if the standard contradicts itself. A misspelled defect, for one, would otherwise count as
+// 0% and pass every lot.
+pub fn Standard.validate(self) {
+  if @grades.is_empty() { fail StandardError.no_grades }
+  if @stages.is_empty() { fail StandardError.no_stages }
+
+  check_distinct("grade", @grades)
+  check_distinct("stage", @stages.map(stage => stage.name))
+  check_distinct("defect", @stages.flat_map(stage => stage.defects))
+  check_distinct("factor", @factors.map(factor => factor.name) + [moisture_name])
+
+  @check_limits(moisture_name, @max_moisture_percent)
+  for factor in @factors { @check_factor(factor) }
+}
+
+fn Standard.check_factor(self, factor: Factor) {
+  @check_limits(factor.name, factor.max_percent)
+  if factor.defects.is_empty() { fail StandardError.no_defects(factor.name) }
+  check_distinct("defect", factor.defects)
+
+  basis = @find_stage(factor.basis) else fail StandardError.unknown_basis(factor.name, factor.basis)
+  for defect in factor.defects {
+    stage = @find_defect(defect) else fail StandardError.unknown_defect(factor.name, defect)
+    if stage < basis { fail StandardError.outside_basis(factor.name, defect) }
+  }
+}
+
+// Returns the stage that picks out this defect.
+fn Standard.find_defect(self, defect: Str) -> Size? {
+  @stages.find_where(stage => stage.defects.has(defect))
+}
+
+fn Standard.check_limits(self, factor: Str, limits: Limits) {
+  if limits.size != @grades.size {
+    fail StandardError.wrong_limit_count(factor, limits.size, @grades.size)
+  }
+}
+
+fn check_distinct(kind: Str, names: [Name]) {
+  var seen = Set<Text>()
+  for name in names {
+    if not seen.add(name) { fail StandardError.repeated_name(kind, name) }
+  }
+}

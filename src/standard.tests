@@ -1,0 +1,58 @@
+import ./examples { wheat, wheat_json }
+
+fn validate_changed(change: fn(edit Standard)) {
+  var changed = wheat()
+  change(edit changed)
+  changed.validate()
+}
+
+test "the example is a valid standard, and null is no limit" {
+  wheat().validate()
+  expect wheat().factors[4].max_percent[2] is none
+}
+
+test "a standard needs grades and stages" {
+  expect validate_changed(s => s.grades.clear()) fails :no_grades
+  expect validate_changed(s => s.stages.clear()) fails :no_stages
+}
+
+test "no name is used twice" {
+  expect validate_changed(s => s.grades[2] = "Grade I") fails :repeated_name("grade", "Grade I")
+  expect validate_changed(s => s.stages[1].name = "whole lot") fails :repeated_name("stage", _)
+  expect validate_changed(s => s.stages[2].defects.push("chaff")) fails :repeated_name(_, "chaff")
+  expect validate_changed(s => s.factors[0].name = "moisture") fails :repeated_name("factor", _)
+  expect validate_changed(s => s.factors[0].defects.push("stones")) fails :repeated_name(
+    _,
+    "stones",
+  )
+}
+
+test "every factor has one limit for each grade" {
+  expect validate_changed(s => s.grades.push("Feed")) fails :wrong_limit_count("moisture", 3, 4)
+  expect validate_changed(s => s.factors[2].max_percent.push(9)) fails :wrong_limit_count(
+    "broken",
+    4,
+    3,
+  )
+}
+
+test "a factor counts known defects that are part of its basis" {
+  expect validate_changed(s => s.factors[0].defects.clear()) fails :no_defects("stones")
+  expect validate_changed(s => s.factors[0].basis = "lot") fails :unknown_basis("stones", "lot")
+  expect validate_changed(s => s.factors[0].defects[0] = "stone") fails :unknown_defect(
+    "stones",
+    "stone",
+  )
+  expect validate_changed(s => s.factors[4].basis = "clean grain") fails :outside_basis(
+    "total defects",
+    "stones",
+  )
+}
+
+test "a limit is a percentage with at most two places" {
+  text = wheat_json.replace("[0.25,", each("[0.255,", "[-1,", "[100.01,"))
+  expect json.decode_strict<Standard>(text) fails json.Error {
+    path: "factors[0].max_percent[0]",
+    ..,
+  }
+}
