@@ -88,7 +88,7 @@ fn Standard.check_factor(self, factor: Factor) {
 }
 
 // Returns the stage that picks out this defect.
-fn Standard.find_defect(self, defect: Str) -> Size? {
+fn Standard.find_defect(self, defect: Name) -> Size? {
   @stages.find_where(stage => stage.defects.has(defect))
 }
 

@@ -1,0 +1,52 @@
+// What the inspector records about one delivery.
+import big { Nat }
+import json { Json }
+import ./fraction { Fraction, Percent, nat, whole_percent }
+import ./standard { Name }
+
+pub type Milligrams = Int where it >= 0
+pub type SampleWeight = Int where it >= 1
+pub type BagCount = Int where it >= 1
+pub type Kilograms = Decimal(3) where it > 0
+
+// Water as a share of the wet weight.
+pub type Moisture = Percent where it < 100, "must be below 100"
+
+// Bags of one size. `net_kg` is what each holds, without the bag itself.
+pub data Bags { count: BagCount, net_kg: Kilograms }
+
+// One stage's sample: its weight before sorting, each defect that was picked out, and the rest.
+pub data Sample { weight_mg: SampleWeight, picked_mg: Map<Text, Milligrams>, rest_mg: Milligrams }
+
+pub data Lot {
+  name: Name,
+  bags: List<Bags>,
+  moisture_percent: List<Moisture>,
+  samples: List<Sample>,  // There's one for each of the standard's stages, in order.
+}
+  where not bags.is_empty(), "needs some bags",
+    not moisture_percent.is_empty(), "needs a moisture reading"
+
+pub Lot is Json
+
+pub fn Lot.grams(self) -> Nat {
+  claim result.value() == @bags.sum(bags => bags.count * bags.net_kg.units)
+
+  var total = Nat.zero()
+  for bags in @bags {
+    total = total.add(nat(bags.count).mul(nat(bags.net_kg.units)))
+  }
+
+  total
+}
+
+// Returns the mean of the readings.
+pub fn Lot.moisture(self) -> Fraction {
+  claim result.top.value() == @moisture_percent.sum(reading => reading.units)
+  claim result.bottom.value() == @moisture_percent.size * 10_000
+
+  Fraction {
+    top: nat(@moisture_percent.sum(reading => reading.units)),
+    bottom: nat(@moisture_percent.size * whole_percent),
+  }
+}
