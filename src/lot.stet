@@ -50,3 +50,10 @@ pub fn Lot.moisture(self) -> Fraction {
     bottom: nat(@moisture_percent.size * whole_percent),
   }
 }
+
+// This is an i128 because nothing has yet checked the picked weights against the sample's.
+pub fn Sample.picked_total(self) -> i128 {
+  claim result == @picked_mg.values().sum()
+
+  @picked_mg.values().sum(mg => i128(mg))
+}

@@ -1,0 +1,130 @@
+// Decides whether a lot's samples can be trusted: that each was sorted as the standard says, that
+// its portions account for its weight, and that it could have come from the sample before it.
+import ./fraction { Percent, whole_percent }
+import ./lot { Sample }
+import ./standard { Stage }
+
+// The record doesn't follow the standard's stages.
+pub type RecordError =
+  | wrong_sample_count(samples: Int, stages: Int)
+  | missing_defect(stage: Text, defect: Text)
+  | unexpected_defect(stage: Text, defect: Text)
+
+pub RecordError is Shown {
+  fn text(self) -> Text {
+    match self {
+      :wrong_sample_count(samples, stages) =>
+        "there must be one sample for each stage, which is {stages}, but the lot has {samples}"
+      :missing_defect(stage, defect) =>
+        "the \"{stage}\" sample has no weight for \"{defect}\" (enter 0 if there was none)"
+      :unexpected_defect(stage, defect) => "\"{defect}\" isn't picked from the \"{stage}\" sample"
+    }
+  }
+}
+
+// The weights don't add up, so no grade is issued.
+pub data Refusal { stage: Text, sample_mg: Int, reason: Reason }
+
+pub type Reason =
+  | too_much_lost(lost_mg: Int, allowed_mg: Int)
+  | weight_gained(portions_mg: i128)
+  | larger_than_source(source_mg: Int)
+
+pub Refusal is Shown {
+  fn text(self) -> Text {
+    sample = "the \"{@stage}\" sample weighed {@sample_mg} mg"
+    match @reason {
+      :too_much_lost(lost, allowed) =>
+        "{sample}, but its portions are {lost} mg short, and only {allowed} mg may be lost"
+      :weight_gained(portions) => "{sample}, but its portions add up to {portions} mg"
+      :larger_than_source(source) => "{sample}, but the sample before it left only {source} mg"
+    }
+  }
+}
+
+// A defect that's left out isn't taken as 0, since the inspector may have forgotten to look for it.
+pub fn check_record(stages: [Stage], samples: [Sample]) {
+  claim if succeeds { samples.size == stages.size }
+
+  if samples.size != stages.size {
+    fail RecordError.wrong_sample_count(samples.size, stages.size)
+  }
+
+  for at, stage in stages {
+    picked = samples[at].picked_mg
+    for defect, _ in picked {
+      if not stage.defects.any(name => name == defect) {
+        fail RecordError.unexpected_defect(stage.name, defect)
+      }
+    }
+
+    for defect in stage.defects {
+      if not picked.has(defect) { fail RecordError.missing_defect(stage.name, defect) }
+    }
+  }
+}
+
+pub spec fn is_accounted_for(sample: Sample, allowed_loss: Percent) -> Bool {
+  lost = sample.weight_mg - sample.picked_mg.values().sum() - sample.rest_mg
+  0 <= lost and lost * 10_000 <= sample.weight_mg * allowed_loss.units
+}
+
+pub spec fn all_add_up(stages: [Stage], samples: [Sample]) -> Bool {
+  samples.size == stages.size and every at in 0..samples.size {
+    is_accounted_for(samples[at], stages[at].allowed_loss_percent)
+      and (at == 0 or samples[at].weight_mg <= samples[at - 1].rest_mg)
+  }
+}
+
+// Where a sample's weight went, in milligrams.
+pub data Balance { stage: Text, sample: Int, picked: Int, rest: Int, lost: Int, allowed_loss: Int }
+
+// Returns each sample's balance, or fails with a Refusal for the first that doesn't add up.
+pub fn balance_all(stages: [Stage], samples: [Sample]) -> List<Balance> {
+  require samples.size == stages.size
+  claim succeeds == all_add_up(stages, samples)
+
+  var balances = List<Balance>()
+  for at, sample in samples {
+    if at > 0 and sample.weight_mg > samples[at - 1].rest_mg {
+      refuse(stages[at], sample, :larger_than_source(samples[at - 1].rest_mg))
+    }
+
+    balances.push(balance(stages[at], sample))
+  }
+
+  balances
+}
+
+fn balance(stage: Stage, sample: Sample) -> Balance {
+  claim succeeds == is_accounted_for(sample, stage.allowed_loss_percent)
+
+  // Every milligram is somewhere.
+  claim if succeeds {
+    result.picked + result.rest + result.lost == sample.weight_mg
+  }
+
+  claim if succeeds { 0 <= result.lost <= result.allowed_loss }
+
+  picked = sample.picked_total()
+  portions = picked + sample.rest_mg
+  if portions > sample.weight_mg { refuse(stage, sample, :weight_gained(portions)) }
+
+  lost = Int(sample.weight_mg - portions)
+  allowed_loss =
+    sample.weight_mg.mul_div(stage.allowed_loss_percent.units, whole_percent, :floor) else never
+  if lost > allowed_loss { refuse(stage, sample, :too_much_lost(lost, allowed_loss)) }
+
+  Balance {
+    stage: stage.name,
+    sample: sample.weight_mg,
+    picked: Int(picked),
+    rest: sample.rest_mg,
+    lost,
+    allowed_loss,
+  }
+}
+
+fn refuse(stage: Stage, sample: Sample, reason: Reason) -> never {
+  fail Refusal { stage: stage.name, sample_mg: sample.weight_mg, reason }
+}

@@ -1,0 +1,62 @@
+import ./examples { example_lot, wheat }
+
+fn check_changed(change: fn(edit List<Sample>)) -> List<Balance> {
+  var samples = example_lot().samples
+  change(edit samples)
+  check_record(wheat().stages, samples)
+  balance_all(wheat().stages, samples)
+}
+
+test "a balance says where the weight went" {
+  expect check_changed(_ => {})[0] == Balance {
+    stage: "whole lot",
+    sample: 500_000,
+    picked: 7500,
+    rest: 492_200,
+    lost: 300,
+    allowed_loss: 1000,
+  }
+}
+
+test "the allowed loss is exact to the milligram" {
+  expect check_changed(s => s[2].rest_mg = 19_550)[2].lost == 100
+  expect check_changed(s => s[2].rest_mg = 19_549) fails Refusal {
+    stage: "whole kernels",
+    sample_mg: 20_000,
+    reason: :too_much_lost(101, 100),
+  }
+}
+
+test "portions can't weigh more than their sample" {
+  expect check_changed(s => s[0].rest_mg = 492_500)[0].lost == 0
+  expect check_changed(s => s[0].rest_mg = 492_501) fails Refusal {
+    reason: :weight_gained(500_001),
+    ..,
+  }
+}
+
+test "huge portions are refused, and don't overflow" {
+  expect check_changed(s => {
+    s[0].picked_mg["stones"] = Int.max_value()
+    s[0].picked_mg["chaff"] = Int.max_value()
+  }) fails Refusal { reason: :weight_gained(_), .. }
+}
+
+test "a sample may be all of the rest before it, and no more" {
+  sound: Map<Text, lot.Milligrams> = Map.of_pairs([("damaged", 0), ("weevilled", 0)])
+  _ = check_changed(s => s[2] = Sample { weight_mg: 97_350, picked_mg: sound, rest_mg: 97_350 })
+  expect check_changed(s => s[2] = Sample {
+    weight_mg: 97_351,
+    picked_mg: sound,
+    rest_mg: 97_351,
+  }) fails Refusal { reason: :larger_than_source(97_350), .. }
+}
+
+test "the record lists just the standard's stages and defects" {
+  expect check_changed(s => s.truncate(2)) fails :wrong_sample_count(2, 3)
+  expect check_changed(s => s[1].picked_mg.clear()) fails :missing_defect("clean grain", "broken")
+  expect check_changed(s => s[1].picked_mg["stones"] = 0) fails :unexpected_defect(
+    "clean grain",
+    "stones",
+  )
+}
