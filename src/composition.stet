@@ -1,0 +1,127 @@
+// What a lot is made of, with the findings from all of its samples on one scale.
+//
+// Each sample stands only for what the stages before it left. If stones were 2% of the first
+// sample, then broken kernels that were 5% of the second are 5% of 98% of the lot.
+import big { Nat }
+import ./fraction { Fraction, nat }
+import ./lot { Sample }
+import ./standard { Name }
+
+pub data Part { defect: Text, amount: Nat }
+
+// The amounts have no unit, and only their ratios matter. `stages` has the defects that each stage
+// picks out, and `sound` is the grain that passes them all.
+pub data Composition { stages: List<List<Part>>, sound: Nat }
+
+pub spec fn amount_of(parts: [Part]) -> Int { parts.sum(part => part.amount.value()) }
+
+// All that's left once the defects of the stages before this one are out.
+pub spec fn material_at(mix: Composition, stage: Int) -> Int {
+  require 0 <= stage <= mix.stages.size
+
+  mix.stages[stage..].sum(parts => amount_of(parts)) + mix.sound.value()
+}
+
+// The parts are the sample's defects, and each is the same share of `material` as of the sample.
+pub spec fn stand_for(parts: [Part], material: Int, sample: Sample) -> Bool {
+  picked = sample.picked_mg.entry_list()
+  parts.size == picked.size and every i in 0..parts.size {
+    parts[i].defect == picked[i].key
+      and parts[i].amount.value() * sample.weight_mg == material * picked[i].value
+  }
+}
+
+pub spec fn agrees_with(mix: Composition, samples: [Sample]) -> Bool {
+  mix.stages.size == samples.size
+    and material_at(mix, 0) > 0
+    and every at in 0..samples.size { stand_for(mix.stages[at], material_at(mix, at), samples[at]) }
+}
+
+spec fn left_of(sample: Sample) -> Int { sample.weight_mg - sample.picked_mg.values().sum() }
+
+// A milligram of one sample is worth the product of what the earlier samples left and what the
+// later ones weighed, which keeps every amount a whole number. What was lost counts as left.
+pub fn Composition.of_samples(samples: [Sample]) -> Composition {
+  require samples.all(sample => sample.picked_total() <= sample.weight_mg)
+  claim agrees_with(result, samples)
+
+  var left_before: List<Nat> = [nat(1)]
+  for at, sample in samples {
+    invariant left_before.size == at + 1 and left_before[0].value() == 1
+    invariant every i in 0..at {
+      left_before[i + 1].value() == left_before[i].value() * left_of(samples[i])
+    }
+
+    left = Int(sample.weight_mg - sample.picked_total())
+    left_before.push(left_before[at].mul(nat(left)))
+  }
+
+  var mix = Composition { stages: [], sound: left_before[samples.size] }, later_weights = nat(1)
+  for at, sample in reverse samples {
+    invariant mix.stages.size == samples.size - at and later_weights.value() > 0
+    invariant material_at(mix, 0) == left_before[at].value() * later_weights.value()
+    invariant every i in 0..mix.stages.size {
+      stand_for(mix.stages[i], material_at(mix, i), samples[at + i])
+    }
+
+    milligram = left_before[at].mul(later_weights)
+    spec later = mix
+    prove material_at(later, 0) == milligram.value() * left_of(sample)
+    mix.stages.insert(0, scaled_parts(sample, milligram))
+    later_weights = later_weights.mul(nat(sample.weight_mg))
+
+    prove every i in 0..=later.stages.size { mix.stages[i + 1..] == later.stages[i..] }
+    prove every i in 1..=mix.stages.size { material_at(mix, i) == material_at(later, i - 1) }
+    prove material_at(mix, 0) == amount_of(mix.stages[0]) + material_at(later, 0)
+    prove material_at(mix, 0) == milligram.value() * sample.weight_mg
+  }
+
+  mix
+}
+
+fn scaled_parts(sample: Sample, milligram: Nat) -> List<Part> {
+  claim amount_of(result) == milligram.value() * sample.picked_mg.values().sum()
+  claim stand_for(result, milligram.value() * sample.weight_mg, sample)
+
+  sample.picked_mg.entry_list()
+    .map(entry => Part { defect: entry.key, amount: milligram.mul(nat(entry.value)) })
+}
+
+pub fn Composition.material(self, stage: Size) -> Nat {
+  require stage <= @stages.size
+  claim result.value() == material_at(self, stage)
+
+  var total = copy @sound
+  for parts in @stages[stage..] {
+    for part in parts { total = total.add(part.amount) }
+  }
+
+  total
+}
+
+pub spec fn counted_in(parts: [Part], defects: [Name]) -> Int {
+  parts.sum(part => if defects.any(name => name == part.defect) { part.amount.value() } else { 0 })
+}
+
+pub spec fn is_share(share: Fraction, mix: Composition, defects: [Name], basis: Int) -> Bool {
+  0 <= basis <= mix.stages.size
+    and share.top.value() == mix.stages[basis..].sum(parts => counted_in(parts, defects))
+    and share.bottom.value() == max(material_at(mix, basis), 1)
+}
+
+// Returns these defects together, as a share of the material that the stage `basis` starts with.
+// If there's no such material, there's none of them either, and the share is 0.
+pub fn Composition.share(self, defects: [Name], basis: Size) -> Fraction {
+  require basis <= @stages.size
+  claim is_share(result, self, defects, basis)
+
+  var top = Nat.zero()
+  for parts in @stages[basis..] {
+    for part in parts {
+      if defects.any(name => name == part.defect) { top = top.add(part.amount) }
+    }
+  }
+
+  material = @material(basis)
+  Fraction { top, bottom: if material.is_zero() { nat(1) } else { material } }
+}
