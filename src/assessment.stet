@@ -1,0 +1,92 @@
+// The library's entry point: `assess` grades one lot against one standard.
+import ./composition { Composition, agrees_with, is_share }
+import ./fraction { Fraction, nat }
+import ./grading { Finding, Verdict }
+import ./grain { Grain }
+import ./lot { Lot }
+import ./sampling { Balance, all_add_up }
+import ./standard { Factor, Standard, moisture_name }
+
+// Some grain, and its grade. The verdict's first finding is moisture, and the standard's factors
+// follow in order.
+pub data Outcome { grain: Grain, verdict: Verdict }
+
+pub data Assessment { balances: List<Balance>, delivered: Outcome }
+
+// Fails with a `sampling.Refusal` if the weights don't add up, and with a `standard.StandardError`
+// or a `sampling.RecordError` if the input itself is at fault.
+pub fn assess(standard: Standard, lot: Lot) -> Assessment {
+  claim if succeeds { all_add_up(standard.stages, lot.samples) }
+  claim if fails sampling.Refusal(_) { not all_add_up(standard.stages, lot.samples) }
+  claim if succeeds { is_as_recorded(result.delivered.grain, lot) }
+  claim if succeeds { is_graded_by(result.delivered, standard) }
+
+  standard.validate()
+  sampling.check_record(standard.stages, lot.samples)
+  balances = sampling.balance_all(standard.stages, lot.samples)
+
+  Assessment { balances, delivered: grade(standard, as_recorded(lot)) }
+}
+
+spec fn is_as_recorded(grain: Grain, lot: Lot) -> Bool {
+  grain.grams.top.value() == lot.bags.sum(bags => bags.count * bags.net_kg.units)
+    and grain.grams.bottom.value() == 1
+    and grain.moisture.top.value() == lot.moisture_percent.sum(reading => reading.units)
+    and grain.moisture.bottom.value() == lot.moisture_percent.size * 10_000
+    and agrees_with(grain.mix, lot.samples)
+}
+
+fn as_recorded(lot: Lot) -> Grain {
+  claim is_as_recorded(result, lot)
+
+  Grain {
+    grams: Fraction { top: lot.grams(), bottom: nat(1) },
+    moisture: lot.moisture(),
+    mix: Composition.of_samples(lot.samples),
+  }
+}
+
+// The verdict weighs every limit of the standard, each against this grain's own figure.
+spec fn is_graded_by(outcome: Outcome, standard: Standard) -> Bool {
+  findings = outcome.verdict.findings
+  outcome.verdict.grade_count == standard.grades.size
+    and findings.size == standard.factors.size + 1
+    and findings[0].share == outcome.grain.moisture
+    and findings[0].max_percent == standard.max_moisture_percent
+    and every i, factor in standard.factors {
+      measures(findings[i + 1], factor, standard, outcome.grain.mix)
+    }
+}
+
+spec fn measures(finding: Finding, factor: Factor, standard: Standard, mix: Composition) -> Bool {
+  finding.name == factor.name
+    and finding.max_percent == factor.max_percent
+    and standard.stages.find_where(stage => stage.name == factor.basis) is some(basis)
+    and is_share(finding.share, mix, factor.defects, basis)
+}
+
+fn grade(standard: Standard, take grain: Grain) -> Outcome {
+  claim result.grain == old grain and is_graded_by(result, standard)
+
+  moisture = Finding {
+    name: moisture_name,
+    basis: "wet weight",
+    share: grain.moisture,
+    max_percent: standard.max_moisture_percent,
+  }
+
+  findings = [moisture] + standard.factors.map(factor => measure(factor, standard, grain.mix))
+  Outcome { grain, verdict: Verdict.of(findings, standard.grades.size) }
+}
+
+fn measure(factor: Factor, standard: Standard, mix: Composition) -> Finding {
+  claim measures(result, factor, standard, mix)
+
+  basis = standard.find_stage(factor.basis) else panic("the standard was validated")
+  Finding {
+    name: factor.name,
+    basis: factor.basis,
+    share: mix.share(factor.defects, basis),
+    max_percent: factor.max_percent,
+  }
+}

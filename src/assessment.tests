@@ -1,0 +1,43 @@
+import ./examples { example_lot, wheat }
+
+fn assess_changed(change: fn(edit Lot)) -> Assessment {
+  var changed = example_lot()
+  change(edit changed)
+  assess(wheat(), changed)
+}
+
+fn Outcome.blamed(self) -> Text { @verdict.limiting().map(finding => finding.name).join(", ") }
+
+test "the example lot is held to Grade III by moisture and stones" {
+  delivered = assess(wheat(), example_lot()).delivered
+  expect delivered.verdict.grade == 2
+  expect delivered.blamed() == "moisture, stones"
+
+  // Damaged is 1.75% of 97.4%, and the total is 1.5% + 98.5% of (2.6% + 1.7045%).
+  expect delivered.verdict.findings.map(finding => finding.share.shown_percent())
+    == [1340, 62, 150, 260, 171, 574].map(n => nat(n))
+}
+
+test "a combined limit can downgrade a lot that meets every single one" {
+  delivered = assess_changed(lot => {
+    lot.moisture_percent = [12]
+    lot.samples[0].picked_mg["stones"] = 1000
+    lot.samples[0].picked_mg["chaff"] = 2500
+    lot.samples[0].rest_mg = 496_500
+    lot.samples[1].picked_mg["broken"] = 2000
+    lot.samples[1].rest_mg = 98_000
+  }).delivered
+
+  expect delivered.verdict.grade == 1
+  expect delivered.blamed() == "total defects"
+}
+
+test "no grade is issued if any one sample is short" {
+  at = each(0..3)
+  expect assess_changed(lot => lot.samples[at].rest_mg -= 1000) fails sampling.Refusal { .. }
+}
+
+test "the standard and the record are checked first" {
+  expect assess(Standard { ..wheat(), grades: [] }, example_lot()) fails :no_grades
+  expect assess_changed(lot => lot.samples.clear()) fails :wrong_sample_count(0, 3)
+}
