@@ -1,16 +1,25 @@
 // Words an assessment for the farmer.
 import big { Nat }
 import printf
+import unicode
 import ./assessment { Assessment }
-import ./fraction { Fraction }
-import ./grading { Verdict }
+import ./composition { Composition }
+import ./fraction { Fraction, nat }
+import ./grading { Finding, Verdict }
 import ./lot { Lot }
+import ./sampling { Balance }
 import ./standard { Standard }
 
 // `assessment` has to be the one for this standard and lot.
 pub fn report(standard: Standard, lot: Lot, assessment: Assessment) -> Text {
   delivered = assessment.delivered
-  sections = [heading(standard, lot, delivered.grain.grams), decision(standard, delivered.verdict)]
+  sections = [
+    heading(standard, lot, delivered.grain.grams),
+    decision(standard, delivered.verdict),
+    limits_table(standard, delivered.verdict),
+    defects_table(standard, lot, delivered.grain.mix),
+    balances_table(assessment.balances),
+  ]
 
   sections.join("\n")
 }
@@ -34,6 +43,60 @@ fn decision(standard: Standard, verdict: Verdict) -> Text {
     text.add(line("  {finding.name}: {found}, where the limit is {limit}%"))
   }
 
+  text
+}
+
+fn limits_table(standard: Standard, verdict: Verdict) -> Text {
+  var rows: List<List<Text>> = [["Factor", "Basis", "Found"]]
+  for grade in standard.grades { rows[0].push(grade) }
+  for finding in verdict.findings {
+    var row: List<Text> = [finding.name, finding.basis, percent(finding.share)]
+    for grade in 0..verdict.grade_count { row.push(limit_cell(finding, grade)) }
+    rows.push(row)
+  }
+
+  section("Limits (* marks each one that the lot is over)", rows, text_columns: 2)
+}
+
+fn limit_cell(finding: Finding, grade: Size) -> Text {
+  limit = finding.max_percent[grade] else return "no limit"
+  if finding.broken_limit(grade) is none { "{limit}%" } else { "* {limit}%" }
+}
+
+// Shows each finding before and after its conversion, so that the farmer can follow the sums.
+fn defects_table(standard: Standard, lot: Lot, mix: Composition) -> Text {
+  var rows: List<List<Text>> = [["Defect", "Sample", "Picked mg", "Of sample", "Of lot"]]
+  for at, stage in standard.stages {
+    for defect in stage.defects {
+      mg = lot.samples[at].picked_mg.get(defect) else panic("the record was checked")
+      of_sample = Fraction { top: nat(mg), bottom: nat(lot.samples[at].weight_mg) }
+      rows.push([defect, stage.name, "{mg}", percent(of_sample), percent(mix.share([defect], 0))])
+    }
+  }
+
+  section("Defects", rows, text_columns: 2)
+}
+
+fn balances_table(balances: [Balance]) -> Text {
+  var rows: List<List<Text>> = [["Sample", "Weight", "Picked", "Rest", "Lost", "Allowed loss"]]
+  for balance in balances {
+    weights = [balance.sample, balance.picked, balance.rest, balance.lost, balance.allowed_loss]
+    rows.push([balance.stage] + weights.map(mg => "{mg}"))
+  }
+
+  section("Samples, in mg", rows, text_columns: 1)
+}
+
+// A table under a title. Its first columns are text, and the others are numbers.
+fn section(title: Str, rows: [List<Text>], text_columns: Size) -> Text {
+  alignments = List.filled_by(rows[0].size, column => if column < text_columns {
+    unicode.Align.left
+  } else {
+    unicode.Align.right
+  })
+
+  var text = line(title)
+  for row in unicode.format_table(rows, alignments).lines() { text.add("  {row}\n") }
   text
 }
 
