@@ -7,6 +7,10 @@ It missed Grade II because of:
   moisture: 13.40% of wet weight, where the limit is 13.00%
   stones: 0.62% of whole lot, where the limit is 0.50%
 
+What to expect
+  After             Grade      Limited by         Weight       Loss
+  drying to 12.00%  Grade III  stones 0.62%  5838.119 kg  94.381 kg
+
 Limits (* marks each one that the lot is over)
   Factor          Basis         Found   Grade I  Grade II  Grade III
   moisture        wet weight   13.40%  * 12.00%  * 13.00%     14.00%

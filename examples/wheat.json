@@ -13,5 +13,6 @@
     {"name": "broken", "defects": ["broken"], "basis": "clean grain", "max_percent": [2, 4, 6]},
     {"name": "damaged", "defects": ["damaged", "weevilled"], "basis": "clean grain", "max_percent": [2, 4, 6]},
     {"name": "total defects", "defects": ["stones", "chaff", "broken", "damaged", "weevilled"], "basis": "whole lot", "max_percent": [4, 7, null]}
-  ]
+  ],
+  "dry_to_percent": 12
 }

@@ -2,7 +2,7 @@
 import ./composition { Composition, agrees_with, is_share }
 import ./fraction { Fraction, nat }
 import ./grading { Finding, Verdict }
-import ./grain { Grain }
+import ./grain { Grain, is_dried_from }
 import ./lot { Lot }
 import ./sampling { Balance, all_add_up }
 import ./standard { Factor, Standard, moisture_name }
@@ -11,7 +11,7 @@ import ./standard { Factor, Standard, moisture_name }
 // follow in order.
 pub data Outcome { grain: Grain, verdict: Verdict }
 
-pub data Assessment { balances: List<Balance>, delivered: Outcome }
+pub data Assessment { balances: List<Balance>, delivered: Outcome, dried: Outcome }
 
 // Fails with a `sampling.Refusal` if the weights don't add up, and with a `standard.StandardError`
 // or a `sampling.RecordError` if the input itself is at fault.
@@ -20,12 +20,25 @@ pub fn assess(standard: Standard, lot: Lot) -> Assessment {
   claim if fails sampling.Refusal(_) { not all_add_up(standard.stages, lot.samples) }
   claim if succeeds { is_as_recorded(result.delivered.grain, lot) }
   claim if succeeds { is_graded_by(result.delivered, standard) }
+  claim if succeeds { forecasts_drying(result.dried, result.delivered, standard) }
 
   standard.validate()
   sampling.check_record(standard.stages, lot.samples)
   balances = sampling.balance_all(standard.stages, lot.samples)
 
-  Assessment { balances, delivered: grade(standard, as_recorded(lot)) }
+  delivered = grade(standard, as_recorded(lot))
+  Assessment { balances, delivered, dried: after_drying(standard, delivered) }
+}
+
+spec fn forecasts_drying(after: Outcome, before: Outcome, standard: Standard) -> Bool {
+  is_dried_from(after.grain, before.grain, standard.dry_to_percent)
+    and is_graded_by(after, standard)
+}
+
+fn after_drying(standard: Standard, before: Outcome) -> Outcome {
+  claim forecasts_drying(result, before, standard)
+
+  grade(standard, before.grain.dried(standard.dry_to_percent))
 }
 
 spec fn is_as_recorded(grain: Grain, lot: Lot) -> Bool {

@@ -4,6 +4,9 @@ import big { Nat }
 
 pub type Percent = Decimal(2) where 0 <= it <= 100
 
+// Water as a share of the wet weight.
+pub type Moisture = Percent where it < 100, "must be below 100"
+
 // 100%, in the units of a Percent.
 pub const whole_percent = 10_000
 
@@ -21,6 +24,13 @@ pub fn Fraction.of_percent(percent: Percent) -> Fraction {
   claim result.top.value() == percent.units and result.bottom.value() == 10_000
 
   Fraction { top: nat(percent.units), bottom: nat(whole_percent) }
+}
+
+pub fn Fraction.times(self, other: Fraction) -> Fraction {
+  claim result.top.value() == @top.value() * other.top.value()
+  claim result.bottom.value() == @bottom.value() * other.bottom.value()
+
+  Fraction { top: @top.mul(other.top), bottom: @bottom.mul(other.bottom) }
 }
 
 pub spec fn at_most(share: Fraction, limit: Percent) -> Bool {

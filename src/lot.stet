@@ -1,16 +1,13 @@
 // What the inspector records about one delivery.
 import big { Nat }
 import json { Json }
-import ./fraction { Fraction, Percent, nat, whole_percent }
+import ./fraction { Fraction, Moisture, nat, whole_percent }
 import ./standard { Name }
 
 pub type Milligrams = Int where it >= 0
 pub type SampleWeight = Int where it >= 1
 pub type BagCount = Int where it >= 1
 pub type Kilograms = Decimal(3) where it > 0
-
-// Water as a share of the wet weight.
-pub type Moisture = Percent where it < 100, "must be below 100"
 
 // Bags of one size. `net_kg` is what each holds, without the bag itself.
 pub data Bags { count: BagCount, net_kg: Kilograms }

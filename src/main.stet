@@ -4,18 +4,22 @@ import io
 import json
 import system
 import ./assessment
+import ./fraction { Moisture }
 import ./lot { Lot }
 import ./report { report }
 import ./sampling { RecordError, Refusal }
 import ./standard { Standard, StandardError }
 
-// Grades a lot of grain, and says what decided its grade.
+// Grades a lot of grain, and says what decided its grade and what treating it could achieve.
 data Options {
   standard: cli.File,   // the grades and their limits, as JSON
   lot: cli.FileOrDash,  // the inspector's record, as JSON, or - for standard input
+  dry_to: Moisture?,    // forecast drying to this moisture, in place of the standard's
 }
 
-Options is cli.Cli { standard as "STANDARD", lot as "LOT" }
+Options is cli.Cli {
+  standard as "STANDARD", lot as "LOT", dry_to as "--dry-to PERCENT"
+}
 
 table Ending  | exit_code: u8 {
   no_grade    | 1
@@ -36,7 +40,8 @@ fn read_json<T: json.Json + Owned>(path: Path?, role: Str) -> T {
 }
 
 fn run(options: Options) {
-  standard = read_json<Standard>(options.standard.path(), "standard")
+  var standard = read_json<Standard>(options.standard.path(), "standard")
+  if options.dry_to is some(target) { standard.dry_to_percent = target }
   lot = read_json<Lot>(options.lot.path(), "lot")
 
   assessed = assessment.assess(standard, lot) catch e {

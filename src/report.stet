@@ -2,7 +2,7 @@
 import big { Nat }
 import printf
 import unicode
-import ./assessment { Assessment }
+import ./assessment { Assessment, Outcome }
 import ./composition { Composition }
 import ./fraction { Fraction, nat }
 import ./grading { Finding, Verdict }
@@ -16,6 +16,7 @@ pub fn report(standard: Standard, lot: Lot, assessment: Assessment) -> Text {
   sections = [
     heading(standard, lot, delivered.grain.grams),
     decision(standard, delivered.verdict),
+    forecasts_table(standard, assessment),
     limits_table(standard, delivered.verdict),
     defects_table(standard, lot, delivered.grain.mix),
     balances_table(assessment.balances),
@@ -44,6 +45,32 @@ fn decision(standard: Standard, verdict: Verdict) -> Text {
   }
 
   text
+}
+
+fn forecasts_table(standard: Standard, assessment: Assessment) -> Text {
+  delivered = assessment.delivered
+  needs_drying = not delivered.grain.moisture.is_within(standard.dry_to_percent)
+  drying = "drying to {standard.dry_to_percent}%"
+
+  var rows: List<List<Text>> = [["After", "Grade", "Limited by", "Weight", "Loss"]]
+  if needs_drying {
+    rows.push(forecast_row(drying, assessment.dried, delivered, standard))
+  }
+
+  text = section("What to expect", rows, text_columns: 3)
+  if needs_drying {
+    text
+  } else {
+    text + line("  The lot is dry enough that {drying} would change nothing.")
+  }
+}
+
+fn forecast_row(treatment: Str, after: Outcome, before: Outcome, standard: Standard) -> List<Text> {
+  grams = after.grain.grams.rounded()
+  loss = before.grain.grams.rounded().checked_sub(grams) else panic("no treatment adds weight")
+  limiting = after.verdict.limiting().map(finding => "{finding.name} {percent(finding.share)}")
+  limited_by = if limiting.is_empty() { "nothing" } else { limiting.join(", ") }
+  [treatment, grade_name(standard, after.verdict), limited_by, kilograms(grams), kilograms(loss)]
 }
 
 fn limits_table(standard: Standard, verdict: Verdict) -> Text {

@@ -1,6 +1,7 @@
-// A depot's grading standard: how its samples are divided, and the limits of each grade.
+// A depot's grading standard: how its samples are divided, the limits of each grade, and what its
+// treatments do.
 import json { Json }
-import ./fraction { Percent }
+import ./fraction { Moisture, Percent }
 
 pub type Name = Text where not it.is_blank(), "can't be blank"
 
@@ -21,6 +22,7 @@ pub data Standard {
   stages: List<Stage>,
   max_moisture_percent: Limits,
   factors: List<Factor>,
+  dry_to_percent: Moisture,
 }
 
 pub Standard is Json
