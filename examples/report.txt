@@ -8,8 +8,10 @@ It missed Grade II because of:
   stones: 0.62% of whole lot, where the limit is 0.50%
 
 What to expect
-  After             Grade      Limited by         Weight       Loss
-  drying to 12.00%  Grade III  stones 0.62%  5838.119 kg  94.381 kg
+  After             Grade      Limited by            Weight        Loss
+  drying to 12.00%  Grade III  stones 0.62%     5838.119 kg   94.381 kg
+  cleaning          Grade III  moisture 13.40%  5763.423 kg  169.077 kg
+  both              Grade I    nothing          5671.732 kg  260.768 kg
 
 Limits (* marks each one that the lot is over)
   Factor          Basis         Found   Grade I  Grade II  Grade III

@@ -14,5 +14,6 @@
     {"name": "damaged", "defects": ["damaged", "weevilled"], "basis": "clean grain", "max_percent": [2, 4, 6]},
     {"name": "total defects", "defects": ["stones", "chaff", "broken", "damaged", "weevilled"], "basis": "whole lot", "max_percent": [4, 7, null]}
   ],
-  "dry_to_percent": 12
+  "dry_to_percent": 12,
+  "cleaning": {"removes_percent": {"stones": 95, "chaff": 90, "broken": 50}, "sound_loss_percent": 0.2}
 }

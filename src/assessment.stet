@@ -2,7 +2,7 @@
 import ./composition { Composition, agrees_with, is_share }
 import ./fraction { Fraction, nat }
 import ./grading { Finding, Verdict }
-import ./grain { Grain, is_dried_from }
+import ./grain { Grain, is_cleaned_from, is_dried_from }
 import ./lot { Lot }
 import ./sampling { Balance, all_add_up }
 import ./standard { Factor, Standard, moisture_name }
@@ -11,34 +11,52 @@ import ./standard { Factor, Standard, moisture_name }
 // follow in order.
 pub data Outcome { grain: Grain, verdict: Verdict }
 
-pub data Assessment { balances: List<Balance>, delivered: Outcome, dried: Outcome }
+// Some grain as it is, and as it would be after drying.
+pub data Prospect { undried: Outcome, dried: Outcome }
+
+pub data Assessment {
+  balances: List<Balance>,
+  delivered: Prospect,
+  cleaned: Prospect?,  // This is none if cleaning would leave nothing.
+}
 
 // Fails with a `sampling.Refusal` if the weights don't add up, and with a `standard.StandardError`
 // or a `sampling.RecordError` if the input itself is at fault.
 pub fn assess(standard: Standard, lot: Lot) -> Assessment {
   claim if succeeds { all_add_up(standard.stages, lot.samples) }
   claim if fails sampling.Refusal(_) { not all_add_up(standard.stages, lot.samples) }
-  claim if succeeds { is_as_recorded(result.delivered.grain, lot) }
-  claim if succeeds { is_graded_by(result.delivered, standard) }
-  claim if succeeds { forecasts_drying(result.dried, result.delivered, standard) }
+  claim if succeeds { is_as_recorded(result.delivered.undried.grain, lot) }
+  claim if succeeds { is_prospect_under(result.delivered, standard) }
+  claim if succeeds and result.cleaned is some(cleaned) {
+    is_cleaned_from(cleaned.undried.grain, result.delivered.undried.grain, standard.cleaning)
+      and is_prospect_under(cleaned, standard)
+  }
 
   standard.validate()
   sampling.check_record(standard.stages, lot.samples)
   balances = sampling.balance_all(standard.stages, lot.samples)
 
-  delivered = grade(standard, as_recorded(lot))
-  Assessment { balances, delivered, dried: after_drying(standard, delivered) }
+  grain = as_recorded(lot)
+  Assessment {
+    balances,
+    delivered: prospect(standard, grain),
+    cleaned: grain.cleaned(standard.cleaning).map(cleaned => prospect(standard, cleaned)),
+  }
 }
 
-spec fn forecasts_drying(after: Outcome, before: Outcome, standard: Standard) -> Bool {
-  is_dried_from(after.grain, before.grain, standard.dry_to_percent)
-    and is_graded_by(after, standard)
+spec fn is_prospect_under(both: Prospect, standard: Standard) -> Bool {
+  is_dried_from(both.dried.grain, both.undried.grain, standard.dry_to_percent)
+    and is_graded_by(both.undried, standard)
+    and is_graded_by(both.dried, standard)
 }
 
-fn after_drying(standard: Standard, before: Outcome) -> Outcome {
-  claim forecasts_drying(result, before, standard)
+fn prospect(standard: Standard, grain: Grain) -> Prospect {
+  claim result.undried.grain == grain and is_prospect_under(result, standard)
 
-  grade(standard, before.grain.dried(standard.dry_to_percent))
+  Prospect {
+    undried: grade(standard, grain),
+    dried: grade(standard, grain.dried(standard.dry_to_percent)),
+  }
 }
 
 spec fn is_as_recorded(grain: Grain, lot: Lot) -> Bool {

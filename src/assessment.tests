@@ -9,7 +9,7 @@ fn assess_changed(change: fn(edit Lot)) -> Assessment {
 fn Outcome.blamed(self) -> Text { @verdict.limiting().map(finding => finding.name).join(", ") }
 
 test "the example lot is held to Grade III by moisture and stones" {
-  delivered = assess(wheat(), example_lot()).delivered
+  delivered = assess(wheat(), example_lot()).delivered.undried
   expect delivered.verdict.grade == 2
   expect delivered.blamed() == "moisture, stones"
 
@@ -26,7 +26,7 @@ test "a combined limit can downgrade a lot that meets every single one" {
     lot.samples[0].rest_mg = 496_500
     lot.samples[1].picked_mg["broken"] = 2000
     lot.samples[1].rest_mg = 98_000
-  }).delivered
+  }).delivered.undried
 
   expect delivered.verdict.grade == 1
   expect delivered.blamed() == "total defects"
@@ -40,4 +40,12 @@ test "no grade is issued if any one sample is short" {
 test "the standard and the record are checked first" {
   expect assess(Standard { ..wheat(), grades: [] }, example_lot()) fails :no_grades
   expect assess_changed(lot => lot.samples.clear()) fails :wrong_sample_count(0, 3)
+}
+
+test "the example lot needs both cleaning and drying to gain a grade" {
+  assessed = assess(wheat(), example_lot())
+  cleaned = assessed.cleaned else panic("most of it is left")
+  expect assessed.delivered.dried.blamed() == "stones"
+  expect cleaned.undried.blamed() == "moisture"
+  expect cleaned.dried.verdict.grade == 0
 }

@@ -3,9 +3,9 @@
 // Each sample stands only for what the stages before it left. If stones were 2% of the first
 // sample, then broken kernels that were 5% of the second are 5% of 98% of the lot.
 import big { Nat }
-import ./fraction { Fraction, nat }
+import ./fraction { Fraction, Percent, nat, whole_percent }
 import ./lot { Sample }
-import ./standard { Name }
+import ./standard { Cleaning, Name }
 
 pub data Part { defect: Text, amount: Nat }
 
@@ -124,4 +124,52 @@ pub fn Composition.share(self, defects: [Name], basis: Size) -> Fraction {
 
   material = @material(basis)
   Fraction { top, bottom: if material.is_zero() { nat(1) } else { material } }
+}
+
+// What the cleaner lets through of this defect, in hundredths of a percent.
+spec fn passes(cleaning: Cleaning, defect: Text) -> Int {
+  if cleaning.removes_percent.get(defect) is some(removed) {
+    10_000 - removed.units
+  } else {
+    10_000
+  }
+}
+
+spec fn is_passed_from(after: [Part], before: [Part], cleaning: Cleaning) -> Bool {
+  after.size == before.size and every i, part in before {
+    after[i].defect == part.defect
+      and after[i].amount.value() == part.amount.value() * passes(cleaning, part.defect)
+  }
+}
+
+// `after` has just what the cleaner lets through, on a scale that's 10,000 times finer.
+pub spec fn is_left_by(after: Composition, before: Composition, cleaning: Cleaning) -> Bool {
+  after.sound.value() == before.sound.value() * (10_000 - cleaning.sound_loss_percent.units)
+    and after.stages.size == before.stages.size
+    and every at, parts in before.stages { is_passed_from(after.stages[at], parts, cleaning) }
+}
+
+// To keep the amounts whole, the result's scale is `whole_percent` times finer than this one's.
+pub fn Composition.cleaned(self, cleaning: Cleaning) -> Composition {
+  claim is_left_by(result, self, cleaning)
+  claim material_at(result, 0) <= 10_000 * material_at(self, 0)
+
+  Composition {
+    stages: @stages.map(parts => cleaned_parts(parts, cleaning)),
+    sound: remainder(@sound, cleaning.sound_loss_percent),
+  }
+}
+
+fn cleaned_parts(parts: [Part], cleaning: Cleaning) -> List<Part> {
+  claim is_passed_from(result, parts, cleaning)
+  claim amount_of(result) <= 10_000 * amount_of(parts)
+
+  parts.map(part => Part {
+    defect: part.defect,
+    amount: remainder(part.amount, cleaning.removes_percent.get(part.defect) else 0),
+  })
+}
+
+fn remainder(amount: Nat, removed: Percent) -> Nat {
+  amount.mul(nat(whole_percent - removed.units))
 }

@@ -1,6 +1,7 @@
 // A quantity of grain, and what treating it would leave.
-import ./composition { Composition }
+import ./composition { Composition, is_left_by, material_at }
 import ./fraction { Fraction, Moisture, at_most, nat, whole_percent }
+import ./standard { Cleaning }
 
 pub data Grain { grams: Fraction, moisture: Fraction, mix: Composition }
   where moisture.top.compare(moisture.bottom) < 0
@@ -44,4 +45,27 @@ pub fn Grain.dried(self, target: Moisture) -> Grain {
   dry_matter = @grams.times(Fraction { top: not_water, bottom: @moisture.bottom })
   per_dry_gram = Fraction { top: nat(whole_percent), bottom: nat(whole_percent - target.units) }
   Grain { grams: dry_matter.times(per_dry_gram), moisture: Fraction.of_percent(target), mix: @mix }
+}
+
+// The weight falls by just the share of the material that the cleaner takes out.
+pub spec fn is_cleaned_from(after: Grain, before: Grain, cleaning: Cleaning) -> Bool {
+  is_left_by(after.mix, before.mix, cleaning)
+    and after.moisture == before.moisture
+    and after.grams.top.value() == before.grams.top.value() * material_at(after.mix, 0)
+    and after.grams.bottom.value()
+      == before.grams.bottom.value() * material_at(before.mix, 0) * 10_000
+}
+
+// Returns none if the cleaner would take everything, since an empty lot would meet every limit.
+pub fn Grain.cleaned(self, cleaning: Cleaning) -> Grain? {
+  claim if result is some(after) { is_cleaned_from(after, self, cleaning) }
+  claim if result is some(after) { is_no_heavier(after, self) and material_at(after.mix, 0) > 0 }
+  claim if @mix.sound.value() > 0 and cleaning.sound_loss_percent < 100 { result is not none }
+
+  mix = @mix.cleaned(cleaning)
+  left = mix.material(0)
+  if left.is_zero() { return none }
+
+  kept = Fraction { top: left, bottom: @mix.material(0).mul(nat(whole_percent)) }
+  Grain { grams: @grams.times(kept), moisture: @moisture, mix }
 }

@@ -1,3 +1,4 @@
+import ./composition { Part }
 import ./fraction { Percent }
 
 fn tonne(moisture: Percent) -> Grain {
@@ -24,4 +25,37 @@ test "drying in two steps leaves what one step does" (start: Moisture, a: Moistu
   twice = tonne(start).dried(a).dried(b).grams
   once = tonne(start).dried(min(a, b)).grams
   expect twice.top.mul(once.bottom) == once.top.mul(twice.bottom)
+}
+
+// A dry tonne with these percentages of stones and damaged grain.
+fn tonne_with(stones: Size, damaged: Size) -> Grain {
+  stages: List<List<Part>> = [
+    [Part { defect: "stones", amount: nat(stones) }],
+    [Part { defect: "damaged", amount: nat(damaged) }],
+  ]
+
+  Grain { ..tonne(10), mix: Composition { stages, sound: nat(100 - stones - damaged) } }
+}
+
+fn destoner(removes: Percent, sound_loss_percent: Percent = 0) -> Cleaning {
+  var removes_percent = Map<Text, Percent>()
+  removes_percent["stones"] = removes
+  Cleaning { removes_percent, sound_loss_percent }
+}
+
+test "cleaning takes out its share of a defect, which concentrates the others" {
+  cleaned = tonne_with(25, 4).cleaned(destoner(80)) else panic("most of it is left")
+  expect cleaned.grams.rounded() == nat(800_000)
+  expect cleaned.mix.share(["stones"], 0).shown_percent() == nat(625)
+  expect cleaned.mix.share(["damaged"], 0).shown_percent() == nat(500)
+}
+
+test "sound grain that the cleaner spills is lost too" {
+  cleaned = tonne_with(10, 10).cleaned(destoner(100, 1)) else panic("most of it is left")
+  expect cleaned.grams.rounded() == nat(892_000)
+}
+
+test "a lot of nothing but stones cleans to nothing" {
+  expect tonne_with(100, 0).cleaned(destoner(100)) is none
+  expect tonne_with(100, 0).cleaned(destoner(99.99)) is not none
 }

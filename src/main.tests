@@ -1,6 +1,6 @@
 // These tests run the real main on a simulated machine.
 import server/scenarios { CommandResult, run_command, start_command, write_file }
-import ./examples { lot_json, wheat_json }
+import ./examples { lot_json, wheat, wheat_json }
 
 const example_report: [u8] = embed "../examples/report.txt"
 
@@ -58,10 +58,25 @@ test "a lot of the best grade is blamed for nothing" with scenarios {
 test "--dry-to chooses how far to dry" with scenarios {
   with_examples(() => {
     expect run_command("wheat.json lot.json --dry-to 13").stdout
-      .contains("drying to 13.00%  Grade III  stones 0.62%  5905.224 kg")
+      .contains("drying to 13.00%  Grade III  stones 0.62%     5905.224 kg")
     expect run_command("wheat.json lot.json --dry-to 13.4").stdout
       .contains("The lot is dry enough that drying to 13.40% would change nothing.")
     expect run_command("wheat.json lot.json --dry-to 100").exit_code == 2
+  })
+}
+
+test "a lot that cleans to nothing gets no forecast of a grade" with scenarios {
+  with_examples(() => {
+    var ruinous = wheat()
+    ruinous.cleaning.sound_loss_percent = 100
+    for defect in ruinous.stages.flat_map(stage => stage.defects) {
+      ruinous.cleaning.removes_percent[Text(defect)] = 100
+    }
+
+    write_file("wheat.json", json.encode(ruinous))
+    printed = run_command("wheat.json lot.json").stdout
+    expect printed.contains("  Cleaning would leave nothing.\n")
+    expect not printed.contains("  cleaning  ")
   })
 }
 

@@ -12,7 +12,7 @@ import ./standard { Standard }
 
 // `assessment` has to be the one for this standard and lot.
 pub fn report(standard: Standard, lot: Lot, assessment: Assessment) -> Text {
-  delivered = assessment.delivered
+  delivered = assessment.delivered.undried
   sections = [
     heading(standard, lot, delivered.grain.grams),
     decision(standard, delivered.verdict),
@@ -48,21 +48,28 @@ fn decision(standard: Standard, verdict: Verdict) -> Text {
 }
 
 fn forecasts_table(standard: Standard, assessment: Assessment) -> Text {
-  delivered = assessment.delivered
+  delivered = assessment.delivered.undried
   needs_drying = not delivered.grain.moisture.is_within(standard.dry_to_percent)
   drying = "drying to {standard.dry_to_percent}%"
 
   var rows: List<List<Text>> = [["After", "Grade", "Limited by", "Weight", "Loss"]]
+  var remarks = ""
   if needs_drying {
-    rows.push(forecast_row(drying, assessment.dried, delivered, standard))
+    rows.push(forecast_row(drying, assessment.delivered.dried, delivered, standard))
+  } else {
+    remarks.add(line("  The lot is dry enough that {drying} would change nothing."))
   }
 
-  text = section("What to expect", rows, text_columns: 3)
-  if needs_drying {
-    text
+  if assessment.cleaned is some(cleaned) {
+    rows.push(forecast_row("cleaning", cleaned.undried, delivered, standard))
+    if needs_drying {
+      rows.push(forecast_row("both", cleaned.dried, delivered, standard))
+    }
   } else {
-    text + line("  The lot is dry enough that {drying} would change nothing.")
+    remarks.add(line("  Cleaning would leave nothing."))
   }
+
+  section("What to expect", rows, text_columns: 3) + remarks
 }
 
 fn forecast_row(treatment: Str, after: Outcome, before: Outcome, standard: Standard) -> List<Text> {

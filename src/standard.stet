@@ -16,6 +16,10 @@ pub data Stage { name: Name, allowed_loss_percent: Percent, defects: List<Name> 
 // `basis` starts with.
 pub data Factor { name: Name, defects: List<Name>, basis: Name, max_percent: Limits }
 
+// How much of each defect the depot's cleaner takes out, and how much sound grain goes with them.
+// It leaves any defect that isn't listed.
+pub data Cleaning { removes_percent: Map<Text, Percent>, sound_loss_percent: Percent }
+
 pub data Standard {
   name: Name,
   grades: List<Name>,  // The best grade is first.
@@ -23,6 +27,7 @@ pub data Standard {
   max_moisture_percent: Limits,
   factors: List<Factor>,
   dry_to_percent: Moisture,
+  cleaning: Cleaning,
 }
 
 pub Standard is Json
@@ -75,6 +80,9 @@ pub fn Standard.validate(self) {
 
   @check_limits(moisture_name, @max_moisture_percent)
   for factor in @factors { @check_factor(factor) }
+  for defect, _ in @cleaning.removes_percent {
+    if @find_defect(defect) is none { fail StandardError.unknown_defect("cleaning", defect) }
+  }
 }
 
 fn Standard.check_factor(self, factor: Factor) {
@@ -90,8 +98,8 @@ fn Standard.check_factor(self, factor: Factor) {
 }
 
 // Returns the stage that picks out this defect.
-fn Standard.find_defect(self, defect: Name) -> Size? {
-  @stages.find_where(stage => stage.defects.has(defect))
+fn Standard.find_defect(self, defect: Str) -> Size? {
+  @stages.find_where(stage => stage.defects.any(name => name == defect))
 }
 
 fn Standard.check_limits(self, factor: Str, limits: Limits) {

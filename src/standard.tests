@@ -49,6 +49,14 @@ test "a factor counts known defects that are part of its basis" {
   )
 }
 
+test "the cleaner removes only known defects" {
+  defect: Text = each("stone", "")
+  expect validate_changed(s => s.cleaning.removes_percent[defect] = 50) fails :unknown_defect(
+    "cleaning",
+    _,
+  )
+}
+
 test "a limit is a percentage with at most two places" {
   text = wheat_json.replace("[0.25,", each("[0.255,", "[-1,", "[100.01,"))
   expect json.decode_strict<Standard>(text) fails json.Error {
