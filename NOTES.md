@@ -16,3 +16,16 @@ The spec leaves these open. Each says what the program does until the owner deci
 4. If my lot is downgraded, I'm told every limit that kept it out of the next better grade, and the printed figures bear that out.
 5. Drying never changes the amount of dry matter, and never adds weight.
 6. Cleaning takes out only what the cleaner is said to remove, and never adds weight.
+
+## Other rules
+- The allowed loss is a percentage of each sample's own weight, rounded down to a whole milligram.
+- A sample may be all of the rest before it. Every stage needs a sample of at least 1 mg, so a lot with nothing left for a later stage gets no grade.
+- A defect that's missing from a sample's record is an error, and isn't taken as 0. So is an unknown field or defect.
+- Names must match exactly, including their case. No factor may be named "moisture".
+- A factor can't count a defect that's picked out before its basis.
+- A grade's limits needn't be looser than those of the grade above it. Each grade is tried by itself.
+- When several factors keep a lot out of the next better grade, all are named, with moisture first and then in the standard's order.
+- Percentages that were found are printed rounded up, and weights to the nearest gram.
+- A lot that's already at or below the drying target is left as it is, and the report says so in place of a forecast.
+- Cleaning can lower a grade, since it concentrates the defects that it leaves. The forecast shows that as it is.
+- If cleaning would leave nothing, no grade is forecast for it. If it empties only a factor's basis, that factor counts as 0%.
