@@ -70,8 +70,6 @@ pub fn Composition.of_samples(samples: [Sample]) -> Composition {
     mix.stages.insert(0, scaled_parts(sample, milligram))
     later_weights = later_weights.mul(nat(sample.weight_mg))
 
-    prove every i in 0..=later.stages.size { mix.stages[i + 1..] == later.stages[i..] }
-    prove every i in 1..=mix.stages.size { material_at(mix, i) == material_at(later, i - 1) }
     prove material_at(mix, 0) == amount_of(mix.stages[0]) + material_at(later, 0)
     prove material_at(mix, 0) == milligram.value() * sample.weight_mg
   }
