@@ -3,6 +3,7 @@
 import ./assessment { assess }
 import ./fraction { Percent }
 import ./lot { Bags, Milligrams, Sample }
+import ./sampling { Reason, Refusal }
 import ./standard { Cleaning, Factor, Limits, Name, Stage }
 
 // The numbers are small and coarse, so that findings often land exactly on a limit.
@@ -84,6 +85,24 @@ fn Scene.lot(self) -> Lot {
     ],
     samples: List.filled_by(3, stage => @sample(stage)),
   }
+}
+
+// Returns what's wrong with the first sample that doesn't add up.
+fn Scene.refusal(self) -> Refusal? {
+  for stage in 0..3 {
+    sample_mg = @sample_mg(stage)
+    reason: Reason = if stage > 0 and sample_mg > @sample(stage - 1).rest_mg {
+      :larger_than_source(@sample(stage - 1).rest_mg)
+    } else if 40 * @lost_mg[stage] > sample_mg {
+      :too_much_lost(@lost_mg[stage], sample_mg / 40)
+    } else {
+      continue
+    }
+
+    return Refusal { stage: "s{stage}", sample_mg, reason }
+  }
+
+  none
 }
 
 // `water` is how many of every 120 parts of the weight are water: a reading's step is 3 such parts.
@@ -181,9 +200,13 @@ fn section_lines(printed: Str, index: Int) -> List<Text> {
 test "the report agrees with a plain model" (scene: Scene) {
   standard = scene.standard()
   lot = scene.lot()
-  if [0, 1, 2].any(stage => 40 * scene.lost_mg[stage] > scene.sample_mg(stage)) {
-    expect assess(standard, lot) fails sampling.Refusal { reason: :too_much_lost(_, _), .. }
-    return
+  if scene.refusal() is some(expected) {
+    _ = assess(standard, lot) catch Refusal(refusal) {
+      expect refusal == expected
+      return
+    }
+
+    panic("a grade was issued")
   }
 
   printed = report(standard, lot, assess(standard, lot))
