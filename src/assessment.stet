@@ -4,7 +4,7 @@ import ./fraction { Fraction, nat }
 import ./grading { Finding, Verdict }
 import ./grain { Grain, is_cleaned_from, is_dried_from }
 import ./lot { Lot }
-import ./sampling { Balance, all_add_up }
+import ./sampling { Balance, all_add_up, is_complete_record }
 import ./standard { Factor, Standard, moisture_name }
 
 // Some grain, and its grade. The verdict's first finding is moisture, and the standard's factors
@@ -23,6 +23,8 @@ pub data Assessment {
 // Fails with a `sampling.Refusal` if the weights don't add up, and with a `standard.StandardError`
 // or a `sampling.RecordError` if the input itself is at fault.
 pub fn assess(standard: Standard, lot: Lot) -> Assessment {
+  claim if succeeds { is_complete_record(standard.stages, lot.samples) }
+  claim if fails sampling.RecordError(_) { not is_complete_record(standard.stages, lot.samples) }
   claim if succeeds { all_add_up(standard.stages, lot.samples) }
   claim if fails sampling.Refusal(_) { not all_add_up(standard.stages, lot.samples) }
   claim if succeeds { is_as_recorded(result.delivered.undried.grain, lot) }

@@ -49,3 +49,19 @@ test "the example lot needs both cleaning and drying to gain a grade" {
   expect cleaned.undried.blamed() == "moisture"
   expect cleaned.dried.verdict.grade == 0
 }
+
+test "a defect that's left out is an error, even if the sample lists others" {
+  (at, stage, defect) = each(
+    (0, "whole lot", "stones"),
+    (0, "whole lot", "chaff"),
+    (1, "clean grain", "broken"),
+    (2, "whole kernels", "damaged"),
+    (2, "whole kernels", "weevilled"),
+  )
+
+  // Its weight goes to the rest, so that the sample still adds up.
+  expect assess_changed(lot => {
+    edit sample = lot.samples[at]
+    sample.rest_mg += sample.picked_mg.swap_remove(defect) else panic("the example lists it")
+  }) fails sampling.RecordError(problem) and problem == :missing_defect(stage, defect)
+}

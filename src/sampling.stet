@@ -42,9 +42,21 @@ pub Refusal is Shown {
   }
 }
 
+// The sample has a weight for each defect of its stage, and for no other.
+pub spec fn is_sorted_as(sample: Sample, stage: Stage) -> Bool {
+  (every defect in stage.defects { sample.picked_mg.has(defect) })
+    and every defect, _ in sample.picked_mg {
+      any name in stage.defects { name == defect }
+    }
+}
+
+pub spec fn is_complete_record(stages: [Stage], samples: [Sample]) -> Bool {
+  samples.size == stages.size and every at, stage in stages { is_sorted_as(samples[at], stage) }
+}
+
 // A defect that's left out isn't taken as 0, since the inspector may have forgotten to look for it.
 pub fn check_record(stages: [Stage], samples: [Sample]) {
-  claim if succeeds { samples.size == stages.size }
+  claim succeeds == is_complete_record(stages, samples)
 
   if samples.size != stages.size {
     fail RecordError.wrong_sample_count(samples.size, stages.size)
