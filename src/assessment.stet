@@ -5,7 +5,7 @@ import ./grading { Finding, Verdict }
 import ./grain { Grain, is_cleaned_from, is_dried_from }
 import ./lot { Lot }
 import ./sampling { Balance, all_add_up, is_complete_record }
-import ./standard { Factor, Standard, moisture_name }
+import ./standard { Factor, Standard, StandardError, is_valid, moisture_name }
 
 // Some grain, and its grade. The verdict's first finding is moisture, and the standard's factors
 // follow in order.
@@ -23,10 +23,15 @@ pub data Assessment {
 // Fails with a `sampling.Refusal` if the weights don't add up, and with a `standard.StandardError`
 // or a `sampling.RecordError` if the input itself is at fault.
 pub fn assess(standard: Standard, lot: Lot) -> Assessment {
-  claim if succeeds { is_complete_record(standard.stages, lot.samples) }
+  claim succeeds == (is_good_input(standard, lot) and all_add_up(standard.stages, lot.samples))
+
+  // A failure blames what's really at fault.
+  claim (fails StandardError(_)) == not is_valid(standard)
   claim if fails sampling.RecordError(_) { not is_complete_record(standard.stages, lot.samples) }
-  claim if succeeds { all_add_up(standard.stages, lot.samples) }
-  claim if fails sampling.Refusal(_) { not all_add_up(standard.stages, lot.samples) }
+  claim if fails sampling.Refusal(_) {
+    is_good_input(standard, lot) and not all_add_up(standard.stages, lot.samples)
+  }
+
   claim if succeeds { is_as_recorded(result.delivered.undried.grain, lot) }
   claim if succeeds { is_prospect_under(result.delivered, standard) }
   claim if succeeds and result.cleaned is some(cleaned) {
@@ -44,6 +49,10 @@ pub fn assess(standard: Standard, lot: Lot) -> Assessment {
     delivered: prospect(standard, grain),
     cleaned: grain.cleaned(standard.cleaning).map(cleaned => prospect(standard, cleaned)),
   }
+}
+
+spec fn is_good_input(standard: Standard, lot: Lot) -> Bool {
+  is_valid(standard) and is_complete_record(standard.stages, lot.samples)
 }
 
 spec fn is_prospect_under(both: Prospect, standard: Standard) -> Bool {

@@ -67,9 +67,48 @@ pub fn Standard.find_stage(self, name: Str) -> Size? {
   @stages.find_where(stage => stage.name == name)
 }
 
+spec fn are_distinct(names: [Name]) -> Bool {
+  every later in 0..names.size {
+    every earlier in 0..later { names[earlier] != names[later] }
+  }
+}
+
+pub spec fn picks_out(stage: Stage, defect: Str) -> Bool {
+  any name in stage.defects { name == defect }
+}
+
+// Some stage picks out this defect, and none before `first` does.
+pub spec fn is_picked_from(stages: [Stage], first: Int, defect: Str) -> Bool {
+  stages.find_where(stage => picks_out(stage, defect)) is some(at) and at >= first
+}
+
+spec fn is_valid_factor(factor: Factor, standard: Standard) -> Bool {
+  factor.max_percent.size == standard.grades.size
+    and factor.defects.size > 0
+    and are_distinct(factor.defects)
+    and standard.stages.find_where(stage => stage.name == factor.basis) is some(basis)
+    and every defect in factor.defects { is_picked_from(standard.stages, basis, defect) }
+}
+
+pub spec fn is_valid(standard: Standard) -> Bool {
+  standard.grades.size > 0
+    and standard.stages.size > 0
+    and are_distinct(standard.grades)
+    and are_distinct(standard.stages.map(stage => stage.name))
+    and are_distinct(standard.stages.flat_map(stage => stage.defects))
+    and are_distinct(standard.factors.map(factor => factor.name) + ["moisture"])
+    and standard.max_moisture_percent.size == standard.grades.size
+    and (every factor in standard.factors { is_valid_factor(factor, standard) })
+    and every defect, _ in standard.cleaning.removes_percent {
+      is_picked_from(standard.stages, 0, defect)
+    }
+}
+
 // Fails if the standard contradicts itself. A misspelled defect, for one, would otherwise count as
 // 0% and pass every lot.
 pub fn Standard.validate(self) {
+  claim succeeds == is_valid(self)
+
   if @grades.is_empty() { fail StandardError.no_grades }
   if @stages.is_empty() { fail StandardError.no_stages }
 
@@ -86,6 +125,8 @@ pub fn Standard.validate(self) {
 }
 
 fn Standard.check_factor(self, factor: Factor) {
+  claim succeeds == is_valid_factor(factor, self)
+
   @check_limits(factor.name, factor.max_percent)
   if factor.defects.is_empty() { fail StandardError.no_defects(factor.name) }
   check_distinct("defect", factor.defects)
@@ -109,6 +150,8 @@ fn Standard.check_limits(self, factor: Str, limits: Limits) {
 }
 
 fn check_distinct(kind: Str, names: [Name]) {
+  claim succeeds == are_distinct(names)
+
   var seen = Set<Text>()
   for name in names {
     if not seen.add(name) { fail StandardError.repeated_name(kind, name) }
