@@ -1,5 +1,5 @@
 // The library's entry point: `assess` grades one lot against one standard.
-import ./composition { Composition, agrees_with, is_share }
+import ./composition { Composition, agrees_with, is_share, leaves_nothing }
 import ./fraction { Fraction, nat }
 import ./grading { Finding, Verdict }
 import ./grain { Grain, is_cleaned_from, is_dried_from }
@@ -34,6 +34,11 @@ pub fn assess(standard: Standard, lot: Lot) -> Assessment {
 
   claim if succeeds { is_as_recorded(result.delivered.undried.grain, lot) }
   claim if succeeds { is_prospect_under(result.delivered, standard) }
+  claim if succeeds {
+    (result.cleaned is none)
+      == leaves_nothing(result.delivered.undried.grain.mix, standard.cleaning)
+  }
+
   claim if succeeds and result.cleaned is some(cleaned) {
     is_cleaned_from(cleaned.undried.grain, result.delivered.undried.grain, standard.cleaning)
       and is_prospect_under(cleaned, standard)

@@ -147,10 +147,23 @@ pub spec fn is_left_by(after: Composition, before: Composition, cleaning: Cleani
     and every at, parts in before.stages { is_passed_from(after.stages[at], parts, cleaning) }
 }
 
+spec fn are_all_removed(parts: [Part], cleaning: Cleaning) -> Bool {
+  every part in parts {
+    part.amount.value() == 0 or cleaning.removes_percent.get(part.defect) == 100
+  }
+}
+
+// The cleaner takes all of the sound grain that there is, and all of each defect.
+pub spec fn leaves_nothing(mix: Composition, cleaning: Cleaning) -> Bool {
+  (mix.sound.value() == 0 or cleaning.sound_loss_percent == 100)
+    and every parts in mix.stages { are_all_removed(parts, cleaning) }
+}
+
 // To keep the amounts whole, the result's scale is `whole_percent` times finer than this one's.
 pub fn Composition.cleaned(self, cleaning: Cleaning) -> Composition {
   claim is_left_by(result, self, cleaning)
   claim material_at(result, 0) <= 10_000 * material_at(self, 0)
+  claim (material_at(result, 0) == 0) == leaves_nothing(self, cleaning)
 
   Composition {
     stages: @stages.map(parts => cleaned_parts(parts, cleaning)),
@@ -161,6 +174,7 @@ pub fn Composition.cleaned(self, cleaning: Cleaning) -> Composition {
 fn cleaned_parts(parts: [Part], cleaning: Cleaning) -> List<Part> {
   claim is_passed_from(result, parts, cleaning)
   claim amount_of(result) <= 10_000 * amount_of(parts)
+  claim (amount_of(result) == 0) == are_all_removed(parts, cleaning)
 
   parts.map(part => Part {
     defect: part.defect,

@@ -1,5 +1,5 @@
 // A quantity of grain, and what treating it would leave.
-import ./composition { Composition, is_left_by, material_at }
+import ./composition { Composition, is_left_by, leaves_nothing, material_at }
 import ./fraction { Fraction, Moisture, at_most, nat, whole_percent }
 import ./standard { Cleaning }
 
@@ -60,7 +60,7 @@ pub spec fn is_cleaned_from(after: Grain, before: Grain, cleaning: Cleaning) -> 
 pub fn Grain.cleaned(self, cleaning: Cleaning) -> Grain? {
   claim if result is some(after) { is_cleaned_from(after, self, cleaning) }
   claim if result is some(after) { is_no_heavier(after, self) and material_at(after.mix, 0) > 0 }
-  claim if @mix.sound.value() > 0 and cleaning.sound_loss_percent < 100 { result is not none }
+  claim (result is none) == leaves_nothing(@mix, cleaning)
 
   mix = @mix.cleaned(cleaning)
   left = mix.material(0)

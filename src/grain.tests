@@ -59,3 +59,17 @@ test "a lot of nothing but stones cleans to nothing" {
   expect tonne_with(100, 0).cleaned(destoner(100)) is none
   expect tonne_with(100, 0).cleaned(destoner(99.99)) is not none
 }
+
+test "defects that get through are left, even if no sound grain is" {
+  all_spilled = tonne_with(10, 4).cleaned(destoner(100, 100)) else panic("the damaged is left")
+  expect all_spilled.grams.rounded() == nat(40_000)
+
+  none_sound = tonne_with(96, 4).cleaned(destoner(100, 1)) else panic("the damaged is left")
+  expect none_sound.grams.rounded() == nat(40_000)
+}
+
+test "a factor counts as 0% once cleaning has emptied its basis" {
+  cleaned = tonne_with(10, 0).cleaned(destoner(50, 100)) else panic("some stones are left")
+  expect cleaned.mix.share(["stones"], 0).shown_percent() == nat(10_000)
+  expect cleaned.mix.share(["damaged"], 1).shown_percent() == nat(0)
+}
