@@ -4,7 +4,7 @@ import ./fraction { Fraction, nat }
 import ./grading { Finding, Verdict }
 import ./grain { Grain, is_cleaned_from, is_dried_from }
 import ./lot { Lot }
-import ./sampling { Balance, all_add_up, is_complete_record }
+import ./sampling { Balance, all_add_up, are_balances_of, is_complete_record, is_true_refusal }
 import ./standard { Factor, Standard, StandardError, is_valid, moisture_name }
 
 // Some grain, and its grade. The verdict's first finding is moisture, and the standard's factors
@@ -28,8 +28,14 @@ pub fn assess(standard: Standard, lot: Lot) -> Assessment {
   // A failure blames what's really at fault.
   claim (fails StandardError(_)) == not is_valid(standard)
   claim if fails sampling.RecordError(_) { not is_complete_record(standard.stages, lot.samples) }
-  claim if fails sampling.Refusal(_) {
-    is_good_input(standard, lot) and not all_add_up(standard.stages, lot.samples)
+  claim if fails sampling.Refusal(refusal) {
+    is_good_input(standard, lot)
+      and not all_add_up(standard.stages, lot.samples)
+      and is_true_refusal(refusal, standard.stages, lot.samples)
+  }
+
+  claim if succeeds {
+    are_balances_of(result.balances, standard.stages, lot.samples)
   }
 
   claim if succeeds { is_as_recorded(result.delivered.undried.grain, lot) }

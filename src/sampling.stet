@@ -91,10 +91,52 @@ pub spec fn all_add_up(stages: [Stage], samples: [Sample]) -> Bool {
 // Where a sample's weight went, in milligrams.
 pub data Balance { stage: Text, sample: Int, picked: Int, rest: Int, lost: Int, allowed_loss: Int }
 
+// The figures are the record's own, every milligram is somewhere, and the allowed loss is the
+// stage's share of this sample, rounded down.
+spec fn is_balance_of(balance: Balance, stage: Stage, sample: Sample) -> Bool {
+  balance.stage == stage.name
+    and balance.sample == sample.weight_mg
+    and balance.picked == sample.picked_mg.values().sum()
+    and balance.rest == sample.rest_mg
+    and balance.picked + balance.rest + balance.lost == sample.weight_mg
+    and balance.allowed_loss == allowance(stage, sample)
+    and 0 <= balance.lost <= balance.allowed_loss
+}
+
+spec fn allowance(stage: Stage, sample: Sample) -> Int {
+  sample.weight_mg * stage.allowed_loss_percent.units / 10_000
+}
+
+pub spec fn are_balances_of(balances: [Balance], stages: [Stage], samples: [Sample]) -> Bool {
+  balances.size == stages.size
+    and balances.size == samples.size
+    and every at, balance in balances { is_balance_of(balance, stages[at], samples[at]) }
+}
+
+// The refusal names this sample, and its reason and figures are true of it. `source` is the sample
+// before it, if there is one.
+spec fn is_true_of(refusal: Refusal, stage: Stage, sample: Sample, source: Sample?) -> Bool {
+  portions = sample.picked_mg.values().sum() + sample.rest_mg
+  refusal.stage == stage.name and refusal.sample_mg == sample.weight_mg and match refusal.reason {
+    :too_much_lost(lost, allowed) =>
+      lost == sample.weight_mg - portions and allowed == allowance(stage, sample) and lost > allowed
+    :weight_gained(total) => total == portions and total > sample.weight_mg
+    :larger_than_source(left) => source?.rest_mg == left and left < sample.weight_mg
+  }
+}
+
+pub spec fn is_true_refusal(refusal: Refusal, stages: [Stage], samples: [Sample]) -> Bool {
+  samples.size == stages.size and any at in 0..samples.size {
+    is_true_of(refusal, stages[at], samples[at], samples.get(at - 1))
+  }
+}
+
 // Returns each sample's balance, or fails with a Refusal for the first that doesn't add up.
 pub fn balance_all(stages: [Stage], samples: [Sample]) -> List<Balance> {
   require samples.size == stages.size
   claim succeeds == all_add_up(stages, samples)
+  claim if succeeds { are_balances_of(result, stages, samples) }
+  claim if fails Refusal(refusal) { is_true_refusal(refusal, stages, samples) }
 
   var balances = List<Balance>()
   for at, sample in samples {
@@ -110,13 +152,8 @@ pub fn balance_all(stages: [Stage], samples: [Sample]) -> List<Balance> {
 
 fn balance(stage: Stage, sample: Sample) -> Balance {
   claim succeeds == is_accounted_for(sample, stage.allowed_loss_percent)
-
-  // Every milligram is somewhere.
-  claim if succeeds {
-    result.picked + result.rest + result.lost == sample.weight_mg
-  }
-
-  claim if succeeds { 0 <= result.lost <= result.allowed_loss }
+  claim if succeeds { is_balance_of(result, stage, sample) }
+  claim if fails Refusal(refusal) { is_true_of(refusal, stage, sample, none) }
 
   picked = sample.picked_total()
   portions = picked + sample.rest_mg
