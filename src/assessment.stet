@@ -104,6 +104,8 @@ spec fn is_graded_by(outcome: Outcome, standard: Standard) -> Bool {
   findings = outcome.verdict.findings
   outcome.verdict.grade_count == standard.grades.size
     and findings.size == standard.factors.size + 1
+    and findings[0].name == "moisture"
+    and findings[0].basis == "wet weight"
     and findings[0].share == outcome.grain.moisture
     and findings[0].max_percent == standard.max_moisture_percent
     and every i, factor in standard.factors {
@@ -113,6 +115,7 @@ spec fn is_graded_by(outcome: Outcome, standard: Standard) -> Bool {
 
 spec fn measures(finding: Finding, factor: Factor, standard: Standard, mix: Composition) -> Bool {
   finding.name == factor.name
+    and finding.basis == factor.basis
     and finding.max_percent == factor.max_percent
     and standard.stages.find_where(stage => stage.name == factor.basis) is some(basis)
     and is_share(finding.share, mix, factor.defects, basis)
