@@ -2,10 +2,10 @@
 import ./composition { Composition, agrees_with, is_share, leaves_nothing }
 import ./fraction { Fraction, nat }
 import ./grading { Finding, Verdict }
-import ./grain { Grain, is_cleaned_from, is_dried_from }
+import ./grain { Grain, is_cleaned_from, is_dried_from, is_no_heavier }
 import ./lot { Lot }
 import ./sampling { Balance, all_add_up, are_balances_of, is_complete_record, is_true_refusal }
-import ./standard { Factor, Standard, StandardError, is_valid, moisture_name }
+import ./standard { Factor, Name, Standard, StandardError, is_valid, moisture_name, picks_out }
 
 // Some grain, and its grade. The verdict's first finding is moisture, and the standard's factors
 // follow in order.
@@ -50,11 +50,32 @@ pub fn assess(standard: Standard, lot: Lot) -> Assessment {
       and is_prospect_under(cleaned, standard)
   }
 
+  // Nothing that a factor counts is left out of it, to pass as 0%.
+  claim if succeeds {
+    every factor in standard.factors {
+      has_every_defect(result.delivered.undried.grain.mix, factor, standard)
+    }
+  }
+
+  // No forecast promises more grain than was delivered.
+  claim if succeeds {
+    delivered = result.delivered.undried.grain
+    is_no_heavier(result.delivered.dried.grain, delivered)
+      and if result.cleaned is some(cleaned) {
+        is_no_heavier(cleaned.undried.grain, delivered)
+          and is_no_heavier(cleaned.dried.grain, delivered)
+      }
+  }
+
   standard.validate()
   sampling.check_record(standard.stages, lot.samples)
   balances = sampling.balance_all(standard.stages, lot.samples)
 
   grain = as_recorded(lot)
+  prove every factor in standard.factors { has_every_defect(grain.mix, factor, standard) } by {
+    no_defect_is_dropped(standard, lot, grain.mix, factor)
+  }
+
   Assessment {
     balances,
     delivered: prospect(standard, grain),
@@ -66,6 +87,34 @@ spec fn is_good_input(standard: Standard, lot: Lot) -> Bool {
   is_valid(standard) and is_complete_record(standard.stages, lot.samples)
 }
 
+// The defect is among those that `is_share` adds up on this basis.
+spec fn is_counted(defect: Name, mix: Composition, basis: Size) -> Bool {
+  any at in basis..mix.stages.size {
+    any part in mix.stages[at] { part.defect == defect }
+  }
+}
+
+spec fn has_every_defect(mix: Composition, factor: Factor, standard: Standard) -> Bool {
+  standard.stages.find_where(stage => stage.name == factor.basis) is some(basis)
+    and every defect in factor.defects { is_counted(defect, mix, basis) }
+}
+
+proof fn no_defect_is_dropped(standard: Standard, lot: Lot, mix: Composition, factor: Factor) {
+  require is_good_input(standard, lot) and agrees_with(mix, lot.samples)
+  require standard.factors.has(factor)
+  claim has_every_defect(mix, factor, standard)
+
+  if standard.stages.find_where(stage => stage.name == factor.basis) is some(basis) {
+    prove every defect in factor.defects { is_counted(defect, mix, basis) } by {
+      if standard.stages.find_where(stage => picks_out(stage, defect)) is some(at) {
+        prove at >= basis
+        prove lot.samples[at].picked_mg.has(defect)
+        prove any part in mix.stages[at] { part.defect == defect }
+      }
+    }
+  }
+}
+
 spec fn is_prospect_under(both: Prospect, standard: Standard) -> Bool {
   is_dried_from(both.dried.grain, both.undried.grain, standard.dry_to_percent)
     and is_graded_by(both.undried, standard)
@@ -74,6 +123,7 @@ spec fn is_prospect_under(both: Prospect, standard: Standard) -> Bool {
 
 fn prospect(standard: Standard, grain: Grain) -> Prospect {
   claim result.undried.grain == grain and is_prospect_under(result, standard)
+  claim is_no_heavier(result.dried.grain, grain)
 
   Prospect {
     undried: grade(standard, grain),
