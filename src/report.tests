@@ -44,7 +44,7 @@ fn Scene.standard(self) -> Standard {
   for d, step in @removed { removes_percent["d{d}"] = Percent.units(1000 * step) }
 
   Standard {
-    name: "model",
+    name: "the standard",
     grades: ["G0", "G1", "G2"],
     stages: List.filled_by(3, at => Stage {
       name: "s{at}",
@@ -76,7 +76,7 @@ fn Scene.sample(self, stage: Int) -> Sample {
 
 fn Scene.lot(self) -> Lot {
   Lot {
-    name: "model",
+    name: "the lot",
     bags: [Bags { count: 3, net_kg: 50.125 }],
     moisture_percent: [
       step_percent(@readings[0]),
@@ -146,55 +146,144 @@ fn Scene.clean(self, pile: Pile) -> Pile {
 
 fn Scene.dry(self, pile: Pile) -> Pile { Pile { ..pile, water: min(pile.water, 3 * @dry_to) } }
 
-// Names each factor that's over this grade's limit, with its percentage rounded up.
-fn Scene.faults(self, pile: Pile, grade: Int) -> List<Text> {
-  var faults = List<Text>()
-  if @moisture_limits[grade] is some(limit) and pile.water > 3 * limit {
-    faults.push("moisture {rounded_up(pile.water, 120)}")
+// A factor of some pile: `part` in every `whole` of its basis.
+data Measure { name: Text, basis: Text, part: i128, whole: i128, limits: [Step?; 3] }
+
+fn Measure.found(self) -> Text { rounded_up(@part, @whole) }
+
+fn Measure.is_over(self, grade: Int) -> Bool {
+  @limits[grade] is some(limit) and 40 * @part > limit * @whole
+}
+
+fn Measure.limit(self, grade: Int) -> Text {
+  if @limits[grade] is some(limit) { "{step_percent(limit)}%" } else { "no limit" }
+}
+
+fn Scene.measures(self, pile: Pile) -> List<Measure> {
+  moisture = Measure {
+    name: "moisture",
+    basis: "wet weight",
+    part: pile.water,
+    whole: 120,
+    limits: @moisture_limits,
   }
 
-  for at, rule in @rules {
-    grains = rule.defects().sum(d => pile.defects[d])
-    if rule.limits[grade] is some(limit) and 40 * grains > limit * pile.total(rule.basis) {
-      faults.push("f{at} {rounded_up(grains, pile.total(rule.basis))}")
-    }
+  [moisture] + List.filled_by(3, at => Measure {
+    name: "f{at}",
+    basis: "s{@rules[at].basis}",
+    part: @rules[at].defects().sum(d => pile.defects[d]),
+    whole: pile.total(@rules[at].basis),
+    limits: @rules[at].limits,
+  })
+}
+
+fn Scene.faults(self, pile: Pile, grade: Int) -> List<Measure> {
+  @measures(pile).filter(measure => measure.is_over(grade))
+}
+
+// Returns the grade's name, and the grade above it if there is one.
+fn Scene.judge(self, pile: Pile) -> (Text, Size?) {
+  for grade in 0..3 {
+    if @faults(pile, grade).is_empty() { return ("G{grade}", Size.of(grade - 1)) }
   }
 
-  faults
+  ("below every grade", 2)
 }
 
 fn rounded_up(part: i128, whole: i128) -> Text {
   "{Percent.units(Int((part * 10_000 + whole - 1) / whole))}%"
 }
 
-// Returns the grade's name, and the faults against the grade above it.
-fn Scene.judge(self, pile: Pile) -> (Text, List<Text>) {
-  for grade in 0..3 {
-    if @faults(pile, grade).is_empty() {
-      return ("G{grade}", if grade == 0 { [] } else { @faults(pile, grade - 1) })
-    }
-  }
+fn kg(grams: Int) -> Text { "{grams / 1000}.{(grams % 1000).zero_pad(3)} kg" }
 
-  ("below every grade", @faults(pile, 2))
+fn Scene.heading(self) -> List<Text> {
+  ["Lot: the lot", "Standard: the standard", "Delivered: 3 bags, {kg(lot_grams)}"]
 }
 
-fn Scene.row(self, treatment: Str, pile: Pile) -> Text {
+fn Scene.decision(self) -> List<Text> {
+  (grade, above) = @judge(@delivered())
+  missed = above else return ["Result: {grade}", "It meets every limit of the best grade."]
+
+  var lines: List<Text> = ["Result: {grade}", "It missed G{missed} because of:"]
+  for fault in @faults(@delivered(), missed) {
+    limit = fault.limit(missed)
+    lines.push("{fault.name}: {fault.found()} of {fault.basis}, where the limit is {limit}")
+  }
+
+  lines
+}
+
+fn Scene.forecast(self, treatment: Str, pile: Pile) -> Text {
   start = @delivered()
   top = lot_grams * pile.total(0) * (120 - start.water)
   bottom = start.total(0) * (120 - pile.water)
   grams = Int((2 * top + bottom) / (2 * bottom))
 
-  (grade, faults) = @judge(pile)
-  limited_by = if faults.is_empty() { "nothing" } else { faults.join(", ") }
+  (grade, above) = @judge(pile)
+  limited_by = match above {
+    some(missed) => @faults(pile, missed).map(fault => "{fault.name} {fault.found()}").join(", ")
+    none => "nothing"
+  }
+
   "{treatment} {grade} {limited_by} {kg(grams)} {kg(lot_grams - grams)}"
 }
 
-fn kg(grams: Int) -> Text { "{grams / 1000}.{(grams % 1000).zero_pad(3)} kg" }
+fn Scene.forecasts(self) -> List<Text> {
+  pile = @delivered()
+  drying = "drying to {step_percent(@dry_to)}%"
+  cleaning = @forecast("cleaning", @clean(pile))
+  rows: List<Text> = if @dry(pile) == pile {
+    [cleaning, "The lot is dry enough that {drying} would change nothing."]
+  } else {
+    [@forecast(drying, @dry(pile)), cleaning, @forecast("both", @dry(@clean(pile)))]
+  }
 
-// Returns the lines of one of the report's sections, with single spaces between their words.
-fn section_lines(printed: Str, index: Int) -> List<Text> {
-  text = printed.split_text("\n\n").get(index) else panic("the report has that section")
-  text.lines().map(row => row.words().list().join(" "))
+  ["What to expect", "After Grade Limited by Weight Loss"] + rows
+}
+
+fn Scene.limits(self) -> List<Text> {
+  var lines: List<Text> = [
+    "Limits (* marks each one that the lot is over)",
+    "Factor Basis Found G0 G1 G2",
+  ]
+
+  for measure in @measures(@delivered()) {
+    var row = "{measure.name} {measure.basis} {measure.found()}"
+    for grade in 0..3 {
+      if measure.is_over(grade) { row.add(" *") }
+      row.add(" {measure.limit(grade)}")
+    }
+
+    lines.push(row)
+  }
+
+  lines
+}
+
+fn Scene.defects(self) -> List<Text> {
+  pile = @delivered()
+  var lines: List<Text> = ["Defects", "Defect Sample Picked mg Of sample Of lot"]
+  for d, mg in @picked_mg {
+    of_sample = rounded_up(mg, @sample_mg(stage_of[d]))
+    lines.push("d{d} s{stage_of[d]} {mg} {of_sample} {rounded_up(pile.defects[d], pile.total(0))}")
+  }
+
+  lines
+}
+
+fn Scene.balances(self) -> List<Text> {
+  var lines: List<Text> = ["Samples, in mg", "Sample Weight Picked Rest Lost Allowed loss"]
+  for stage, lost in @lost_mg {
+    (weight, rest) = (@sample_mg(stage), @sample(stage).rest_mg)
+    lines.push("s{stage} {weight} {weight - rest - lost} {rest} {lost} {weight / 40}")
+  }
+
+  lines
+}
+
+// Returns the lines of each of the report's sections, with single spaces between their words.
+fn sections_of(printed: Str) -> List<List<Text>> {
+  printed.split_text("\n\n").map(text => text.lines().map(row => row.words().list().join(" ")))
 }
 
 test "the report agrees with a plain model" (scene: Scene) {
@@ -209,20 +298,12 @@ test "the report agrees with a plain model" (scene: Scene) {
     panic("a grade was issued")
   }
 
-  printed = report(standard, lot, assess(standard, lot))
-  pile = scene.delivered()
-  (grade, faults) = scene.judge(pile)
-  decided = section_lines(printed, 1)
-  expect decided[0] == "Result: {grade}"
-  expect decided[2..].map(row => row.cut_text(" of ").0.replace(":", "")) == faults
-
-  drying = "drying to {step_percent(scene.dry_to)}%"
-  cleaning = scene.row("cleaning", scene.clean(pile))
-  expected: List<Text> = if scene.dry(pile) == pile {
-    [cleaning, "The lot is dry enough that {drying} would change nothing."]
-  } else {
-    [scene.row(drying, scene.dry(pile)), cleaning, scene.row("both", scene.dry(scene.clean(pile)))]
-  }
-
-  expect section_lines(printed, 2)[2..] == expected
+  sections = sections_of(report(standard, lot, assess(standard, lot)))
+  expect sections.size == 6
+  expect sections[0] == scene.heading()
+  expect sections[1] == scene.decision()
+  expect sections[2] == scene.forecasts()
+  expect sections[3] == scene.limits()
+  expect sections[4] == scene.defects()
+  expect sections[5] == scene.balances()
 }
