@@ -9,30 +9,45 @@ import ./standard { Cleaning, Factor, Limits, Name, Stage }
 // The numbers are small and coarse, so that findings often land exactly on a limit.
 type Step = Int where 0 <= it <= 10
 type StageIndex = Int where 0 <= it <= 2
+type GradeCount = Int where 1 <= it <= 4
+type Few = Int where 1 <= it <= 3
+type Spill = Int where 0 <= it <= 40  // These steps go all the way to 100%.
 
-data Rule { counts: [Bool; 5], basis: StageIndex, limits: [Step?; 3] }
+data Rule { counts: [Bool; 5], basis: StageIndex, limits: [Step?; 4] }
 
 data Scene {
+  grade_count: GradeCount,
+  full_bags: Few,
+  has_part_bag: Bool,
   extra_mg: [Step; 3],
   picked_mg: [Step; 5],
   lost_mg: [StageIndex; 3],
+  lists_defects_backward: Bool,
   readings: [Step; 3],
-  moisture_limits: [Step?; 3],
+  moisture_limits: [Step?; 4],
   rules: [Rule; 3],
   dry_to: Step,
-  removed: [Step; 5],
-  spilled: Step,
+  removed: [Step?; 5],  // None is a defect that the cleaner doesn't list.
+  spilled: Spill,
 }
 
 const stage_of = [0, 0, 1, 2, 2]
-const lot_grams = 150_375
+
+// Each stage may lose one milligram in this many.
+const loss_one_in = [100, 50, 40]
+
+fn Scene.grams(self) -> Int {
+  50_125 * @full_bags + if @has_part_bag { 7 } else { 0 }
+}
 
 fn Scene.sample_mg(self, stage: Int) -> Int { [200, 100, 40][stage] + 5 * @extra_mg[stage] }
 
 // A step is 2.5% of a limit or a reading, and 10% of what the cleaner removes.
-fn step_percent(step: Step) -> Percent { Percent.units(250 * step) }
+fn step_percent(step: Spill) -> Percent { Percent.units(250 * step) }
 
-fn limits_of(steps: [Step?]) -> Limits { steps.map(step => step.map(n => step_percent(n))) }
+fn Scene.limits_of(self, steps: [Step?]) -> Limits {
+  steps[..@grade_count].map(step => step.map(n => step_percent(n)))
+}
 
 // The last defect is always counted, so that no factor is empty.
 fn Rule.defects(self) -> List<Int> {
@@ -41,22 +56,24 @@ fn Rule.defects(self) -> List<Int> {
 
 fn Scene.standard(self) -> Standard {
   var removes_percent = Map<Text, Percent>()
-  for d, step in @removed { removes_percent["d{d}"] = Percent.units(1000 * step) }
+  for d, removed in @removed {
+    if removed is some(step) { removes_percent["d{d}"] = Percent.units(1000 * step) }
+  }
 
   Standard {
     name: "the standard",
-    grades: ["G0", "G1", "G2"],
+    grades: List.filled_by(@grade_count, grade => Name("G{grade}")),
     stages: List.filled_by(3, at => Stage {
       name: "s{at}",
-      allowed_loss_percent: 2.5,
+      allowed_loss_percent: Percent.units(10_000 / loss_one_in[at]),
       defects: [0, 1, 2, 3, 4].filter(d => stage_of[d] == at).map(d => Name("d{d}")),
     }),
-    max_moisture_percent: limits_of(@moisture_limits),
+    max_moisture_percent: @limits_of(@moisture_limits),
     factors: List.filled_by(3, at => Factor {
       name: "f{at}",
       defects: @rules[at].defects().map(d => Name("d{d}")),
       basis: "s{@rules[at].basis}",
-      max_percent: limits_of(@rules[at].limits),
+      max_percent: @limits_of(@rules[at].limits),
     }),
     dry_to_percent: step_percent(@dry_to),
     cleaning: Cleaning { removes_percent, sound_loss_percent: step_percent(@spilled) },
@@ -65,19 +82,22 @@ fn Scene.standard(self) -> Standard {
 
 fn Scene.sample(self, stage: Int) -> Sample {
   var picked_mg = Map<Text, Milligrams>(), rest_mg = @sample_mg(stage) - @lost_mg[stage]
-  for d, mg in @picked_mg {
+  for d in if @lists_defects_backward { [4, 3, 2, 1, 0] } else { [0, 1, 2, 3, 4] } {
     if stage_of[d] != stage { continue }
-    picked_mg["d{d}"] = mg
-    rest_mg -= mg
+    picked_mg["d{d}"] = @picked_mg[d]
+    rest_mg -= @picked_mg[d]
   }
 
   Sample { weight_mg: @sample_mg(stage), picked_mg, rest_mg }
 }
 
 fn Scene.lot(self) -> Lot {
+  var bags: List<Bags> = [Bags { count: @full_bags, net_kg: 50.125 }]
+  if @has_part_bag { bags.push(Bags { count: 1, net_kg: 0.007 }) }
+
   Lot {
     name: "the lot",
-    bags: [Bags { count: 3, net_kg: 50.125 }],
+    bags,
     moisture_percent: [
       step_percent(@readings[0]),
       step_percent(@readings[1]),
@@ -93,8 +113,8 @@ fn Scene.refusal(self) -> Refusal? {
     sample_mg = @sample_mg(stage)
     reason: Reason = if stage > 0 and sample_mg > @sample(stage - 1).rest_mg {
       :larger_than_source(@sample(stage - 1).rest_mg)
-    } else if 40 * @lost_mg[stage] > sample_mg {
-      :too_much_lost(@lost_mg[stage], sample_mg / 40)
+    } else if loss_one_in[stage] * @lost_mg[stage] > sample_mg {
+      :too_much_lost(@lost_mg[stage], sample_mg / loss_one_in[stage])
     } else {
       continue
     }
@@ -138,7 +158,7 @@ fn Scene.delivered(self) -> Pile {
 
 fn Scene.clean(self, pile: Pile) -> Pile {
   Pile {
-    defects: List.filled_by(5, d => pile.defects[d] * (10 - @removed[d]) / 10),
+    defects: List.filled_by(5, d => pile.defects[d] * (10 - (@removed[d] else 0)) / 10),
     sound: pile.sound * (40 - @spilled) / 40,
     water: pile.water,
   }
@@ -147,7 +167,7 @@ fn Scene.clean(self, pile: Pile) -> Pile {
 fn Scene.dry(self, pile: Pile) -> Pile { Pile { ..pile, water: min(pile.water, 3 * @dry_to) } }
 
 // A factor of some pile: `part` in every `whole` of its basis.
-data Measure { name: Text, basis: Text, part: i128, whole: i128, limits: [Step?; 3] }
+data Measure { name: Text, basis: Text, part: i128, whole: i128, limits: [Step?; 4] }
 
 fn Measure.found(self) -> Text { rounded_up(@part, @whole) }
 
@@ -183,21 +203,27 @@ fn Scene.faults(self, pile: Pile, grade: Int) -> List<Measure> {
 
 // Returns the grade's name, and the grade above it if there is one.
 fn Scene.judge(self, pile: Pile) -> (Text, Size?) {
-  for grade in 0..3 {
+  for grade in 0..@grade_count {
     if @faults(pile, grade).is_empty() { return ("G{grade}", Size.of(grade - 1)) }
   }
 
-  ("below every grade", 2)
+  ("below every grade", @grade_count - 1)
 }
 
 fn rounded_up(part: i128, whole: i128) -> Text {
+  if whole == 0 { return "0.00%" }
   "{Percent.units(Int((part * 10_000 + whole - 1) / whole))}%"
 }
 
 fn kg(grams: Int) -> Text { "{grams / 1000}.{(grams % 1000).zero_pad(3)} kg" }
 
 fn Scene.heading(self) -> List<Text> {
-  ["Lot: the lot", "Standard: the standard", "Delivered: 3 bags, {kg(lot_grams)}"]
+  bags = @full_bags + if @has_part_bag { 1 } else { 0 }
+  [
+    "Lot: the lot",
+    "Standard: the standard",
+    "Delivered: {bags.with_noun("bag", "bags")}, {kg(@grams())}",
+  ]
 }
 
 fn Scene.decision(self) -> List<Text> {
@@ -215,7 +241,7 @@ fn Scene.decision(self) -> List<Text> {
 
 fn Scene.forecast(self, treatment: Str, pile: Pile) -> Text {
   start = @delivered()
-  top = lot_grams * pile.total(0) * (120 - start.water)
+  top = @grams() * pile.total(0) * (120 - start.water)
   bottom = start.total(0) * (120 - pile.water)
   grams = Int((2 * top + bottom) / (2 * bottom))
 
@@ -225,31 +251,36 @@ fn Scene.forecast(self, treatment: Str, pile: Pile) -> Text {
     none => "nothing"
   }
 
-  "{treatment} {grade} {limited_by} {kg(grams)} {kg(lot_grams - grams)}"
+  "{treatment} {grade} {limited_by} {kg(grams)} {kg(@grams() - grams)}"
 }
 
 fn Scene.forecasts(self) -> List<Text> {
   pile = @delivered()
   drying = "drying to {step_percent(@dry_to)}%"
-  cleaning = @forecast("cleaning", @clean(pile))
-  rows: List<Text> = if @dry(pile) == pile {
-    [cleaning, "The lot is dry enough that {drying} would change nothing."]
-  } else {
-    [@forecast(drying, @dry(pile)), cleaning, @forecast("both", @dry(@clean(pile)))]
+  cleaned = @clean(pile)
+  (is_wet, is_any_left) = (@dry(pile) != pile, cleaned.total(0) > 0)
+
+  var lines: List<Text> = ["What to expect", "After Grade Limited by Weight Loss"]
+  if is_wet { lines.push(@forecast(drying, @dry(pile))) }
+  if is_any_left { lines.push(@forecast("cleaning", cleaned)) }
+  if is_wet and is_any_left { lines.push(@forecast("both", @dry(cleaned))) }
+  if not is_wet {
+    lines.push("The lot is dry enough that {drying} would change nothing.")
   }
 
-  ["What to expect", "After Grade Limited by Weight Loss"] + rows
+  if not is_any_left { lines.push("Cleaning would leave nothing.") }
+  lines
 }
 
 fn Scene.limits(self) -> List<Text> {
   var lines: List<Text> = [
     "Limits (* marks each one that the lot is over)",
-    "Factor Basis Found G0 G1 G2",
+    "Factor Basis Found " + ["G0", "G1", "G2", "G3"][..@grade_count].join(" "),
   ]
 
   for measure in @measures(@delivered()) {
     var row = "{measure.name} {measure.basis} {measure.found()}"
-    for grade in 0..3 {
+    for grade in 0..@grade_count {
       if measure.is_over(grade) { row.add(" *") }
       row.add(" {measure.limit(grade)}")
     }
@@ -275,7 +306,8 @@ fn Scene.balances(self) -> List<Text> {
   var lines: List<Text> = ["Samples, in mg", "Sample Weight Picked Rest Lost Allowed loss"]
   for stage, lost in @lost_mg {
     (weight, rest) = (@sample_mg(stage), @sample(stage).rest_mg)
-    lines.push("s{stage} {weight} {weight - rest - lost} {rest} {lost} {weight / 40}")
+    allowed = weight / loss_one_in[stage]
+    lines.push("s{stage} {weight} {weight - rest - lost} {rest} {lost} {allowed}")
   }
 
   lines
@@ -286,7 +318,7 @@ fn sections_of(printed: Str) -> List<List<Text>> {
   printed.split_text("\n\n").map(text => text.lines().map(row => row.words().list().join(" ")))
 }
 
-test "the report agrees with a plain model" (scene: Scene) {
+fn expect_agreement(scene: Scene) {
   standard = scene.standard()
   lot = scene.lot()
   if scene.refusal() is some(expected) {
@@ -306,4 +338,50 @@ test "the report agrees with a plain model" (scene: Scene) {
   expect sections[3] == scene.limits()
   expect sections[4] == scene.defects()
   expect sections[5] == scene.balances()
+}
+
+test "the report agrees with a plain model" (scene: Scene) { expect_agreement(scene) }
+
+// The tests below start from this, to reach every time what generated scenes reach only by luck.
+// Its factors come to 7.325% of s0, 5% of s1 and 5% of s2.
+fn plain_scene() -> Scene {
+  factor = Rule { counts: [false; 5], basis: 0, limits: [1, 2, 3, 4] }
+  Scene {
+    grade_count: 4,
+    full_bags: 1,
+    has_part_bag: false,
+    extra_mg: [0; 3],
+    picked_mg: [5, 2, 0, 1, 2],
+    lost_mg: [2, 1, 0],
+    lists_defects_backward: false,
+    readings: [4, 5, 6],
+    moisture_limits: [none; 4],
+    rules: [
+      Rule { ..factor, counts: [true, false, false, false, false] },
+      Rule { ..factor, basis: 1 },
+      Rule { ..factor, basis: 2 },
+    ],
+    dry_to: 4,
+    removed: [9, none, 0, 5, 5],
+    spilled: 1,
+  }
+}
+
+test "the report agrees with the model for each grade, decided by each factor" {
+  var scene = Scene { ..plain_scene(), grade_count: each(1..=4) }
+  (grades_missed, deciding) = (each(0..=scene.grade_count), each(0..3))
+  for at in 0..3 {
+    for grade in 0..4 {
+      scene.rules[at].limits[grade] = if at == deciding and grade < grades_missed { 1 } else { 3 }
+    }
+  }
+
+  expect scene.judge(scene.delivered()).1 == Size.of(grades_missed - 1)
+  expect_agreement(scene)
+}
+
+test "the report agrees with the model when the cleaner leaves little or nothing" {
+  var scene = Scene { ..plain_scene(), removed: [10; 5], spilled: each(39, 40), dry_to: each(4, 5) }
+  scene.removed[each(0..5)] = each(none, 9, 10)
+  expect_agreement(scene)
 }
