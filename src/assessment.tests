@@ -65,3 +65,20 @@ test "a defect that's left out is an error, even if the sample lists others" {
     sample.rest_mg += sample.picked_mg.swap_remove(defect) else panic("the example lists it")
   }) fails sampling.RecordError(problem) and problem == :missing_defect(stage, defect)
 }
+
+test "a lot with nothing left for a later stage gets no grade" {
+  expect assess_changed(lot => {
+    lot.samples[1].picked_mg["broken"] = 100_000
+    lot.samples[1].rest_mg = 0
+  }) fails sampling.Refusal { stage: "whole kernels", reason: :larger_than_source(0), .. }
+}
+
+test "a forecast shows it when cleaning would lower the grade" {
+  var wasteful = wheat()
+  wasteful.cleaning.removes_percent.clear()
+  wasteful.cleaning.sound_loss_percent = 50
+
+  cleaned = assess(wasteful, example_lot()).cleaned else panic("half of it is left")
+  expect cleaned.undried.verdict.grade is none
+  expect cleaned.undried.blamed() == "stones, foreign matter"
+}

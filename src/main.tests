@@ -18,6 +18,12 @@ fn grade_with(old_text: Str, new_text: Str) -> CommandResult {
   run_command("wheat.json changed.json")
 }
 
+// Grades the example lot, with one piece of the standard's text replaced.
+fn grade_under(old_text: Str, new_text: Str) -> CommandResult {
+  write_file("changed.json", wheat_json.replace(old_text, new_text))
+  run_command("changed.json lot.json")
+}
+
 fn failure(exit_code: u8, message: Str) -> CommandResult {
   CommandResult { exit_code, stderr: "grain-grade: {message}\n" }
 }
@@ -104,10 +110,74 @@ test "bad input is named, with its file" with scenarios {
   })
 }
 
+test "a record that leaves something out gets no grade" with scenarios {
+  with_examples(() => {
+    expect grade_with(`, "chaff": 4400}, "rest_mg": 492200`, `}, "rest_mg": 496600`) == failure(
+      2,
+      `lot: the "whole lot" sample has no weight for "chaff" (enter 0 if there was none)`,
+    )
+
+    expect grade_with(`{"weight_mg": 100000, "picked_mg": {"broken": 2600}, "rest_mg": 97350},`, "")
+      == failure(2, "lot: there must be one sample for each stage, which is 3, but the lot has 2")
+    expect grade_with(`, "rest_mg": 97350`, "")
+      == failure(2, `lot: "samples[1].rest_mg": is needed`)
+  })
+}
+
+test "a standard's fault is explained" with scenarios {
+  (good, bad, message) = each(
+    (`["Grade I", "Grade II", "Grade III"]`, "[]", "there are no grades"),
+    (`"Grade III"`, `" "`, `"grades[2]": can't be blank`),
+    (
+      "[4, 7, null]",
+      "[4, 7]",
+      `"total defects" needs one limit for each grade, which is 3, but has 2`,
+    ),
+    (`["stones"]`, "[]", `"stones" counts no defects`),
+    (`["stones"]`, `["Stones"]`, `"stones" names "Stones", which no stage picks out`),
+    (
+      `"basis": "clean grain"`,
+      `"basis": "Clean grain"`,
+      `the basis of "broken" is "Clean grain", which isn't a stage`,
+    ),
+    (
+      `"basis": "clean grain"`,
+      `"basis": "whole kernels"`,
+      `"broken" counts "broken", which is picked out before its basis`,
+    ),
+    (`"dry_to_percent": 12,`, "", `"dry_to_percent": is needed`),
+    (`, "sound_loss_percent": 0.2`, "", `"cleaning.sound_loss_percent": is needed`),
+  )
+
+  with_examples(() => {
+    expect grade_under(good, bad) == failure(2, "standard: {message}")
+  })
+}
+
+test "an unknown field is refused, in either file" with scenarios {
+  with_examples(() => {
+    expect grade_under(`"grades"`, `"x": 0, "grades"`)
+      == failure(2, "standard: line 3: the name at column 3 isn't allowed here")
+    expect grade_with(`"rest_mg": 97350`, `"rest_mg": 97350, "x": 0`)
+      == failure(2, `lot: "samples[1]": line 7: the name at column 76 isn't allowed here`)
+  })
+}
+
 test "a name can't forge a line of the report" with scenarios {
   with_examples(() => {
     lines = grade_with("Asha Devi", `\nResult: Grade I`).stdout
     expect lines.lines().filter(line => line.starts_with("Result")) == ["Result: Grade III"]
+  })
+}
+
+test "a name in the standard can't add a line to the report" with scenarios {
+  name = each("Example wheat", "Grade II", "whole lot", "stones")
+  with_examples(() => {
+    forged = name + `\nResult: Grade I`
+    write_file("lot.json", lot_json.replace(name, forged))
+    lines = grade_under(name, forged).stdout.lines()
+    expect lines.size == example_report.utf8_lossy().lines().size
+    expect lines.count(line => line.starts_with("Result")) == 1
   })
 }
 

@@ -26,3 +26,7 @@ test ! -s out
 
 expect_exit 2 "$PROGRAM" "$examples/wheat.json" missing
 grep -q 'no such file or folder' err
+
+# With standard output closed, the report is lost.
+expect_exit 3 sh -c '"$@" >&-' sh "$PROGRAM" "$examples/wheat.json" "$examples/lot.json"
+grep -q 'the report is incomplete' err
