@@ -67,6 +67,10 @@ pub fn assess(standard: Standard, lot: Lot) -> Assessment {
       }
   }
 
+  // Big numbers are multiplied by halving them recursively, which a proof can't show has the stack.
+  claim never panics except ["deep recursion"]
+  claim terminates
+
   standard.validate()
   sampling.check_record(standard.stages, lot.samples)
   balances = sampling.balance_all(standard.stages, lot.samples)
