@@ -59,3 +59,10 @@ pub fn Fraction.rounded(self) -> Nat {
   division = @top.add(@top).add(@bottom).div_rem(@bottom.add(@bottom)) else never
   division.quotient
 }
+
+// A weight that's no more than another is never printed as more.
+pub proof fn rounding_keeps_order(a: Fraction, b: Fraction) {
+  claim if a.top.value() * b.bottom.value() <= b.top.value() * a.bottom.value() {
+    a.rounded().value() <= b.rounded().value()
+  }
+}

@@ -39,12 +39,20 @@ fn read_json<T: json.Json + Owned>(path: Path?, role: Str) -> T {
   json.decode_strict<T>(bytes) catch e { bad_input(role, "{e}") }
 }
 
+// No standard or lot that was read can crash the tool, whether it's graded or refused.
+fn graded_report(standard: Standard, lot: Lot) -> Text {
+  claim never panics except ["deep recursion"]
+  claim terminates
+
+  report(standard, lot, assessment.assess(standard, lot))
+}
+
 fn run(options: Options) {
   var standard = read_json<Standard>(options.standard.path(), "standard")
   if options.dry_to is some(target) { standard.dry_to_percent = target }
   lot = read_json<Lot>(options.lot.path(), "lot")
 
-  assessed = assessment.assess(standard, lot) catch e {
+  text = graded_report(standard, lot) catch e {
     match e {
       StandardError(problem) => bad_input("standard", "{problem}")
       RecordError(problem) => bad_input("lot", "{problem}")
@@ -52,7 +60,7 @@ fn run(options: Options) {
     }
   }
 
-  io.with_stdout(add => add(report(standard, lot, assessed))) catch e {
+  io.with_stdout(add => add(text)) catch e {
     fail Failure { ending: :lost_output, message: "the report is incomplete: {e}" }
   }
 }

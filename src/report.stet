@@ -4,7 +4,7 @@ import printf
 import unicode
 import ./assessment { Assessment, Outcome }
 import ./composition { Composition }
-import ./fraction { Fraction, nat }
+import ./fraction { Fraction, nat, rounding_keeps_order }
 import ./grading { Finding, Verdict }
 import ./lot { Lot }
 import ./sampling { Balance }
@@ -72,7 +72,15 @@ fn forecasts_table(standard: Standard, assessment: Assessment) -> Text {
   section("What to expect", rows, text_columns: 3) + remarks
 }
 
-fn forecast_row(treatment: Str, after: Outcome, before: Outcome, standard: Standard) -> List<Text> {
+// This and `defects_table` are inline so that the proof in main.stet can rule out their panics from
+// what `assess` claims.
+inline fn forecast_row(
+  treatment: Str,
+  after: Outcome,
+  before: Outcome,
+  standard: Standard,
+) -> List<Text> {
+  proof rounding_keeps_order(after.grain.grams, before.grain.grams)
   grams = after.grain.grams.rounded()
   loss = before.grain.grams.rounded().checked_sub(grams) else panic("no treatment adds weight")
   limiting = after.verdict.limiting().map(finding => "{finding.name} {percent(finding.share)}")
@@ -98,7 +106,7 @@ fn limit_cell(finding: Finding, grade: Size) -> Text {
 }
 
 // Shows each finding before and after its conversion, so that the farmer can follow the sums.
-fn defects_table(standard: Standard, lot: Lot, mix: Composition) -> Text {
+inline fn defects_table(standard: Standard, lot: Lot, mix: Composition) -> Text {
   var rows: List<List<Text>> = [["Defect", "Sample", "Picked mg", "Of sample", "Of lot"]]
   for at, stage in standard.stages {
     for defect in stage.defects {
