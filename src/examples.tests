@@ -8,3 +8,8 @@ pub const lot_json: [u8] = embed "../examples/lot.json"
 
 pub fn wheat() -> Standard { json.decode_strict<Standard>(wheat_json) }
 pub fn example_lot() -> Lot { json.decode_strict<Lot>(lot_json) }
+
+// Decodes the text as if it had no field of this name.
+pub fn decode_without<T: json.Json + Owned>(text: [u8], field: Str) -> T {
+  json.decode_strict<T>(text.replace("\"{field}\":", `"skipped":`), ignores_unknown_names: true)
+}

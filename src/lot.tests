@@ -1,4 +1,4 @@
-import ./examples { example_lot, lot_json }
+import ./examples { decode_without, example_lot, lot_json }
 
 test "a lot weighs what its bags hold" { expect example_lot().grams() == nat(5_932_500) }
 
@@ -28,4 +28,33 @@ test "an impossible record is refused as it's read" {
   )
 
   expect json.decode_strict<Lot>(lot_json.replace(good, bad)) fails json.Error { .. }
+}
+
+test "the extremes of a possible record are read" {
+  (usual, extreme) = each(
+    (`"net_kg": 50`, `"net_kg": 0.001`),
+    ("13.2, 13.6, 13.4", "0"),
+    ("13.2", "99.99"),
+    ("500000", "1"),
+    ("3100", "0"),
+    ("492200", "0"),
+  )
+
+  expect json.decode_strict<Lot>(lot_json.replace(usual, extreme)) != example_lot()
+}
+
+test "every field of a record is required" {
+  field: Str = each(
+    "name",
+    "bags",
+    "count",
+    "net_kg",
+    "moisture_percent",
+    "samples",
+    "weight_mg",
+    "picked_mg",
+    "rest_mg",
+  )
+
+  expect decode_without<Lot>(lot_json, field) fails json.Error { reason: "is needed", .. }
 }

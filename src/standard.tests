@@ -1,4 +1,4 @@
-import ./examples { wheat, wheat_json }
+import ./examples { decode_without, wheat, wheat_json }
 
 fn validate_changed(change: fn(edit Standard)) {
   var changed = wheat()
@@ -14,6 +14,7 @@ test "the example is a valid standard, and null is no limit" {
 test "a standard needs grades and stages" {
   expect validate_changed(s => s.grades.clear()) fails :no_grades
   expect validate_changed(s => s.stages.clear()) fails :no_stages
+  expect "{StandardError.no_stages}" == "there are no stages"
 }
 
 test "no name is used twice" {
@@ -63,4 +64,24 @@ test "a limit is a percentage with at most two places" {
     path: "factors[0].max_percent[0]",
     ..,
   }
+}
+
+test "every field of a standard is required" {
+  field: Str = each(
+    "name",
+    "grades",
+    "stages",
+    "allowed_loss_percent",
+    "defects",
+    "max_moisture_percent",
+    "factors",
+    "basis",
+    "max_percent",
+    "dry_to_percent",
+    "cleaning",
+    "removes_percent",
+    "sound_loss_percent",
+  )
+
+  expect decode_without<Standard>(wheat_json, field) fails json.Error { reason: "is needed", .. }
 }
