@@ -111,7 +111,6 @@ proof fn no_defect_is_dropped(standard: Standard, lot: Lot, mix: Composition, fa
   if standard.stages.find_where(stage => stage.name == factor.basis) is some(basis) {
     prove every defect in factor.defects { is_counted(defect, mix, basis) } by {
       if standard.stages.find_where(stage => picks_out(stage, defect)) is some(at) {
-        prove at >= basis
         prove lot.samples[at].picked_mg.has(defect)
         prove any part in mix.stages[at] { part.defect == defect }
       }
