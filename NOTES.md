@@ -13,14 +13,16 @@ The spec leaves these open. Each says what the program does until the owner deci
 1. My lot gets the best grade whose limits it meets in full, and never one with a limit that it breaks.
 2. No grade is issued unless the portions of every sample account for its weight in milligrams, within the allowed loss.
 3. What is picked from a small sample counts against my lot for just the share that the sample stands for.
-4. If my lot is downgraded, I'm told every limit that kept it out of the next better grade, and the printed figures bear that out.
+4. If my lot is downgraded, I'm told the next better grade, and every limit that kept it out of that grade, each on its own basis. The printed figures bear that out.
 5. Drying never changes the amount of dry matter, and never adds weight.
-6. Cleaning takes out only what the cleaner is said to remove, and never adds weight.
+6. Cleaning takes out only what the cleaner is said to remove, and never adds weight. I'm told that it would leave nothing only when that's so.
+7. A defect that's missing from a sample's record is an error, and is never taken as 0.
+8. A consistent standard and a complete record are never turned away as bad input.
 
 ## Other rules
 - The allowed loss is a percentage of each sample's own weight, rounded down to a whole milligram.
 - A sample may be all of the rest before it. Every stage needs a sample of at least 1 mg, so a lot with nothing left for a later stage gets no grade.
-- A defect that's missing from a sample's record is an error, and isn't taken as 0. So is an unknown field or defect.
+- An unknown field or defect is an error.
 - Names must match exactly, including their case. No factor may be named "moisture".
 - A factor can't count a defect that's picked out before its basis.
 - A grade's limits needn't be looser than those of the grade above it. Each grade is tried by itself.

@@ -64,12 +64,19 @@ pub fn grade_once_dried(standard: Standard, lot: Lot) -> Text? {
 ## What's proved and what's tested
 These are proved of the library's answers, for every input:
 - A lot gets the best grade whose limits it meets in full, as delivered and in each forecast. Under the same limits, a lot that's no worse in any factor never gets a lower grade.
-- A grade is issued only if each sample's portions come to its weight, less at most the allowed loss, and each sample is no larger than the rest that it came from. Samples that do so are never refused as not adding up.
-- Each defect is the same share of what reached its stage as it was of that stage's sample, and each factor is the sum of its defects over its basis. The weight is that of the bags, and the moisture is the mean of the readings.
+- A lot is assessed just when its standard is consistent, each sample lists exactly its stage's defects, and the samples add up. Otherwise the failure blames one of those three that's really at fault.
+- To add up, each sample's portions must come to its weight, less at most the allowed loss, and it can't be larger than the rest that it came from. The weights given for each sample, or for a refusal, are true to the record.
+- Each defect is the same share of what reached its stage as it was of that stage's sample, and each factor is the sum of all its defects over its basis, and carries that basis's name. The weight is that of the bags, and the moisture is the mean of the readings.
 - The limiting factors are exactly those over the next better grade's limits, and a downgraded lot always has one. A percentage that's rounded for the report is over a limit just when the exact one is.
 - Drying never changes the amount of dry matter or the defects' shares, stops at its target, and never adds weight.
-- Cleaning takes out just the stated share of each defect and of the sound grain, and never adds weight.
+- Cleaning takes out just the stated share of each defect and of the sound grain. It has no forecast just when it would take everything.
+- No forecast is heavier than the delivery.
 
-Reading the files, the checks that a standard makes sense and that a lot lists its defects, and the report's text are only tested. The tests compare the printed grades, reasons and forecasts with an independent model, on generated lots and standards. Freedom from crashes is tested too, and not proved.
+It's also proved that assessing a lot, and wording its report, always end and never crash. That leaves out running out of memory, or of stack in the big-number arithmetic.
+
+The proofs start from a `Standard` and a `Lot` that have been read, and rely on the claims of Stet's own libraries. They don't say what the report's text is. These are only tested:
+- Reading the files and `--dry-to`. The range of each number, and that a name isn't blank and a lot has bags and readings, are checked at run time as the value is read or built.
+- Which mistake an error about the standard or the record names, the wording of every error, and the exit codes.
+- The report's text. Every line is compared with an independent model, on generated lots and standards of up to four grades, with three stages, five defects and three factors. Its spacing is compared on the example.
 
 [NOTES.md](NOTES.md) has the choices that were made where the spec is silent.

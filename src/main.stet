@@ -39,7 +39,7 @@ fn read_json<T: json.Json + Owned>(path: Path?, role: Str) -> T {
   json.decode_strict<T>(bytes) catch e { bad_input(role, "{e}") }
 }
 
-// No standard or lot that was read can crash the tool, whether it's graded or refused.
+// The claims are here since `report` relies on being given the assessment of this very lot.
 fn graded_report(standard: Standard, lot: Lot) -> Text {
   claim never panics except ["deep recursion"]
   claim terminates
