@@ -1,6 +1,7 @@
 // Compares printed reports with a plain model, which shares no arithmetic with the library. The
 // model takes the lot apart as a pile of tiny grains, so many that every division comes out even.
 import ./assessment { assess }
+import ./examples { example_lot, wheat }
 import ./fraction { Percent }
 import ./lot { Bags, Milligrams, Sample }
 import ./sampling { Reason, Refusal }
@@ -384,4 +385,23 @@ test "the report agrees with the model when the cleaner leaves little or nothing
   var scene = Scene { ..plain_scene(), removed: [10; 5], spilled: each(39, 40), dry_to: each(4, 5) }
   scene.removed[each(0..5)] = each(none, 9, 10)
   expect_agreement(scene)
+}
+
+test "a report's weights are those of the drying target that it names" {
+  var standard = wheat()
+  assessed = assess(standard, example_lot())
+  standard.dry_to_percent = 13
+
+  expect report(standard, example_lot(), assessed)
+    .contains("drying to 13.00%  Grade III  stones 0.62%     5905.224 kg")
+}
+
+test "a report's grade is one of the standard that it names" {
+  var standard = wheat()
+  assessed = assess(standard, example_lot())
+  _ = standard.grades.pop()
+  _ = standard.max_moisture_percent.pop()
+  for edit factor in standard.factors { _ = factor.max_percent.pop() }
+
+  expect report(standard, example_lot(), assessed).contains("Result: below every grade\n")
 }
