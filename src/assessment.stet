@@ -87,7 +87,7 @@ pub fn assess(standard: Standard, lot: Lot) -> Assessment {
   }
 }
 
-spec fn is_good_input(standard: Standard, lot: Lot) -> Bool {
+pub spec fn is_good_input(standard: Standard, lot: Lot) -> Bool {
   is_valid(standard) and is_complete_record(standard.stages, lot.samples)
 }
 

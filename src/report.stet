@@ -2,16 +2,21 @@
 import big { Nat }
 import printf
 import unicode
-import ./assessment { Assessment, Outcome }
+import ./assessment { Assessment, Outcome, is_good_input }
 import ./composition { Composition }
 import ./fraction { Fraction, nat, rounding_keeps_order }
 import ./grading { Finding, Verdict }
 import ./lot { Lot }
-import ./sampling { Balance }
+import ./sampling { Balance, all_add_up }
 import ./standard { Standard }
 
 // `assessment` has to be the one for this standard and lot.
 pub fn report(standard: Standard, lot: Lot, assessment: Assessment) -> Text {
+  // Whoever calls this, no grade is printed for a lot that mustn't have one.
+  claim succeeds == (is_good_input(standard, lot) and all_add_up(standard.stages, lot.samples))
+  claim never panics except ["deep recursion"]
+  claim terminates
+
   delivered = assessment.delivered.undried
   sections = [
     heading(standard, lot, delivered.grain.grams),
