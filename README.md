@@ -47,7 +47,7 @@ Both files are JSON. Every field is required, and a percentage has at most two d
 In the example, 2.6% of the second sample is broken. That's 2.6% of the clean grain, but 2.561% of the whole lot, since stones and chaff were 1.5% of the first sample.
 
 ## The library
-Everything in src/ but main.stet is the library, which does no input or output. Build a `Standard` and a `Lot`, or decode them from JSON, and call `assess`. `report.report` words the answer.
+Everything in src/ but main.stet is the library, which does no input or output. Build a `Standard` and a `Lot`, or decode them from JSON, and call `assess`. `report` takes the same two, and returns the answer in words.
 
 ```stet
 import ./assessment { assess }

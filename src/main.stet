@@ -3,7 +3,6 @@ import cli
 import io
 import json
 import system
-import ./assessment
 import ./fraction { Moisture }
 import ./lot { Lot }
 import ./report { report }
@@ -39,20 +38,12 @@ fn read_json<T: json.Json + Owned>(path: Path?, role: Str) -> T {
   json.decode_strict<T>(bytes) catch e { bad_input(role, "{e}") }
 }
 
-// The claims are here since `report` relies on being given the assessment of this very lot.
-fn graded_report(standard: Standard, lot: Lot) -> Text {
-  claim never panics except ["deep recursion"]
-  claim terminates
-
-  report(standard, lot, assessment.assess(standard, lot))
-}
-
 fn run(options: Options) {
   var standard = read_json<Standard>(options.standard.path(), "standard")
   if options.dry_to is some(target) { standard.dry_to_percent = target }
   lot = read_json<Lot>(options.lot.path(), "lot")
 
-  text = graded_report(standard, lot) catch e {
+  text = report(standard, lot) catch e {
     match e {
       StandardError(problem) => bad_input("standard", "{problem}")
       RecordError(problem) => bad_input("lot", "{problem}")

@@ -2,7 +2,7 @@
 import big { Nat }
 import printf
 import unicode
-import ./assessment { Assessment, Outcome, is_good_input }
+import ./assessment { Assessment, Outcome, assess, is_good_input }
 import ./composition { Composition }
 import ./fraction { Fraction, nat, rounding_keeps_order }
 import ./grading { Finding, Verdict }
@@ -10,13 +10,15 @@ import ./lot { Lot }
 import ./sampling { Balance, all_add_up }
 import ./standard { Standard }
 
-// `assessment` has to be the one for this standard and lot.
-pub fn report(standard: Standard, lot: Lot, assessment: Assessment) -> Text {
+// Assesses the lot and words the answer, or fails as `assess` does. It doesn't take an Assessment,
+// since one that was made for another lot or standard would be printed under the wrong names.
+pub fn report(standard: Standard, lot: Lot) -> Text {
   // Whoever calls this, no grade is printed for a lot that mustn't have one.
   claim succeeds == (is_good_input(standard, lot) and all_add_up(standard.stages, lot.samples))
   claim never panics except ["deep recursion"]
   claim terminates
 
+  assessment = assess(standard, lot)
   delivered = assessment.delivered.undried
   sections = [
     heading(standard, lot, delivered.grain.grams),
@@ -77,7 +79,7 @@ fn forecasts_table(standard: Standard, assessment: Assessment) -> Text {
   section("What to expect", rows, text_columns: 3) + remarks
 }
 
-// This and `defects_table` are inline so that the proof in main.stet can rule out their panics from
+// This and `defects_table` are inline so that the proof of `report` can rule out their panics from
 // what `assess` claims.
 inline fn forecast_row(
   treatment: Str,

@@ -1,6 +1,5 @@
 // Compares printed reports with a plain model, which shares no arithmetic with the library. The
 // model takes the lot apart as a pile of tiny grains, so many that every division comes out even.
-import ./assessment { assess }
 import ./examples { example_lot, wheat }
 import ./fraction { Percent }
 import ./lot { Bags, Milligrams, Sample }
@@ -323,7 +322,7 @@ fn expect_agreement(scene: Scene) {
   standard = scene.standard()
   lot = scene.lot()
   if scene.refusal() is some(expected) {
-    _ = assess(standard, lot) catch Refusal(refusal) {
+    _ = report(standard, lot) catch Refusal(refusal) {
       expect refusal == expected
       return
     }
@@ -331,7 +330,7 @@ fn expect_agreement(scene: Scene) {
     panic("a grade was issued")
   }
 
-  sections = sections_of(report(standard, lot, assess(standard, lot)))
+  sections = sections_of(report(standard, lot))
   expect sections.size == 6
   expect sections[0] == scene.heading()
   expect sections[1] == scene.decision()
@@ -389,19 +388,17 @@ test "the report agrees with the model when the cleaner leaves little or nothing
 
 test "a report's weights are those of the drying target that it names" {
   var standard = wheat()
-  assessed = assess(standard, example_lot())
   standard.dry_to_percent = 13
 
-  expect report(standard, example_lot(), assessed)
+  expect report(standard, example_lot())
     .contains("drying to 13.00%  Grade III  stones 0.62%     5905.224 kg")
 }
 
 test "a report's grade is one of the standard that it names" {
   var standard = wheat()
-  assessed = assess(standard, example_lot())
   _ = standard.grades.pop()
   _ = standard.max_moisture_percent.pop()
   for edit factor in standard.factors { _ = factor.max_percent.pop() }
 
-  expect report(standard, example_lot(), assessed).contains("Result: below every grade\n")
+  expect report(standard, example_lot()).contains("Result: below every grade\n")
 }
