@@ -1,0 +1,31 @@
+#!/bin/sh
+# Adds the library to a new project, as a depot's programmer would, and runs README.md's example.
+set -eu
+
+library=$(cd "$(dirname "$0")/.." && pwd)
+scratch=$(mktemp -d)
+trap 'rm -rf "$scratch"' EXIT
+
+cd "$scratch"
+stet new depot tool empty
+cd depot
+stet add "$library" depot/grain_grade
+
+cp "$library/examples/wheat.json" "$library/examples/lot.json" src/
+sed -n '/^```stet$/,/^```$/p' "$library/README.md" | grep -v '^```' > src/example.stet
+cat > src/example.tests <<'END'
+import json
+import depot/grain_grade/report { report }
+
+const wheat_json: [u8] = embed "wheat.json"
+const lot_json: [u8] = embed "lot.json"
+
+test "another project can grade a lot and word its report" {
+  standard = json.decode_strict<Standard>(wheat_json)
+  lot = json.decode_strict<Lot>(lot_json)
+  expect grade_once_dried(standard, lot) == "Grade III"
+  expect report(standard, lot).contains("Result: Grade III\n")
+}
+END
+
+stet test src/example.tests
