@@ -3,11 +3,11 @@ import cli
 import io
 import json
 import system
-import ./fraction { Moisture }
-import ./lot { Lot }
-import ./report { report }
-import ./sampling { RecordError, Refusal }
-import ./standard { Standard, StandardError }
+import grain_grade/fraction { Moisture }
+import grain_grade/lot { Lot }
+import grain_grade/report { report }
+import grain_grade/sampling { RecordError, Refusal }
+import grain_grade/standard { Standard, StandardError }
 
 // Grades a lot of grain, and says what decided its grade and what treating it could achieve.
 data Options {
