@@ -2,7 +2,7 @@
 
 A library, and a small command, that grade a delivery of grain from its moisture and its successively divided samples. The report gives the grade, the factors that decided it, and the grade and weight to expect after drying, cleaning or both. All arithmetic is exact.
 
-    stet release -o out/grain-grade
+    stet release
     out/grain-grade examples/wheat.json examples/lot.json
     out/grain-grade examples/wheat.json - --dry-to 13 < examples/lot.json
 
@@ -47,12 +47,12 @@ Both files are JSON. Every field is required, and a percentage has at most two d
 In the example, 2.6% of the second sample is broken. That's 2.6% of the clean grain, but 2.561% of the whole lot, since stones and chaff were 1.5% of the first sample.
 
 ## The library
-Everything in src/ but main.stet is the library, which does no input or output. Build a `Standard` and a `Lot`, or decode them from JSON, and call `assess`. `report` takes the same two, and returns the answer in words.
+The modules in this folder are the library, which does no input or output, and the command is in src/grain-grade. Add the library to your project with `stet add THIS_FOLDER depot/grain_grade`. Build a `Standard` and a `Lot`, or decode them from JSON, and call `assess`. `report`, in `depot/grain_grade/report`, takes the same two, and returns the answer in words.
 
 ```stet
-import ./assessment { assess }
-import ./lot { Lot }
-import ./standard { Standard }
+import depot/grain_grade { assess }
+import depot/grain_grade/lot { Lot }
+import depot/grain_grade/standard { Standard }
 
 // Fails with a `sampling.Refusal` if the samples don't add up.
 pub fn grade_once_dried(standard: Standard, lot: Lot) -> Text? {

@@ -3,6 +3,7 @@
 import json
 import os
 import subprocess
+import tempfile
 
 STAGES, DEFECTS, RECORDS = 50, 10, 200_000
 WEIGHT = 2**63 - 1  # The largest that a sample can have.
@@ -30,12 +31,14 @@ lot = {
     "moisture_percent": [10, 30] * RECORDS,
     "samples": samples,
 }
-for name, value in [("standard.json", standard), ("lot.json", lot)]:
-    with open(name, "w") as file:
-        json.dump(value, file)
+with tempfile.TemporaryDirectory() as scratch:
+    for name, value in [("standard.json", standard), ("lot.json", lot)]:
+        with open(os.path.join(scratch, name), "w") as file:
+            json.dump(value, file)
 
-command = [os.environ["PROGRAM"], "standard.json", "lot.json"]
-printed = subprocess.run(command, check=True, stdout=subprocess.PIPE, text=True, timeout=60).stdout
+    command = [os.environ["PROGRAM"], "standard.json", "lot.json"]
+    printed = subprocess.check_output(command, cwd=scratch, text=True, timeout=60)
+
 words = " ".join(printed.split())
 
 bags = WEIGHT * RECORDS

@@ -1,8 +1,11 @@
 #!/bin/sh
-# Runs the built program, $PROGRAM, on the examples. It starts in an empty folder.
+# Runs the built program, $PROGRAM, on the examples.
 set -eu
 
-examples=$(dirname "$0")/../examples
+examples=$(cd "$(dirname "$0")/../examples" && pwd)
+scratch=$(mktemp -d)
+trap 'rm -rf "$scratch"' EXIT
+cd "$scratch"
 
 # Runs a command, saves what it prints in the files out and err, and checks its exit code.
 expect_exit() {

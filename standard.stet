@@ -1,5 +1,7 @@
 // A depot's grading standard: how its samples are divided, the limits of each grade, and what its
 // treatments do.
+pub module
+
 import json { Json }
 import ./fraction { Moisture, Percent }
 
@@ -106,7 +108,7 @@ pub spec fn is_valid(standard: Standard) -> Bool {
 
 // Fails if the standard contradicts itself. A misspelled defect, for one, would otherwise count as
 // 0% and pass every lot.
-pub fn Standard.validate(self) {
+pub fn Standard.validate(self) fails StandardError {
   claim succeeds == is_valid(self)
 
   if @grades.is_empty() { fail StandardError.no_grades }

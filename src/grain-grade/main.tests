@@ -1,8 +1,8 @@
 // These tests run the real main on a simulated machine.
 import server/scenarios { CommandResult, run_command, start_command, write_file }
-import ./examples { lot_json, wheat, wheat_json }
+import ../../examples { lot_json, wheat, wheat_json }
 
-const example_report: [u8] = embed "../examples/report.txt"
+const example_report: [u8] = embed "../../examples/report.txt"
 
 fn with_examples(scene: fn()) {
   scenarios.run(main, autostart: false, () => {

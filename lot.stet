@@ -1,4 +1,6 @@
 // What the inspector records about one delivery.
+pub module
+
 import big { Nat }
 import json { Json }
 import ./fraction { Fraction, Moisture, nat, whole_percent }

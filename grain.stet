@@ -1,4 +1,6 @@
 // A quantity of grain, and what treating it would leave.
+pub module
+
 import ./composition { Composition, is_left_by, leaves_nothing, material_at }
 import ./fraction { Fraction, Moisture, at_most, nat, whole_percent }
 import ./standard { Cleaning }

@@ -1,5 +1,7 @@
 // Exact arithmetic for shares and weights. Each division of a sample multiplies a denominator by
 // another weight in milligrams, which soon outgrows a machine word, so these use big numbers.
+pub module
+
 import big { Nat }
 
 pub type Percent = Decimal(2) where 0 <= it <= 100

@@ -3,8 +3,8 @@ import json
 import ./lot { Lot }
 import ./standard { Standard }
 
-pub const wheat_json: [u8] = embed "../examples/wheat.json"
-pub const lot_json: [u8] = embed "../examples/lot.json"
+pub const wheat_json: [u8] = embed "examples/wheat.json"
+pub const lot_json: [u8] = embed "examples/lot.json"
 
 pub fn wheat() -> Standard { json.decode_strict<Standard>(wheat_json) }
 pub fn example_lot() -> Lot { json.decode_strict<Lot>(lot_json) }

@@ -2,6 +2,8 @@
 //
 // Each sample stands only for what the stages before it left. If stones were 2% of the first
 // sample, then broken kernels that were 5% of the second are 5% of 98% of the lot.
+pub module
+
 import big { Nat }
 import ./fraction { Fraction, Percent, nat, whole_percent }
 import ./lot { Sample }

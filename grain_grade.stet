@@ -1,4 +1,6 @@
 // The library's entry point: `assess` grades one lot against one standard.
+pub module
+
 import ./composition { Composition, agrees_with, is_share, leaves_nothing }
 import ./fraction { Fraction, nat }
 import ./grading { Finding, Verdict }
@@ -22,7 +24,8 @@ pub data Assessment {
 
 // Fails with a `sampling.Refusal` if the weights don't add up, and with a `standard.StandardError`
 // or a `sampling.RecordError` if the input itself is at fault.
-pub fn assess(standard: Standard, lot: Lot) -> Assessment {
+pub fn assess(standard: Standard, lot: Lot) -> Assessment
+    fails StandardError | sampling.RecordError | sampling.Refusal {
   claim succeeds == (is_good_input(standard, lot) and all_add_up(standard.stages, lot.samples))
 
   // A failure blames what's really at fault.

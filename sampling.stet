@@ -1,5 +1,7 @@
 // Decides whether a lot's samples can be trusted: that each was sorted as the standard says, that
 // its portions account for its weight, and that it could have come from the sample before it.
+pub module
+
 import ./fraction { Percent, whole_percent }
 import ./lot { Sample }
 import ./standard { Stage }
@@ -55,7 +57,7 @@ pub spec fn is_complete_record(stages: [Stage], samples: [Sample]) -> Bool {
 }
 
 // A defect that's left out isn't taken as 0, since the inspector may have forgotten to look for it.
-pub fn check_record(stages: [Stage], samples: [Sample]) {
+pub fn check_record(stages: [Stage], samples: [Sample]) fails RecordError {
   claim succeeds == is_complete_record(stages, samples)
 
   if samples.size != stages.size {
@@ -132,7 +134,7 @@ pub spec fn is_true_refusal(refusal: Refusal, stages: [Stage], samples: [Sample]
 }
 
 // Returns each sample's balance, or fails with a Refusal for the first that doesn't add up.
-pub fn balance_all(stages: [Stage], samples: [Sample]) -> List<Balance> {
+pub fn balance_all(stages: [Stage], samples: [Sample]) -> List<Balance> fails Refusal {
   require samples.size == stages.size
   claim succeeds == all_add_up(stages, samples)
   claim if succeeds { are_balances_of(result, stages, samples) }

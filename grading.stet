@@ -1,4 +1,6 @@
 // Chooses a grade from findings that are already on their proper basis.
+pub module
+
 import ./fraction { Fraction, Percent, at_most }
 import ./standard { Limits }
 
