@@ -62,7 +62,7 @@ pub fn grade_once_dried(standard: Standard, lot: Lot) -> Text? {
 ```
 
 ## What's proved and what's tested
-These are proved of the library's answers, for every input:
+These are proved of the answers of `assess`, for every input:
 - A lot gets the best grade whose limits it meets in full, as delivered and in each forecast. Under the same limits, a lot that's no worse in any factor never gets a lower grade.
 - A lot is assessed just when its standard is consistent, each sample lists exactly its stage's defects, and the samples add up. Otherwise the failure blames one of those three that's really at fault.
 - To add up, each sample's portions must come to its weight, less at most the allowed loss, and it can't be larger than the rest that it came from. The weights given for each sample, or for a refusal, are true to the record.
@@ -72,9 +72,9 @@ These are proved of the library's answers, for every input:
 - Cleaning takes out just the stated share of each defect and of the sound grain. It has no forecast just when it would take everything.
 - No forecast is heavier than the delivery.
 
-It's also proved that assessing a lot, and wording its report, always end and never crash. That leaves out running out of memory, or of stack in the big-number arithmetic.
+It's also proved that `report` succeeds just when `assess` does, and that both always end and never crash. That leaves out running out of memory, or of stack in the big-number arithmetic.
 
-The proofs start from a `Standard` and a `Lot` that have been read, and rely on the claims of Stet's own libraries. They don't say what the report's text is. These are only tested:
+The proofs start from a `Standard` and a `Lot` that have been read, and rely on the claims of Stet's own libraries. They don't say what the report's text is. A caller who uses the steps of `assess` by themselves, such as `Verdict.of`, skips the check that the samples add up. These are only tested:
 - Reading the files and `--dry-to`. The range of each number, and that a name isn't blank and a lot has bags and readings, are checked at run time as the value is read or built.
 - Which mistake an error about the standard or the record names, the wording of every error, and the exit codes.
 - The report's text. Every line is compared with an independent model, on generated lots and standards of up to four grades, with three stages, five defects and three factors. Its spacing is compared on the example.
