@@ -99,6 +99,16 @@ test "no grade is printed if the weights don't add up" with scenarios {
   })
 }
 
+test "no grade is printed if a reading's decimal point has slipped" with scenarios {
+  with_examples(() => {
+    expect grade_with("13.2, 13.6, 13.4", "15.2, 15.6, 1.54") == failure(
+      1,
+      "no grade issued: the moisture readings run from 1.54% to 15.60%, "
+        + "but may differ by only 2.00 points",
+    )
+  })
+}
+
 test "bad input is named, with its file" with scenarios {
   with_examples(() => {
     expect run_command("x lot.json") == failure(2, `standard: "x": no such file or folder`)
