@@ -6,7 +6,9 @@ import ./fraction { Fraction, nat }
 import ./grading { Finding, Verdict }
 import ./grain { Grain, is_cleaned_from, is_dried_from, is_no_heavier }
 import ./lot { Lot }
-import ./sampling { Balance, all_add_up, are_balances_of, is_complete_record, is_true_refusal }
+import ./sampling {
+  Balance, all_add_up, are_balances_of, is_complete_record, is_true_refusal, readings_agree,
+}
 import ./standard { Factor, Name, Standard, StandardError, is_valid, moisture_name, picks_out }
 
 // Some grain, and its grade. The verdict's first finding is moisture, and the standard's factors
@@ -26,14 +28,14 @@ pub data Assessment {
 // or a `sampling.RecordError` if the input itself is at fault.
 pub fn assess(standard: Standard, lot: Lot) -> Assessment
     fails StandardError | sampling.RecordError | sampling.Refusal {
-  claim succeeds == (is_good_input(standard, lot) and all_add_up(standard.stages, lot.samples))
+  claim succeeds == (is_good_input(standard, lot) and is_credible(standard, lot))
 
   // A failure blames what's really at fault.
   claim (fails StandardError(_)) == not is_valid(standard)
   claim if fails sampling.RecordError(_) { not is_complete_record(standard.stages, lot.samples) }
   claim if fails sampling.Refusal(refusal) {
     is_good_input(standard, lot)
-      and not all_add_up(standard.stages, lot.samples)
+      and not is_credible(standard, lot)
       and is_true_refusal(refusal, standard.stages, lot.samples)
   }
 
@@ -92,6 +94,12 @@ pub fn assess(standard: Standard, lot: Lot) -> Assessment
 
 pub spec fn is_good_input(standard: Standard, lot: Lot) -> Bool {
   is_valid(standard) and is_complete_record(standard.stages, lot.samples)
+}
+
+// The record could be true: its weights add up, and its readings agree.
+pub spec fn is_credible(standard: Standard, lot: Lot) -> Bool {
+  all_add_up(standard.stages, lot.samples)
+    and readings_agree(lot.moisture_percent, standard.max_moisture_spread_percent)
 }
 
 // The defect is among those that `is_share` adds up on this basis.

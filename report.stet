@@ -7,16 +7,16 @@ import unicode
 import ./composition { Composition }
 import ./fraction { Fraction, nat, rounding_keeps_order }
 import ./grading { Finding, Verdict }
-import ./grain_grade { Assessment, Outcome, assess, is_good_input }
+import ./grain_grade { Assessment, Outcome, assess, is_credible, is_good_input }
 import ./lot { Lot }
-import ./sampling { Balance, RecordError, Refusal, all_add_up }
+import ./sampling { Balance, RecordError, Refusal }
 import ./standard { Standard, StandardError }
 
 // Assesses the lot and words the answer, or fails as `assess` does. It doesn't take an Assessment,
 // since one that was made for another lot or standard would be printed under the wrong names.
 pub fn report(standard: Standard, lot: Lot) -> Text fails StandardError | RecordError | Refusal {
   // Whoever calls this, no grade is printed for a lot that mustn't have one.
-  claim succeeds == (is_good_input(standard, lot) and all_add_up(standard.stages, lot.samples))
+  claim succeeds == (is_good_input(standard, lot) and is_credible(standard, lot))
   claim never panics except ["deep recursion"]
   claim terminates
 

@@ -2,7 +2,7 @@
 // its portions account for its weight, and that it could have come from the sample before it.
 pub module
 
-import ./fraction { Percent, whole_percent }
+import ./fraction { Moisture, Percent, whole_percent }
 import ./lot { Sample }
 import ./standard { Stage }
 
@@ -178,4 +178,13 @@ fn balance(stage: Stage, sample: Sample) -> Balance {
 
 fn refuse(stage: Stage, sample: Sample, reason: Reason) -> never {
   fail Refusal { stage: stage.name, sample_mg: sample.weight_mg, reason }
+}
+
+// No reading is further from any other than the limit, if there is one.
+pub spec fn readings_agree(readings: [Moisture], max_spread: Percent?) -> Bool {
+  if max_spread is some(limit) {
+    every a in readings {
+      every b in readings { a.units - b.units <= limit.units }
+    }
+  }
 }

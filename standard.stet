@@ -27,6 +27,7 @@ pub data Standard {
   grades: List<Name>,  // The best grade is first.
   stages: List<Stage>,
   max_moisture_percent: Limits,
+  max_moisture_spread_percent: Percent? = none,  // How far a lot's readings may differ, if limited.
   factors: List<Factor>,
   dry_to_percent: Moisture,
   cleaning: Cleaning,

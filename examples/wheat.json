@@ -7,6 +7,7 @@
     {"name": "whole kernels", "allowed_loss_percent": 0.5, "defects": ["damaged", "weevilled"]}
   ],
   "max_moisture_percent": [12, 13, 14],
+  "max_moisture_spread_percent": 2,
   "factors": [
     {"name": "stones", "defects": ["stones"], "basis": "whole lot", "max_percent": [0.25, 0.5, 1]},
     {"name": "foreign matter", "defects": ["stones", "chaff"], "basis": "whole lot", "max_percent": [0.75, 1.5, 2.5]},
