@@ -7,7 +7,8 @@ import ./grading { Finding, Verdict }
 import ./grain { Grain, is_cleaned_from, is_dried_from, is_no_heavier }
 import ./lot { Lot }
 import ./sampling {
-  Balance, all_add_up, are_balances_of, is_complete_record, is_true_refusal, readings_agree,
+  Balance, all_add_up, are_balances_of, is_complete_record, is_true_of_readings, is_true_of_samples,
+  readings_agree,
 }
 import ./standard { Factor, Name, Standard, StandardError, is_valid, moisture_name, picks_out }
 
@@ -24,8 +25,9 @@ pub data Assessment {
   cleaned: Prospect?,  // This is none if cleaning would leave nothing.
 }
 
-// Fails with a `sampling.Refusal` if the weights don't add up, and with a `standard.StandardError`
-// or a `sampling.RecordError` if the input itself is at fault.
+// Fails with a `standard.StandardError` or a `sampling.RecordError` if the input itself is at
+// fault, and otherwise with a `sampling.Refusal` if the weights don't add up or the readings don't
+// agree.
 pub fn assess(standard: Standard, lot: Lot) -> Assessment
     fails StandardError | sampling.RecordError | sampling.Refusal {
   claim succeeds == (is_good_input(standard, lot) and is_credible(standard, lot))
@@ -36,7 +38,7 @@ pub fn assess(standard: Standard, lot: Lot) -> Assessment
   claim if fails sampling.Refusal(refusal) {
     is_good_input(standard, lot)
       and not is_credible(standard, lot)
-      and is_true_refusal(refusal, standard.stages, lot.samples)
+      and is_true_refusal(refusal, standard, lot)
   }
 
   claim if succeeds {
@@ -79,6 +81,7 @@ pub fn assess(standard: Standard, lot: Lot) -> Assessment
   standard.validate()
   sampling.check_record(standard.stages, lot.samples)
   balances = sampling.balance_all(standard.stages, lot.samples)
+  sampling.check_readings(lot, standard.max_moisture_spread_percent)
 
   grain = as_recorded(lot)
   prove every factor in standard.factors { has_every_defect(grain.mix, factor, standard) } by {
@@ -100,6 +103,15 @@ pub spec fn is_good_input(standard: Standard, lot: Lot) -> Bool {
 pub spec fn is_credible(standard: Standard, lot: Lot) -> Bool {
   all_add_up(standard.stages, lot.samples)
     and readings_agree(lot.moisture_percent, standard.max_moisture_spread_percent)
+}
+
+// The readings are blamed only if the weights add up.
+spec fn is_true_refusal(refusal: sampling.Refusal, standard: Standard, lot: Lot) -> Bool {
+  if all_add_up(standard.stages, lot.samples) {
+    is_true_of_readings(refusal, lot.moisture_percent, standard.max_moisture_spread_percent)
+  } else {
+    is_true_of_samples(refusal, standard.stages, lot.samples)
+  }
 }
 
 // The defect is among those that `is_share` adds up on this basis.

@@ -34,7 +34,30 @@ test "a combined limit can downgrade a lot that meets every single one" {
 
 test "no grade is issued if any one sample is short" {
   at = each(0..3)
-  expect assess_changed(lot => lot.samples[at].rest_mg -= 1000) fails sampling.Refusal { .. }
+  expect assess_changed(lot => lot.samples[at].rest_mg -= 1000) fails :bad_sample(_, _, _)
+}
+
+test "readings may differ by just the standard's spread, in either order" {
+  delivered = assess_changed(lot => lot.moisture_percent = [12, 14]).delivered.undried
+  expect delivered.verdict.grade == 2
+  expect delivered.blamed() == "stones"
+
+  expect assess_changed(lot => lot.moisture_percent = [12, 14.01]) fails :scattered_readings(
+    12,
+    14.01,
+    2,
+  )
+  expect assess_changed(lot => lot.moisture_percent = [13, 14.01, 12]) fails :scattered_readings(
+    12,
+    14.01,
+    2,
+  )
+}
+
+test "a spread of 0 is a limit too" {
+  strict = Standard { ..wheat(), max_moisture_spread_percent: 0 }
+  expect assess(strict, Lot { ..example_lot(), moisture_percent: [13, 13] }) succeeds
+  expect assess(strict, example_lot()) fails :scattered_readings(13.2, 13.6, 0)
 }
 
 test "the standard and the record are checked first" {
@@ -70,7 +93,7 @@ test "a lot with nothing left for a later stage gets no grade" {
   expect assess_changed(lot => {
     lot.samples[1].picked_mg["broken"] = 100_000
     lot.samples[1].rest_mg = 0
-  }) fails sampling.Refusal { stage: "whole kernels", reason: :larger_than_source(0), .. }
+  }) fails :bad_sample("whole kernels", _, :larger_than_source(0))
 }
 
 test "a forecast shows it when cleaning would lower the grade" {

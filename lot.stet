@@ -50,6 +50,14 @@ pub fn Lot.moisture(self) -> Fraction {
   }
 }
 
+// Returns the lowest reading and the highest.
+pub fn Lot.moisture_range(self) -> (Moisture, Moisture) {
+  claim @moisture_percent.has(result.0) and @moisture_percent.has(result.1)
+  claim every reading in @moisture_percent { result.0 <= reading <= result.1 }
+
+  (@moisture_percent.min() else never, @moisture_percent.max() else never)
+}
+
 // This is an i128 because nothing has yet checked the picked weights against the sample's.
 pub fn Sample.picked_total(self) -> i128 {
   claim result == @picked_mg.values().sum()

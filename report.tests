@@ -24,6 +24,7 @@ data Scene {
   lost_mg: [StageIndex; 3],
   lists_defects_backward: Bool,
   readings: [Step; 3],
+  max_spread: Step?,
   moisture_limits: [Step?; 4],
   rules: [Rule; 3],
   dry_to: Step,
@@ -69,6 +70,7 @@ fn Scene.standard(self) -> Standard {
       defects: [0, 1, 2, 3, 4].filter(d => stage_of[d] == at).map(d => Name("d{d}")),
     }),
     max_moisture_percent: @limits_of(@moisture_limits),
+    max_moisture_spread_percent: @max_spread.map(step => step_percent(step)),
     factors: List.filled_by(3, at => Factor {
       name: "f{at}",
       defects: @rules[at].defects().map(d => Name("d{d}")),
@@ -107,7 +109,7 @@ fn Scene.lot(self) -> Lot {
   }
 }
 
-// Returns what's wrong with the first sample that doesn't add up.
+// Returns what's wrong with the first sample that doesn't add up, or else with the readings.
 fn Scene.refusal(self) -> Refusal? {
   for stage in 0..3 {
     sample_mg = @sample_mg(stage)
@@ -119,10 +121,12 @@ fn Scene.refusal(self) -> Refusal? {
       continue
     }
 
-    return Refusal { stage: "s{stage}", sample_mg, reason }
+    return :bad_sample("s{stage}", sample_mg, reason)
   }
 
-  none
+  (sorted, spread) = (@readings.sorted(), try @max_spread)
+  if sorted[2] <= sorted[0] + spread { return none }
+  :scattered_readings(step_percent(sorted[0]), step_percent(sorted[2]), step_percent(spread))
 }
 
 // `water` is how many of every 120 parts of the weight are water: a reading's step is 3 such parts.
@@ -340,7 +344,14 @@ fn expect_agreement(scene: Scene) {
   expect sections[5] == scene.balances()
 }
 
-test "the report agrees with a plain model" (scene: Scene) { expect_agreement(scene) }
+test "the report agrees with a plain model" (scene: Scene) {
+  expect_agreement(scene)
+
+  // A scene that's refused only for its readings still has a report to compare.
+  if scene.refusal() is some(:scattered_readings(_, _, _)) {
+    expect_agreement(Scene { ..scene, max_spread: none })
+  }
+}
 
 // The tests below start from this, to reach every time what generated scenes reach only by luck.
 // Its factors come to 7.325% of s0, 5% of s1 and 5% of s2.
@@ -355,6 +366,7 @@ fn plain_scene() -> Scene {
     lost_mg: [2, 1, 0],
     lists_defects_backward: false,
     readings: [4, 5, 6],
+    max_spread: 2,
     moisture_limits: [none; 4],
     rules: [
       Rule { ..factor, counts: [true, false, false, false, false] },

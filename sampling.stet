@@ -1,9 +1,10 @@
-// Decides whether a lot's samples can be trusted: that each was sorted as the standard says, that
-// its portions account for its weight, and that it could have come from the sample before it.
+// Decides whether a lot's record can be trusted: that each sample was sorted as the standard says,
+// that its portions account for its weight, that it could have come from the sample before it, and
+// that the moisture readings agree.
 pub module
 
 import ./fraction { Moisture, Percent, whole_percent }
-import ./lot { Sample }
+import ./lot { Lot, Sample }
 import ./standard { Stage }
 
 // The record doesn't follow the standard's stages.
@@ -24,22 +25,35 @@ pub RecordError is Shown {
   }
 }
 
-// The weights don't add up, so no grade is issued.
-pub data Refusal { stage: Text, sample_mg: Int, reason: Reason }
+// The record can't be true, so no grade is issued.
+pub type Refusal =
+  | bad_sample(stage: Text, sample_mg: Int, reason: Reason)
+  | scattered_readings(lowest: Moisture, highest: Moisture, max_spread: Percent)
 
+pub Refusal is Shown {
+  fn text(self) -> Text {
+    match self {
+      :bad_sample(stage, mg, reason) => "the \"{stage}\" sample weighed {mg} mg, but {reason}"
+      :scattered_readings(lowest, highest, max_spread) =>
+        "the moisture readings run from {lowest}% to {highest}%, "
+          + "but may differ by only {max_spread} points"
+    }
+  }
+}
+
+// Why a sample's weight doesn't add up.
 pub type Reason =
   | too_much_lost(lost_mg: Int, allowed_mg: Int)
   | weight_gained(portions_mg: i128)
   | larger_than_source(source_mg: Int)
 
-pub Refusal is Shown {
+pub Reason is Shown {
   fn text(self) -> Text {
-    sample = "the \"{@stage}\" sample weighed {@sample_mg} mg"
-    match @reason {
+    match self {
       :too_much_lost(lost, allowed) =>
-        "{sample}, but its portions are {lost} mg short, and only {allowed} mg may be lost"
-      :weight_gained(portions) => "{sample}, but its portions add up to {portions} mg"
-      :larger_than_source(source) => "{sample}, but the sample before it left only {source} mg"
+        "its portions are {lost} mg short, and only {allowed} mg may be lost"
+      :weight_gained(portions) => "its portions add up to {portions} mg"
+      :larger_than_source(source) => "the sample before it left only {source} mg"
     }
   }
 }
@@ -119,7 +133,8 @@ pub spec fn are_balances_of(balances: [Balance], stages: [Stage], samples: [Samp
 // before it, if there is one.
 spec fn is_true_of(refusal: Refusal, stage: Stage, sample: Sample, source: Sample?) -> Bool {
   portions = sample.picked_mg.values().sum() + sample.rest_mg
-  refusal.stage == stage.name and refusal.sample_mg == sample.weight_mg and match refusal.reason {
+  :bad_sample(name, mg, reason) = refusal else return false
+  name == stage.name and mg == sample.weight_mg and match reason {
     :too_much_lost(lost, allowed) =>
       lost == sample.weight_mg - portions and allowed == allowance(stage, sample) and lost > allowed
     :weight_gained(total) => total == portions and total > sample.weight_mg
@@ -127,7 +142,7 @@ spec fn is_true_of(refusal: Refusal, stage: Stage, sample: Sample, source: Sampl
   }
 }
 
-pub spec fn is_true_refusal(refusal: Refusal, stages: [Stage], samples: [Sample]) -> Bool {
+pub spec fn is_true_of_samples(refusal: Refusal, stages: [Stage], samples: [Sample]) -> Bool {
   samples.size == stages.size and any at in 0..samples.size {
     is_true_of(refusal, stages[at], samples[at], samples.get(at - 1))
   }
@@ -138,7 +153,7 @@ pub fn balance_all(stages: [Stage], samples: [Sample]) -> List<Balance> fails Re
   require samples.size == stages.size
   claim succeeds == all_add_up(stages, samples)
   claim if succeeds { are_balances_of(result, stages, samples) }
-  claim if fails Refusal(refusal) { is_true_refusal(refusal, stages, samples) }
+  claim if fails Refusal(refusal) { is_true_of_samples(refusal, stages, samples) }
 
   var balances = List<Balance>()
   for at, sample in samples {
@@ -177,7 +192,7 @@ fn balance(stage: Stage, sample: Sample) -> Balance {
 }
 
 fn refuse(stage: Stage, sample: Sample, reason: Reason) -> never {
-  fail Refusal { stage: stage.name, sample_mg: sample.weight_mg, reason }
+  fail Refusal.bad_sample(stage.name, sample.weight_mg, reason)
 }
 
 // No reading is further from any other than the limit, if there is one.
@@ -186,5 +201,31 @@ pub spec fn readings_agree(readings: [Moisture], max_spread: Percent?) -> Bool {
     every a in readings {
       every b in readings { a.units - b.units <= limit.units }
     }
+  }
+}
+
+// The refusal gives the lowest reading, the highest, and the limit that they break.
+pub spec fn is_true_of_readings(
+  refusal: Refusal,
+  readings: [Moisture],
+  max_spread: Percent?,
+) -> Bool {
+  refusal is :scattered_readings(lowest, highest, limit)
+    and max_spread == limit
+    and highest.units - lowest.units > limit.units
+    and readings.has(lowest)
+    and readings.has(highest)
+    and every reading in readings { lowest <= reading <= highest }
+}
+
+pub fn check_readings(lot: Lot, max_spread: Percent?) fails Refusal {
+  claim succeeds == readings_agree(lot.moisture_percent, max_spread)
+  claim if fails Refusal(refusal) {
+    is_true_of_readings(refusal, lot.moisture_percent, max_spread)
+  }
+
+  (lowest, highest) = lot.moisture_range()
+  if max_spread is some(limit) and highest - lowest > limit {
+    fail Refusal.scattered_readings(lowest, highest, limit)
   }
 }

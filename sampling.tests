@@ -20,26 +20,23 @@ test "a balance says where the weight went" {
 
 test "the allowed loss is exact to the milligram" {
   expect check_changed(s => s[2].rest_mg = 19_550)[2].lost == 100
-  expect check_changed(s => s[2].rest_mg = 19_549) fails Refusal {
-    stage: "whole kernels",
-    sample_mg: 20_000,
-    reason: :too_much_lost(101, 100),
-  }
+  expect check_changed(s => s[2].rest_mg = 19_549) fails :bad_sample(
+    "whole kernels",
+    20_000,
+    :too_much_lost(101, 100),
+  )
 }
 
 test "portions can't weigh more than their sample" {
   expect check_changed(s => s[0].rest_mg = 492_500)[0].lost == 0
-  expect check_changed(s => s[0].rest_mg = 492_501) fails Refusal {
-    reason: :weight_gained(500_001),
-    ..,
-  }
+  expect check_changed(s => s[0].rest_mg = 492_501) fails :bad_sample(_, _, :weight_gained(500_001))
 }
 
 test "huge portions are refused, and don't overflow" {
   expect check_changed(s => {
     s[0].picked_mg["stones"] = Int.max_value()
     s[0].picked_mg["chaff"] = Int.max_value()
-  }) fails Refusal { reason: :weight_gained(_), .. }
+  }) fails :bad_sample(_, _, :weight_gained(_))
 }
 
 test "a sample may be all of the rest before it, and no more" {
@@ -49,7 +46,7 @@ test "a sample may be all of the rest before it, and no more" {
     weight_mg: 97_351,
     picked_mg: sound,
     rest_mg: 97_351,
-  }) fails Refusal { reason: :larger_than_source(97_350), .. }
+  }) fails :bad_sample(_, _, :larger_than_source(97_350))
 }
 
 test "the record lists just the standard's stages and defects" {

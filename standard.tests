@@ -66,7 +66,16 @@ test "a limit is a percentage with at most two places" {
   }
 }
 
-test "every field of a standard is required" {
+test "the spread is a percentage too" {
+  text =
+    wheat_json.replace(`spread_percent": 2`, `spread_percent": ` + each("2.005", "-1", "100.01"))
+  expect json.decode_strict<Standard>(text) fails json.Error {
+    path: "max_moisture_spread_percent",
+    ..,
+  }
+}
+
+test "every other field of a standard is required" {
   field: Str = each(
     "name",
     "grades",

@@ -109,6 +109,16 @@ test "no grade is printed if a reading's decimal point has slipped" with scenari
   })
 }
 
+test "a standard that sets no spread takes any readings" with scenarios {
+  field = each("", `"max_moisture_spread_percent": null,`)
+  with_examples(() => {
+    write_file("wheat.json", wheat_json.replace(`"max_moisture_spread_percent": 2,`, field))
+    ended = grade_with("13.2, 13.6, 13.4", "15.2, 15.6, 1.54")
+    expect ended.exit_code == 0
+    expect ended.stdout.contains("Result: Grade III\n")
+  })
+}
+
 test "bad input is named, with its file" with scenarios {
   with_examples(() => {
     expect run_command("x lot.json") == failure(2, `standard: "x": no such file or folder`)
