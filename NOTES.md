@@ -35,6 +35,7 @@ The spec leaves these open. Each says what the program does until the owner deci
 - A grade's limits needn't be looser than those of the grade above it. Each grade is tried by itself.
 - When several factors keep a lot out of the next better grade, all are named, with moisture first and then in the standard's order.
 - Percentages that were found are printed rounded up, and weights to the nearest gram.
+- Under "Delivered", the report gives the number of readings, and the lowest and the highest even if they're equal. A single reading is given alone.
 - A lot that's already at or below the drying target is left as it is, and the report says so in place of a forecast.
 - Cleaning can lower a grade, since it concentrates the defects that it leaves. The forecast shows that as it is.
 - If cleaning would leave nothing, no grade is forecast for it.

@@ -40,6 +40,14 @@ fn heading(standard: Standard, lot: Lot, grams: Fraction) -> Text {
   line("Lot:       {lot.name}")
     + line("Standard:  {standard.name}")
     + line("Delivered: {bags} {noun}, {kilograms(grams.rounded())}")
+    + line("Moisture:  {readings_summary(lot)}")
+}
+
+// The grade goes by the mean alone, which would hide a reading that's far from the others.
+fn readings_summary(lot: Lot) -> Text {
+  (lowest, highest) = lot.moisture_range()
+  count = lot.moisture_percent.size
+  if count == 1 { "1 reading, {lowest}%" } else { "{count} readings, from {lowest}% to {highest}%" }
 }
 
 fn decision(standard: Standard, verdict: Verdict) -> Text {

@@ -223,10 +223,12 @@ fn kg(grams: Int) -> Text { "{grams / 1000}.{(grams % 1000).zero_pad(3)} kg" }
 
 fn Scene.heading(self) -> List<Text> {
   bags = @full_bags + if @has_part_bag { 1 } else { 0 }
+  sorted = @readings.sorted()
   [
     "Lot: the lot",
     "Standard: the standard",
     "Delivered: {bags.with_noun("bag", "bags")}, {kg(@grams())}",
+    "Moisture: 3 readings, from {step_percent(sorted[0])}% to {step_percent(sorted[2])}%",
   ]
 }
 

@@ -1,6 +1,7 @@
 Lot:       WH-0117, Asha Devi
 Standard:  Example wheat standard
 Delivered: 119 bags, 5932.500 kg
+Moisture:  3 readings, from 13.20% to 13.60%
 
 Result: Grade III
 It missed Grade II because of:

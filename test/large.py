@@ -21,6 +21,7 @@ standard = {
     "grades": ["spotless", "nearly"],
     "stages": stages,
     "max_moisture_percent": [None, None],
+    "max_moisture_spread_percent": 20,
     "factors": factors,
     "dry_to_percent": 0,
     "cleaning": {"removes_percent": {d: 100 for s in stages for d in s["defects"]}, "sound_loss_percent": 0},
@@ -43,6 +44,7 @@ words = " ".join(printed.split())
 
 bags = WEIGHT * RECORDS
 assert f"Delivered: {bags} bags, {bags * 50}.000 kg" in words
+assert f"Moisture: {2 * RECORDS} readings, from 10.00% to 30.00%" in words
 
 # A single milligram still breaks a limit of 0, and drying takes out just the fifth that is water.
 assert "Result: nearly" in words

@@ -115,7 +115,18 @@ test "a standard that sets no spread takes any readings" with scenarios {
     write_file("wheat.json", wheat_json.replace(`"max_moisture_spread_percent": 2,`, field))
     ended = grade_with("13.2, 13.6, 13.4", "15.2, 15.6, 1.54")
     expect ended.exit_code == 0
-    expect ended.stdout.contains("Result: Grade III\n")
+    expect ended.stdout.contains(
+      "\nMoisture:  3 readings, from 1.54% to 15.60%\n\nResult: Grade III\n"
+    )
+  })
+}
+
+test "one reading is shown alone, and equal ones as a range" with scenarios {
+  with_examples(() => {
+    expect grade_with("13.2, 13.6, 13.4", "13.4").stdout
+      .contains("\nMoisture:  1 reading, 13.40%\n\nResult: Grade III\n")
+    expect grade_with("13.2, 13.6, 13.4", "13.4, 13.4").stdout
+      .contains("\nMoisture:  2 readings, from 13.40% to 13.40%\n")
   })
 }
 
