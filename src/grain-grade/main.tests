@@ -99,6 +99,23 @@ test "no grade is printed if the weights don't add up" with scenarios {
   })
 }
 
+test "no grade is printed if the first sample outweighs the delivery" with scenarios {
+  readings = each("13.2, 13.6, 13.4", "15.2, 15.6, 1.54")
+  bags = `{"count": 118, "net_kg": 50}, {"count": 1, "net_kg": 32.5}`
+  with_examples(() => {
+    expect grade_with(bags, `{"count": 1, "net_kg": 0.5}`).stdout.contains("Result: Grade III\n")
+
+    text =
+      lot_json.replace(bags, `{"count": 1, "net_kg": 0.499}`).replace("13.2, 13.6, 13.4", readings)
+    write_file("lot.json", text)
+    expect run_command("wheat.json lot.json") == failure(
+      1,
+      `no grade issued: the "whole lot" sample weighed 500000 mg, `
+        + "but the whole delivery weighed only 499000 mg",
+    )
+  })
+}
+
 test "no grade is printed if a reading's decimal point has slipped" with scenarios {
   with_examples(() => {
     expect grade_with("13.2, 13.6, 13.4", "15.2, 15.6, 1.54") == failure(
