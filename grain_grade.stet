@@ -5,7 +5,7 @@ import ./composition { Composition, agrees_with, is_share, leaves_nothing }
 import ./fraction { Fraction, nat }
 import ./grading { Finding, Verdict }
 import ./grain { Grain, is_cleaned_from, is_dried_from, is_no_heavier }
-import ./lot { Lot }
+import ./lot { Lot, delivered_mg }
 import ./sampling {
   Balance, all_add_up, are_balances_of, is_complete_record, is_true_of_readings, is_true_of_samples,
   readings_agree,
@@ -62,6 +62,11 @@ pub fn assess(standard: Standard, lot: Lot) -> Assessment
     every factor in standard.factors {
       has_every_defect(result.delivered.undried.grain.mix, factor, standard)
     }
+  }
+
+  // No lot is graded from more grain than was delivered, at any stage.
+  claim if succeeds {
+    every sample in lot.samples { sample.weight_mg <= delivered_mg(lot) }
   }
 
   // No forecast promises more grain than was delivered.

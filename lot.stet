@@ -28,6 +28,10 @@ pub data Lot {
 
 pub Lot is Json
 
+pub spec fn delivered_mg(lot: Lot) -> Int {
+  1000 * lot.bags.sum(bags => bags.count * bags.net_kg.units)
+}
+
 pub fn Lot.grams(self) -> Nat {
   claim result.value() == @bags.sum(bags => bags.count * bags.net_kg.units)
 
