@@ -66,7 +66,7 @@ pub fn grade_once_dried(standard: Standard, lot: Lot) -> Text? {
 These are proved of the answers of `assess`, for every input:
 - A lot gets the best grade whose limits it meets in full, as delivered and in each forecast. Under the same limits, a lot that's no worse in any factor never gets a lower grade.
 - A lot is assessed just when its standard is consistent, each sample lists exactly its stage's defects, the samples add up, and no two readings are further apart than the standard allows. Otherwise the failure blames one of those four that's really at fault, and the readings only if all else is in order.
-- To add up, each sample's portions must come to its weight, less at most the allowed loss, and it can't be larger than the rest that it came from. The figures given for each sample, or for a refusal, are true to the record.
+- To add up, each sample's portions must come to its weight, less at most the allowed loss, and it can't be heavier than what it came from: all the bags together for the first, and the rest before it for the others. So no sample outweighs the delivery. The figures given for each sample, or for a refusal, are true to the record.
 - Each defect is the same share of what reached its stage as it was of that stage's sample, and each factor is the sum of all its defects over its basis, and carries that basis's name. The weight is that of the bags, and the moisture is the mean of the readings.
 - The limiting factors are exactly those over the next better grade's limits, and a downgraded lot always has one. A percentage that's rounded for the report is over a limit just when the exact one is.
 - Drying never changes the amount of dry matter or the defects' shares, stops at its target, and never adds weight.

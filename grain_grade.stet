@@ -85,7 +85,7 @@ pub fn assess(standard: Standard, lot: Lot) -> Assessment
 
   standard.validate()
   sampling.check_record(standard.stages, lot.samples)
-  balances = sampling.balance_all(standard.stages, lot.samples)
+  balances = sampling.balance_all(standard.stages, lot)
   sampling.check_readings(lot, standard.max_moisture_spread_percent)
 
   grain = as_recorded(lot)
@@ -106,16 +106,16 @@ pub spec fn is_good_input(standard: Standard, lot: Lot) -> Bool {
 
 // The record could be true: its weights add up, and its readings agree.
 pub spec fn is_credible(standard: Standard, lot: Lot) -> Bool {
-  all_add_up(standard.stages, lot.samples)
+  all_add_up(standard.stages, lot)
     and readings_agree(lot.moisture_percent, standard.max_moisture_spread_percent)
 }
 
 // The readings are blamed only if the weights add up.
 spec fn is_true_refusal(refusal: sampling.Refusal, standard: Standard, lot: Lot) -> Bool {
-  if all_add_up(standard.stages, lot.samples) {
+  if all_add_up(standard.stages, lot) {
     is_true_of_readings(refusal, lot.moisture_percent, standard.max_moisture_spread_percent)
   } else {
-    is_true_of_samples(refusal, standard.stages, lot.samples)
+    is_true_of_samples(refusal, standard.stages, lot)
   }
 }
 

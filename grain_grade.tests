@@ -65,6 +65,15 @@ test "the standard and the record are checked first" {
   expect assess_changed(lot => lot.samples.clear()) fails :wrong_sample_count(0, 3)
 }
 
+test "bad input is reported before any refusal" {
+  expect assess_changed(lot => {
+    lot.bags.truncate(1)
+    lot.bags[0].net_kg = 0.001
+    lot.moisture_percent = [15.2, 1.54]
+    lot.samples[2].picked_mg.clear()
+  }) fails :missing_defect("whole kernels", "damaged")
+}
+
 test "the example lot needs both cleaning and drying to gain a grade" {
   assessed = assess(wheat(), example_lot())
   cleaned = assessed.cleaned else panic("most of it is left")

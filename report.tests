@@ -10,14 +10,14 @@ import ./standard { Cleaning, Factor, Limits, Name, Stage }
 type Step = Int where 0 <= it <= 10
 type StageIndex = Int where 0 <= it <= 2
 type GradeCount = Int where 1 <= it <= 4
-type Few = Int where 1 <= it <= 3
+type Few = Int where 0 <= it <= 3
 type Spill = Int where 0 <= it <= 40  // These steps go all the way to 100%.
 
 data Rule { counts: [Bool; 5], basis: StageIndex, limits: [Step?; 4] }
 
 data Scene {
   grade_count: GradeCount,
-  full_bags: Few,
+  full_bags: Few,  // With none, there's only the part bag, and the first sample is about all of it.
   has_part_bag: Bool,
   extra_mg: [Step; 3],
   picked_mg: [Step; 5],
@@ -37,11 +37,16 @@ const stage_of = [0, 0, 1, 2, 2]
 // Each stage may lose one milligram in this many.
 const loss_one_in = [100, 50, 40]
 
-fn Scene.grams(self) -> Int {
-  50_125 * @full_bags + if @has_part_bag { 7 } else { 0 }
+fn Scene.part_bags(self) -> Int {
+  if @has_part_bag or @full_bags == 0 { 1 } else { 0 }
 }
 
-fn Scene.sample_mg(self, stage: Int) -> Int { [200, 100, 40][stage] + 5 * @extra_mg[stage] }
+fn Scene.grams(self) -> Int { 50_125 * @full_bags + 7 * @part_bags() }
+
+fn Scene.sample_mg(self, stage: Int) -> Int {
+  least = if stage == 0 and @full_bags == 0 { 6975 } else { [200, 100, 40][stage] }
+  least + 5 * @extra_mg[stage]
+}
 
 // A step is 2.5% of a limit or a reading, and 10% of what the cleaner removes.
 fn step_percent(step: Spill) -> Percent { Percent.units(250 * step) }
@@ -94,8 +99,9 @@ fn Scene.sample(self, stage: Int) -> Sample {
 }
 
 fn Scene.lot(self) -> Lot {
-  var bags: List<Bags> = [Bags { count: @full_bags, net_kg: 50.125 }]
-  if @has_part_bag { bags.push(Bags { count: 1, net_kg: 0.007 }) }
+  var bags = List<Bags>()
+  if @full_bags > 0 { bags.push(Bags { count: @full_bags, net_kg: 50.125 }) }
+  if @part_bags() > 0 { bags.push(Bags { count: 1, net_kg: 0.007 }) }
 
   Lot {
     name: "the lot",
@@ -113,7 +119,9 @@ fn Scene.lot(self) -> Lot {
 fn Scene.refusal(self) -> Refusal? {
   for stage in 0..3 {
     sample_mg = @sample_mg(stage)
-    reason: Reason = if stage > 0 and sample_mg > @sample(stage - 1).rest_mg {
+    reason: Reason = if stage == 0 and sample_mg > 1000 * @grams() {
+      :larger_than_delivery(1000 * @grams())
+    } else if stage > 0 and sample_mg > @sample(stage - 1).rest_mg {
       :larger_than_source(@sample(stage - 1).rest_mg)
     } else if loss_one_in[stage] * @lost_mg[stage] > sample_mg {
       :too_much_lost(@lost_mg[stage], sample_mg / loss_one_in[stage])
@@ -222,7 +230,7 @@ fn rounded_up(part: i128, whole: i128) -> Text {
 fn kg(grams: Int) -> Text { "{grams / 1000}.{(grams % 1000).zero_pad(3)} kg" }
 
 fn Scene.heading(self) -> List<Text> {
-  bags = @full_bags + if @has_part_bag { 1 } else { 0 }
+  bags = @full_bags + @part_bags()
   sorted = @readings.sorted()
   [
     "Lot: the lot",
@@ -398,6 +406,10 @@ test "the report agrees with the model when the cleaner leaves little or nothing
   var scene = Scene { ..plain_scene(), removed: [10; 5], spilled: each(39, 40), dry_to: each(4, 5) }
   scene.removed[each(0..5)] = each(none, 9, 10)
   expect_agreement(scene)
+}
+
+test "the report agrees with the model when the first sample is about all of the delivery" {
+  expect_agreement(Scene { ..plain_scene(), full_bags: 0, extra_mg: [each(4, 5, 6), 0, 0] })
 }
 
 test "a report's weights are those of the drying target that it names" {

@@ -1,10 +1,10 @@
 // Decides whether a lot's record can be trusted: that each sample was sorted as the standard says,
-// that its portions account for its weight, that it could have come from the sample before it, and
+// that its portions account for its weight, that it's no heavier than what it came from, and
 // that the moisture readings agree.
 pub module
 
-import ./fraction { Moisture, Percent, whole_percent }
-import ./lot { Lot, Sample }
+import ./fraction { Moisture, Percent, nat, whole_percent }
+import ./lot { Lot, Sample, delivered_mg }
 import ./standard { Stage }
 
 // The record doesn't follow the standard's stages.
@@ -45,6 +45,7 @@ pub Refusal is Shown {
 pub type Reason =
   | too_much_lost(lost_mg: Int, allowed_mg: Int)
   | weight_gained(portions_mg: i128)
+  | larger_than_delivery(delivery_mg: Int)
   | larger_than_source(source_mg: Int)
 
 pub Reason is Shown {
@@ -53,6 +54,7 @@ pub Reason is Shown {
       :too_much_lost(lost, allowed) =>
         "its portions are {lost} mg short, and only {allowed} mg may be lost"
       :weight_gained(portions) => "its portions add up to {portions} mg"
+      :larger_than_delivery(delivery) => "the whole delivery weighed only {delivery} mg"
       :larger_than_source(source) => "the sample before it left only {source} mg"
     }
   }
@@ -97,10 +99,17 @@ pub spec fn is_accounted_for(sample: Sample, allowed_loss: Percent) -> Bool {
   0 <= lost and lost * 10_000 <= sample.weight_mg * allowed_loss.units
 }
 
-pub spec fn all_add_up(stages: [Stage], samples: [Sample]) -> Bool {
-  samples.size == stages.size and every at in 0..samples.size {
-    is_accounted_for(samples[at], stages[at].allowed_loss_percent)
-      and (at == 0 or samples[at].weight_mg <= samples[at - 1].rest_mg)
+// The weight of what this sample was taken from.
+spec fn source_mg(lot: Lot, at: Int) -> Int {
+  require 0 <= at < lot.samples.size
+
+  if at == 0 { delivered_mg(lot) } else { lot.samples[at - 1].rest_mg }
+}
+
+pub spec fn all_add_up(stages: [Stage], lot: Lot) -> Bool {
+  lot.samples.size == stages.size and every at, sample in lot.samples {
+    is_accounted_for(sample, stages[at].allowed_loss_percent)
+      and sample.weight_mg <= source_mg(lot, at)
   }
 }
 
@@ -129,49 +138,70 @@ pub spec fn are_balances_of(balances: [Balance], stages: [Stage], samples: [Samp
     and every at, balance in balances { is_balance_of(balance, stages[at], samples[at]) }
 }
 
-// The refusal names this sample, and its reason and figures are true of it. `source` is the sample
-// before it, if there is one.
-spec fn is_true_of(refusal: Refusal, stage: Stage, sample: Sample, source: Sample?) -> Bool {
+// The refusal names this sample, and its reason and figures are true of it.
+spec fn is_true_of(refusal: Refusal, stage: Stage, lot: Lot, at: Int) -> Bool {
+  require 0 <= at < lot.samples.size
+
+  sample = lot.samples[at]
   portions = sample.picked_mg.values().sum() + sample.rest_mg
   :bad_sample(name, mg, reason) = refusal else return false
   name == stage.name and mg == sample.weight_mg and match reason {
     :too_much_lost(lost, allowed) =>
       lost == sample.weight_mg - portions and allowed == allowance(stage, sample) and lost > allowed
     :weight_gained(total) => total == portions and total > sample.weight_mg
-    :larger_than_source(left) => source?.rest_mg == left and left < sample.weight_mg
+    :larger_than_delivery(whole) => at == 0 and whole == source_mg(lot, at) and whole < mg
+    :larger_than_source(left) => at > 0 and left == source_mg(lot, at) and left < mg
   }
 }
 
-pub spec fn is_true_of_samples(refusal: Refusal, stages: [Stage], samples: [Sample]) -> Bool {
-  samples.size == stages.size and any at in 0..samples.size {
-    is_true_of(refusal, stages[at], samples[at], samples.get(at - 1))
-  }
+pub spec fn is_true_of_samples(refusal: Refusal, stages: [Stage], lot: Lot) -> Bool {
+  lot.samples.size == stages.size
+    and any at in 0..stages.size { is_true_of(refusal, stages[at], lot, at) }
 }
 
 // Returns each sample's balance, or fails with a Refusal for the first that doesn't add up.
-pub fn balance_all(stages: [Stage], samples: [Sample]) -> List<Balance> fails Refusal {
-  require samples.size == stages.size
-  claim succeeds == all_add_up(stages, samples)
-  claim if succeeds { are_balances_of(result, stages, samples) }
-  claim if fails Refusal(refusal) { is_true_of_samples(refusal, stages, samples) }
+pub fn balance_all(stages: [Stage], lot: Lot) -> List<Balance> fails Refusal {
+  require lot.samples.size == stages.size
+  claim succeeds == all_add_up(stages, lot)
+  claim if succeeds { are_balances_of(result, stages, lot.samples) }
+  claim if succeeds {
+    every sample in lot.samples { sample.weight_mg <= delivered_mg(lot) }
+  }
+
+  claim if fails Refusal(refusal) { is_true_of_samples(refusal, stages, lot) }
 
   var balances = List<Balance>()
-  for at, sample in samples {
-    if at > 0 and sample.weight_mg > samples[at - 1].rest_mg {
-      refuse(stages[at], sample, :larger_than_source(samples[at - 1].rest_mg))
-    }
-
-    balances.push(balance(stages[at], sample))
+  for at, stage in stages {
+    check_source(stage, lot, at)
+    balances.push(balance(stage, lot, at))
   }
 
   balances
 }
 
-fn balance(stage: Stage, sample: Sample) -> Balance {
-  claim succeeds == is_accounted_for(sample, stage.allowed_loss_percent)
-  claim if succeeds { is_balance_of(result, stage, sample) }
-  claim if fails Refusal(refusal) { is_true_of(refusal, stage, sample, none) }
+fn check_source(stage: Stage, lot: Lot, at: Size) {
+  require at < lot.samples.size
+  claim succeeds == (lot.samples[at].weight_mg <= source_mg(lot, at))
+  claim if fails Refusal(refusal) { is_true_of(refusal, stage, lot, at) }
 
+  sample = lot.samples[at]
+  if at == 0 {
+    // A delivery that's too heavy for a u64 outweighs any sample.
+    whole = lot.grams().mul(nat(1000)).to_u64() else return
+    if u64(sample.weight_mg) > whole { refuse(stage, sample, :larger_than_delivery(Int(whole))) }
+  } else {
+    left = lot.samples[at - 1].rest_mg
+    if sample.weight_mg > left { refuse(stage, sample, :larger_than_source(left)) }
+  }
+}
+
+fn balance(stage: Stage, lot: Lot, at: Size) -> Balance {
+  require at < lot.samples.size
+  claim succeeds == is_accounted_for(lot.samples[at], stage.allowed_loss_percent)
+  claim if succeeds { is_balance_of(result, stage, lot.samples[at]) }
+  claim if fails Refusal(refusal) { is_true_of(refusal, stage, lot, at) }
+
+  sample = lot.samples[at]
   picked = sample.picked_total()
   portions = picked + sample.rest_mg
   if portions > sample.weight_mg { refuse(stage, sample, :weight_gained(portions)) }

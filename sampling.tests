@@ -1,10 +1,10 @@
 import ./examples { example_lot, wheat }
 
 fn check_changed(change: fn(edit List<Sample>)) -> List<Balance> {
-  var samples = example_lot().samples
-  change(edit samples)
-  check_record(wheat().stages, samples)
-  balance_all(wheat().stages, samples)
+  var changed = example_lot()
+  change(edit changed.samples)
+  check_record(wheat().stages, changed.samples)
+  balance_all(wheat().stages, changed)
 }
 
 test "a balance says where the weight went" {
@@ -47,6 +47,25 @@ test "a sample may be all of the rest before it, and no more" {
     picked_mg: sound,
     rest_mg: 97_351,
   }) fails :bad_sample(_, _, :larger_than_source(97_350))
+}
+
+test "the first sample may be all that the bags hold together, and no more" {
+  bags: List<lot.Bags> = [lot.Bags { count: 3, net_kg: 0.1 }, lot.Bags { count: 1, net_kg: 0.2 }]
+  var small = Lot { ..example_lot(), bags }
+  expect balance_all(wheat().stages, small) succeeds
+
+  // At 600,000 mg its portions are short too, but its source is looked at first.
+  small.samples[0].weight_mg = each(500_001, 600_000)
+  expect balance_all(wheat().stages, small) fails :bad_sample(
+    "whole lot",
+    _,
+    :larger_than_delivery(500_000),
+  )
+}
+
+test "a huge delivery outweighs its sample, and doesn't overflow" {
+  bags: List<lot.Bags> = [lot.Bags { count: each(10_000_000_000_000, Int.max_value()), net_kg: 1 }]
+  expect balance_all(wheat().stages, Lot { ..example_lot(), bags }) succeeds
 }
 
 test "the record lists just the standard's stages and defects" {
