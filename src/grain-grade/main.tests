@@ -73,6 +73,16 @@ test "--dry-to chooses how far to dry" with scenarios {
   })
 }
 
+test "a lot that's downgraded for moisture isn't called dry enough" with scenarios {
+  with_examples(() => {
+    printed = run_command("wheat.json lot.json --dry-to 14").stdout
+    expect printed.contains("  moisture: 13.40% of wet weight, where the limit is 13.00%\n")
+    expect printed.contains(
+      "169.077 kg\n  Drying to 14.00% would change nothing, since the lot is at 13.40%.\n\n"
+    )
+  })
+}
+
 test "a lot that cleans to nothing gets no forecast of a grade" with scenarios {
   with_examples(() => {
     var ruinous = wheat()
