@@ -279,7 +279,8 @@ fn Scene.forecasts(self) -> List<Text> {
   if is_any_left { lines.push(@forecast("cleaning", cleaned)) }
   if is_wet and is_any_left { lines.push(@forecast("both", @dry(cleaned))) }
   if not is_wet {
-    lines.push("The lot is dry enough that {drying} would change nothing.")
+    (target, found) = (step_percent(@dry_to), rounded_up(pile.water, 120))
+    lines.push("Drying to {target}% would change nothing, since the lot is at {found}.")
   }
 
   if not is_any_left { lines.push("Cleaning would leave nothing.") }
