@@ -9,7 +9,6 @@ The spec leaves these open. Each says what the program does until the owner deci
 - **Do stones and chaff hold as much water as grain?** The forecasts take it so: cleaning leaves the moisture as it was, and drying leaves each defect's share as it was.
 - **What of a lot with nothing left for a later stage,** such as one that's all broken? It gets no grade, and its true record, with a sample of 0 mg, is turned away as bad input. The alternative is to grade it on the stages that it reached.
 - **May a stage pick out a defect that no factor counts?** Yes, and it's only reported. So if a standard leaves out its factors for damaged grain, even a lot that's all damaged can be Grade I. The alternative is to refuse that standard.
-- **Should drying aim at the next better grade?** It only goes to the standard's target, or to `--dry-to`. With a target of 14%, a lot that missed a grade at 13.40% is told that it's "dry enough that drying to 14.00% would change nothing". The alternative is to forecast drying to that grade's limit.
 - **What's a factor's share if cleaning empties its basis?** 0%. So a cleaner that loses all the sound grain can leave only stones and chaff, and if no factor counts those, the forecast can be Grade I. The alternative is no forecast.
 
 ## Rules that must always hold
@@ -35,7 +34,8 @@ The spec leaves these open. Each says what the program does until the owner deci
 - When several factors keep a lot out of the next better grade, all are named, with moisture first and then in the standard's order.
 - Percentages that were found are printed rounded up, and weights to the nearest gram.
 - Under "Delivered", the report gives the number of readings, and the lowest and the highest even if they're equal. A single reading is given alone.
-- A lot that's already at or below the drying target is left as it is, and the report says so in place of a forecast.
+- Drying goes only to the standard's target, or to `--dry-to`, and doesn't aim at the next better grade.
+- A lot that's already at or below the drying target is left as it is. In place of a forecast, the report says that drying would change nothing, and gives the lot's moisture.
 - Cleaning can lower a grade, since it concentrates the defects that it leaves. The forecast shows that as it is.
 - If cleaning would leave nothing, no grade is forecast for it.
 - A control character in a name is printed as �. So is a mark of text direction, as a pasted Urdu name may have, though the tables leave those marks out.

@@ -67,14 +67,15 @@ fn decision(standard: Standard, verdict: Verdict) -> Text {
 fn forecasts_table(standard: Standard, assessment: Assessment) -> Text {
   delivered = assessment.delivered.undried
   needs_drying = not delivered.grain.moisture.is_within(standard.dry_to_percent)
-  drying = "drying to {standard.dry_to_percent}%"
+  target = "{standard.dry_to_percent}%"
 
   var rows: List<List<Text>> = [["After", "Grade", "Limited by", "Weight", "Loss"]]
   var remarks = ""
   if needs_drying {
-    rows.push(forecast_row(drying, assessment.delivered.dried, delivered, standard))
+    rows.push(forecast_row("drying to {target}", assessment.delivered.dried, delivered, standard))
   } else {
-    remarks.add(line("  The lot is dry enough that {drying} would change nothing."))
+    moisture = percent(delivered.grain.moisture)
+    remarks.add(line("  Drying to {target} would change nothing, since the lot is at {moisture}."))
   }
 
   if assessment.cleaned is some(cleaned) {

@@ -68,7 +68,7 @@ test "--dry-to chooses how far to dry" with scenarios {
     expect run_command("wheat.json lot.json --dry-to 0").stdout
       .contains("drying to 0.00%  Grade III  stones 0.62%     5137.545 kg")
     expect run_command("wheat.json lot.json --dry-to 13.4").stdout
-      .contains("The lot is dry enough that drying to 13.40% would change nothing.")
+      .contains("Drying to 13.40% would change nothing, since the lot is at 13.40%.")
     expect run_command("wheat.json lot.json --dry-to 100").exit_code == 2
   })
 }
