@@ -24,6 +24,21 @@ fn grade_under(old_text: Str, new_text: Str) -> CommandResult {
   run_command("changed.json lot.json")
 }
 
+// Grades the example lot, but with these weights for its later samples, and no rest from either.
+fn grade_all_broken(broken_mg: Int, damaged_mg: Int = 0) -> CommandResult {
+  write_file(
+    "changed.json",
+    lot_json
+      .replace(`2600}, "rest_mg": 97350`, "{broken_mg}" + `}, "rest_mg": 0`)
+      .replace("20000", "0")
+      .replace(
+        `260, "weevilled": 90}, "rest_mg": 19630`,
+        "{damaged_mg}" + `, "weevilled": 0}, "rest_mg": 0`,
+      ),
+  )
+  run_command("wheat.json changed.json")
+}
+
 fn failure(exit_code: u8, message: Str) -> CommandResult {
   CommandResult { exit_code, stderr: "grain-grade: {message}\n" }
 }
@@ -42,6 +57,24 @@ test "a lot below every grade still gets its report" with scenarios {
     expect ended.exit_code == 0
     expect ended.stdout.contains("Result: below every grade\nIt missed Grade III because of:\n")
     expect ended.stdout.contains("  moisture: 14.01% of wet weight, where the limit is 14.00%\n")
+  })
+}
+
+test "an all-broken lot gets its report, and what was lost is no defect" with scenarios {
+  (broken_mg, found, cleaned) =
+    each((100_000, "100.00%", "2928.816 kg"), (99_950, "99.95%", "2930.271 kg"))
+  with_examples(() => {
+    ended = grade_all_broken(broken_mg)
+    expect ended.stderr == "" and ended.exit_code == 0
+    expect ended.stdout.contains(
+      "Result: below every grade\nIt missed Grade III because of:\n"
+        + "  broken: {found} of clean grain, where the limit is 6.00%\n\n"
+    )
+
+    rows = ended.stdout.lines().map(row => row.words().list().join(" "))
+    expect rows.has("damaged clean grain 0.00% 2.00% 4.00% 6.00%")
+    expect rows.has("damaged whole kernels 0 0.00% 0.00%")
+    expect rows.any(row => row.starts_with("cleaning ") and row.contains("% {cleaned} "))
   })
 }
 
