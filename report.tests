@@ -22,6 +22,7 @@ data Scene {
   extra_mg: [Step; 3],
   picked_mg: [Step; 5],
   lost_mg: [StageIndex; 3],
+  emptied: StageIndex?,  // This stage's last defect takes all that would have been its rest.
   lists_defects_backward: Bool,
   readings: [Step; 3],
   max_spread: Step?,
@@ -43,9 +44,28 @@ fn Scene.part_bags(self) -> Int {
 
 fn Scene.grams(self) -> Int { 50_125 * @full_bags + 7 * @part_bags() }
 
+fn Scene.reaches(self, stage: Int) -> Bool { stage <= (@emptied else 2) }
+
 fn Scene.sample_mg(self, stage: Int) -> Int {
+  if not @reaches(stage) { return 0 }
+
   least = if stage == 0 and @full_bags == 0 { 6975 } else { [200, 100, 40][stage] }
   least + 5 * @extra_mg[stage]
+}
+
+fn Scene.lost(self, stage: Int) -> Int {
+  if @reaches(stage) { @lost_mg[stage] } else { 0 }
+}
+
+fn Scene.picked(self) -> List<Int> {
+  var picked = List.filled_by(5, d => if @reaches(stage_of[d]) { Int(@picked_mg[d]) } else { 0 })
+  if @emptied is some(stage) {
+    defects = [0, 1, 2, 3, 4].filter(d => stage_of[d] == stage)
+    rest = @sample_mg(stage) - @lost(stage) - defects.sum(d => picked[d])
+    picked[defects[defects.size - 1]] += rest
+  }
+
+  picked
 }
 
 // A step is 2.5% of a limit or a reading, and 10% of what the cleaner removes.
@@ -88,11 +108,11 @@ fn Scene.standard(self) -> Standard {
 }
 
 fn Scene.sample(self, stage: Int) -> Sample {
-  var picked_mg = Map<Text, Milligrams>(), rest_mg = @sample_mg(stage) - @lost_mg[stage]
+  var picked_mg = Map<Text, Milligrams>(), rest_mg = @sample_mg(stage) - @lost(stage)
   for d in if @lists_defects_backward { [4, 3, 2, 1, 0] } else { [0, 1, 2, 3, 4] } {
     if stage_of[d] != stage { continue }
-    picked_mg["d{d}"] = @picked_mg[d]
-    rest_mg -= @picked_mg[d]
+    picked_mg["d{d}"] = @picked()[d]
+    rest_mg -= @picked()[d]
   }
 
   Sample { weight_mg: @sample_mg(stage), picked_mg, rest_mg }
@@ -123,8 +143,8 @@ fn Scene.refusal(self) -> Refusal? {
       :larger_than_delivery(1000 * @grams())
     } else if stage > 0 and sample_mg > @sample(stage - 1).rest_mg {
       :larger_than_source(@sample(stage - 1).rest_mg)
-    } else if loss_one_in[stage] * @lost_mg[stage] > sample_mg {
-      :too_much_lost(@lost_mg[stage], sample_mg / loss_one_in[stage])
+    } else if loss_one_in[stage] * @lost(stage) > sample_mg {
+      :too_much_lost(@lost(stage), sample_mg / loss_one_in[stage])
     } else {
       continue
     }
@@ -152,15 +172,15 @@ fn Pile.total(self, from_stage: Int) -> i128 {
 fn Scene.delivered(self) -> Pile {
   var pile = Pile {
     defects: [],
-    sound: i128(40 * @sample_mg(0) * @sample_mg(1) * @sample_mg(2)),
+    sound: i128(40 * @sample_mg(0) * max(@sample_mg(1), 1) * max(@sample_mg(2), 1)),
     water: @readings.sum(),
   }
 
   for stage in 0..3 {
     sampled = pile.sound
-    for d, mg in @picked_mg {
+    for d, mg in @picked() {
       if stage_of[d] != stage { continue }
-      pile.defects.push(sampled * mg / @sample_mg(stage))
+      pile.defects.push(if @reaches(stage) { sampled * mg / @sample_mg(stage) } else { 0 })
       pile.sound -= pile.defects[d]
     }
   }
@@ -309,7 +329,7 @@ fn Scene.limits(self) -> List<Text> {
 fn Scene.defects(self) -> List<Text> {
   pile = @delivered()
   var lines: List<Text> = ["Defects", "Defect Sample Picked mg Of sample Of lot"]
-  for d, mg in @picked_mg {
+  for d, mg in @picked() {
     of_sample = rounded_up(mg, @sample_mg(stage_of[d]))
     lines.push("d{d} s{stage_of[d]} {mg} {of_sample} {rounded_up(pile.defects[d], pile.total(0))}")
   }
@@ -319,8 +339,8 @@ fn Scene.defects(self) -> List<Text> {
 
 fn Scene.balances(self) -> List<Text> {
   var lines: List<Text> = ["Samples, in mg", "Sample Weight Picked Rest Lost Allowed loss"]
-  for stage, lost in @lost_mg {
-    (weight, rest) = (@sample_mg(stage), @sample(stage).rest_mg)
+  for stage in 0..3 {
+    (weight, rest, lost) = (@sample_mg(stage), @sample(stage).rest_mg, @lost(stage))
     allowed = weight / loss_one_in[stage]
     lines.push("s{stage} {weight} {weight - rest - lost} {rest} {lost} {allowed}")
   }
@@ -375,6 +395,7 @@ fn plain_scene() -> Scene {
     extra_mg: [0; 3],
     picked_mg: [5, 2, 0, 1, 2],
     lost_mg: [2, 1, 0],
+    emptied: none,
     lists_defects_backward: false,
     readings: [4, 5, 6],
     max_spread: 2,
@@ -411,6 +432,18 @@ test "the report agrees with the model when the cleaner leaves little or nothing
 
 test "the report agrees with the model when the first sample is about all of the delivery" {
   expect_agreement(Scene { ..plain_scene(), full_bags: 0, extra_mg: [each(4, 5, 6), 0, 0] })
+}
+
+test "the report agrees with the model when any stage leaves nothing for the next" {
+  scene = Scene {
+    ..plain_scene(),
+    emptied: each(0..3),
+    lost_mg: [each(0, 1); 3],
+    removed: [each(5, 10); 5],
+  }
+
+  expect scene.refusal() is none
+  expect_agreement(scene)
 }
 
 test "a report's weights are those of the drying target that it names" {
