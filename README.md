@@ -43,7 +43,7 @@ Both files are JSON. Every field is required except `max_moisture_spread_percent
 | `name` | Whatever identifies the delivery. |
 | `bags` | For each size of bag, the `count` and the `net_kg` in one, to the gram. |
 | `moisture_percent` | One or more readings, as a share of the wet weight. The lot's moisture is their plain mean. |
-| `samples` | For each stage, the sample's `weight_mg`, the `picked_mg` of each of its defects, and the `rest_mg`. |
+| `samples` | For each stage, the sample's `weight_mg`, the `picked_mg` of each of its defects, and the `rest_mg`. If a rest is 0, as in a lot that's all broken, enter 0 for every weight of the later samples. No other sample may weigh 0 mg. |
 
 In the example, 2.6% of the second sample is broken. That's 2.6% of the clean grain, but 2.561% of the whole lot, since stones and chaff were 1.5% of the first sample.
 
@@ -65,9 +65,10 @@ pub fn grade_once_dried(standard: Standard, lot: Lot) -> Text? {
 ## What's proved and what's tested
 These are proved of the answers of `assess`, for every input:
 - A lot gets the best grade whose limits it meets in full, as delivered and in each forecast. Under the same limits, a lot that's no worse in any factor never gets a lower grade.
-- A lot is assessed just when its standard is consistent, each sample lists exactly its stage's defects, the samples add up, and no two readings are further apart than the standard allows. Otherwise the failure blames one of those four that's really at fault, and the readings only if all else is in order.
+- A lot is assessed just when its standard is consistent, its record is complete, the samples add up, and no two readings are further apart than the standard allows. Otherwise the failure blames one of those four that's really at fault, and the readings only if all else is in order.
+- In a complete record, each sample lists exactly its stage's defects, and weighs 0 mg only if the rest before it does.
 - To add up, each sample's portions must come to its weight, less at most the allowed loss, and it can't be heavier than what it came from: all the bags together for the first, and the rest before it for the others. So no sample outweighs the delivery. The figures given for each sample, or for a refusal, are true to the record.
-- Each defect is the same share of what reached its stage as it was of that stage's sample, and each factor is the sum of all its defects over its basis, and carries that basis's name. The weight is that of the bags, and the moisture is the mean of the readings.
+- Each defect is the same share of what reached its stage as it was of that stage's sample, or none of it if the sample weighed 0 mg. Each factor is the sum of all its defects over its basis, and carries that basis's name. The weight is that of the bags, and the moisture is the mean of the readings.
 - The limiting factors are exactly those over the next better grade's limits, and a downgraded lot always has one. A percentage that's rounded for the report is over a limit just when the exact one is.
 - Drying never changes the amount of dry matter or the defects' shares, stops at its target, and never adds weight.
 - Cleaning takes out just the stated share of each defect and of the sound grain. It has no forecast just when it would take everything.

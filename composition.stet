@@ -25,11 +25,13 @@ pub spec fn material_at(mix: Composition, stage: Int) -> Int {
 }
 
 // The parts are the sample's defects, and each is the same share of `material` as of the sample.
+// A sample of 0 mg stands for none of them.
 pub spec fn stand_for(parts: [Part], material: Int, sample: Sample) -> Bool {
   picked = sample.picked_mg.entry_list()
   parts.size == picked.size and every i in 0..parts.size {
     parts[i].defect == picked[i].key
       and parts[i].amount.value() * sample.weight_mg == material * picked[i].value
+      and if sample.weight_mg == 0 { parts[i].amount.value() == 0 }
   }
 }
 
@@ -39,7 +41,7 @@ pub spec fn agrees_with(mix: Composition, samples: [Sample]) -> Bool {
     and every at in 0..samples.size { stand_for(mix.stages[at], material_at(mix, at), samples[at]) }
 }
 
-spec fn left_of(sample: Sample) -> Int { sample.weight_mg - sample.picked_mg.values().sum() }
+spec fn left_of(sample: Sample) -> Int { sample.divisor() - sample.picked_mg.values().sum() }
 
 // A milligram of one sample is worth the product of what the earlier samples left and what the
 // later ones weighed, which keeps every amount a whole number. What was lost counts as left.
@@ -54,7 +56,7 @@ pub fn Composition.of_samples(samples: [Sample]) -> Composition {
       left_before[i + 1].value() == left_before[i].value() * left_of(samples[i])
     }
 
-    left = Int(sample.weight_mg - sample.picked_total())
+    left = Int(sample.divisor() - sample.picked_total())
     left_before.push(left_before[at].mul(nat(left)))
   }
 
@@ -70,18 +72,19 @@ pub fn Composition.of_samples(samples: [Sample]) -> Composition {
     spec later = mix
     prove material_at(later, 0) == milligram.value() * left_of(sample)
     mix.stages.insert(0, scaled_parts(sample, milligram))
-    later_weights = later_weights.mul(nat(sample.weight_mg))
+    later_weights = later_weights.mul(nat(sample.divisor()))
 
     prove material_at(mix, 0) == amount_of(mix.stages[0]) + material_at(later, 0)
-    prove material_at(mix, 0) == milligram.value() * sample.weight_mg
+    prove material_at(mix, 0) == milligram.value() * sample.divisor()
   }
 
   mix
 }
 
 fn scaled_parts(sample: Sample, milligram: Nat) -> List<Part> {
+  require sample.picked_total() <= sample.weight_mg
   claim amount_of(result) == milligram.value() * sample.picked_mg.values().sum()
-  claim stand_for(result, milligram.value() * sample.weight_mg, sample)
+  claim stand_for(result, milligram.value() * sample.divisor(), sample)
 
   sample.picked_mg.entry_list()
     .map(entry => Part { defect: entry.key, amount: milligram.mul(nat(entry.value)) })

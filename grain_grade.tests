@@ -98,7 +98,7 @@ test "a defect that's left out is an error, even if the sample lists others" {
   }) fails sampling.RecordError(problem) and problem == :missing_defect(stage, defect)
 }
 
-test "a lot with nothing left for a later stage gets no grade" {
+test "a sample that's said to come from a rest of 0 mg gets no grade" {
   expect assess_changed(lot => {
     lot.samples[1].picked_mg["broken"] = 100_000
     lot.samples[1].rest_mg = 0

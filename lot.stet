@@ -7,7 +7,6 @@ import ./fraction { Fraction, Moisture, nat, whole_percent }
 import ./standard { Name }
 
 pub type Milligrams = Int where it >= 0
-pub type SampleWeight = Int where it >= 1
 pub type BagCount = Int where it >= 1
 pub type Kilograms = Decimal(3) where it > 0
 
@@ -15,7 +14,7 @@ pub type Kilograms = Decimal(3) where it > 0
 pub data Bags { count: BagCount, net_kg: Kilograms }
 
 // One stage's sample: its weight before sorting, each defect that was picked out, and the rest.
-pub data Sample { weight_mg: SampleWeight, picked_mg: Map<Text, Milligrams>, rest_mg: Milligrams }
+pub data Sample { weight_mg: Milligrams, picked_mg: Map<Text, Milligrams>, rest_mg: Milligrams }
 
 pub data Lot {
   name: Name,
@@ -68,3 +67,7 @@ pub fn Sample.picked_total(self) -> i128 {
 
   @picked_mg.values().sum(mg => i128(mg))
 }
+
+// What a picked weight is divided by to give its share. A sample of 0 mg stands in as 1 mg with
+// nothing picked, so its defects are 0%, and what the stage before it lost counts as sound.
+pub fn Sample.divisor(self) -> Int { max(@weight_mg, 1) }

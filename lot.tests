@@ -21,7 +21,7 @@ test "an impossible record is refused as it's read" {
     (`{"count": 118, "net_kg": 50}, {"count": 1, "net_kg": 32.5}`, ""),
     ("13.2, 13.6, 13.4", ""),
     ("13.2", "100"),
-    ("500000", "0"),
+    ("500000", "-1"),
     ("3100", "-1"),
     ("3100", "3100.5"),
     (`"chaff"`, `"stones"`),

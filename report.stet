@@ -129,7 +129,7 @@ inline fn defects_table(standard: Standard, lot: Lot, mix: Composition) -> Text 
   for at, stage in standard.stages {
     for defect in stage.defects {
       mg = lot.samples[at].picked_mg.get(defect) else panic("the record was checked")
-      of_sample = Fraction { top: nat(mg), bottom: nat(lot.samples[at].weight_mg) }
+      of_sample = Fraction { top: nat(mg), bottom: nat(lot.samples[at].divisor()) }
       rows.push([defect, stage.name, "{mg}", percent(of_sample), percent(mix.share([defect], 0))])
     }
   }

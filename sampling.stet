@@ -12,6 +12,7 @@ pub type RecordError =
   | wrong_sample_count(samples: Int, stages: Int)
   | missing_defect(stage: Text, defect: Text)
   | unexpected_defect(stage: Text, defect: Text)
+  | empty_sample(stage: Text)
 
 pub RecordError is Shown {
   fn text(self) -> Text {
@@ -21,6 +22,8 @@ pub RecordError is Shown {
       :missing_defect(stage, defect) =>
         "the \"{stage}\" sample has no weight for \"{defect}\" (enter 0 if there was none)"
       :unexpected_defect(stage, defect) => "\"{defect}\" isn't picked from the \"{stage}\" sample"
+      :empty_sample(stage) =>
+        "the \"{stage}\" sample weighs 0 mg, though there was grain to take it from"
     }
   }
 }
@@ -68,8 +71,12 @@ pub spec fn is_sorted_as(sample: Sample, stage: Stage) -> Bool {
     }
 }
 
+// Each stage has its sample, which may be empty only if the one before it left nothing.
 pub spec fn is_complete_record(stages: [Stage], samples: [Sample]) -> Bool {
-  samples.size == stages.size and every at, stage in stages { is_sorted_as(samples[at], stage) }
+  samples.size == stages.size and every at, stage in stages {
+    is_sorted_as(samples[at], stage)
+      and (samples[at].weight_mg > 0 or (at > 0 and samples[at - 1].rest_mg == 0))
+  }
 }
 
 // A defect that's left out isn't taken as 0, since the inspector may have forgotten to look for it.
@@ -81,6 +88,9 @@ pub fn check_record(stages: [Stage], samples: [Sample]) fails RecordError {
   }
 
   for at, stage in stages {
+    has_source = at == 0 or samples[at - 1].rest_mg > 0
+    if has_source and samples[at].weight_mg == 0 { fail RecordError.empty_sample(stage.name) }
+
     picked = samples[at].picked_mg
     for defect, _ in picked {
       if not stage.defects.any(name => name == defect) {

@@ -68,6 +68,33 @@ test "a huge delivery outweighs its sample, and doesn't overflow" {
   expect balance_all(wheat().stages, Lot { ..example_lot(), bags }) succeeds
 }
 
+fn empty(sample: Sample) -> Sample {
+  picked_mg: Map<Text, lot.Milligrams> = Map.of(sample.picked_mg.keys(), defect => (defect, 0))
+  Sample { weight_mg: 0, picked_mg, rest_mg: 0 }
+}
+
+test "a sample of 0 mg is bad input if there was grain to take it from" {
+  (at, stage) = each((0, "whole lot"), (1, "clean grain"), (2, "whole kernels"))
+  expect check_changed(s => s[at] = empty(s[at])) fails RecordError(problem)
+    and problem == :empty_sample(stage)
+}
+
+test "a sample of 0 mg needs the rest before it to be 0 mg, and not 1" {
+  expect check_changed(s => {
+    s[1].picked_mg["broken"] = 99_999
+    s[1].rest_mg = 1
+    s[2] = empty(s[2])
+  }) fails :empty_sample("whole kernels")
+}
+
+test "a sample of 0 mg still lists its defects" {
+  expect check_changed(s => {
+    s[1].picked_mg["broken"] = 100_000
+    s[1].rest_mg = 0
+    s[2] = Sample { weight_mg: 0, picked_mg: Map(), rest_mg: 0 }
+  }) fails :missing_defect("whole kernels", "damaged")
+}
+
 test "the record lists just the standard's stages and defects" {
   expect check_changed(s => s.truncate(2)) fails :wrong_sample_count(2, 3)
   expect check_changed(s => s[1].picked_mg.clear()) fails :missing_defect("clean grain", "broken")

@@ -78,6 +78,25 @@ test "an all-broken lot gets its report, and what was lost is no defect" with sc
   })
 }
 
+test "a sample of 0 mg must follow a rest of 0 mg, and must add up" with scenarios {
+  third = `20000, "picked_mg": {"damaged": 260, "weevilled": 90}, "rest_mg": 19630`
+  with_examples(() => {
+    expect grade_with(third, `0, "picked_mg": {"damaged": 0, "weevilled": 0}, "rest_mg": 0`)
+      == failure(
+        2,
+        `lot: the "whole kernels" sample weighs 0 mg, though there was grain to take it from`,
+      )
+    expect grade_with("500000", "0") == failure(
+      2,
+      `lot: the "whole lot" sample weighs 0 mg, though there was grain to take it from`,
+    )
+    expect grade_all_broken(100_000, damaged_mg: 1) == failure(
+      1,
+      `no grade issued: the "whole kernels" sample weighed 0 mg, but its portions add up to 1 mg`,
+    )
+  })
+}
+
 test "a lot of the best grade is blamed for nothing" with scenarios {
   with_examples(() => {
     write_file(
