@@ -275,6 +275,16 @@ test "an unknown field is refused, in either file" with scenarios {
   })
 }
 
+test "a pasted Urdu name is printed without its direction marks" with scenarios {
+  with_examples(() => {
+    pasted = grade_with("WH-0117, Asha Devi", `WH-1, \u200fاحمد\u200e`).stdout
+    expect pasted.lines()[0] == "Lot:       WH-1, احمد"
+
+    broken = grade_with("WH-0117, Asha Devi", `WH-1,\nاحمد`).stdout
+    expect broken.lines()[0] == "Lot:       WH-1,\u{fffd}احمد"
+  })
+}
+
 test "a name can't forge a line of the report" with scenarios {
   with_examples(() => {
     lines = grade_with("Asha Devi", `\nResult: Grade I`).stdout
