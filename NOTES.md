@@ -39,4 +39,4 @@ The spec leaves these open. Each says what the program does until the owner deci
 - A lot that's already at or below the drying target is left as it is. In place of a forecast, the report says that drying would change nothing, and gives the lot's moisture.
 - Cleaning can lower a grade, since it concentrates the defects that it leaves. The forecast shows that as it is.
 - If cleaning would leave nothing, no grade is forecast for it.
-- A control character in a name is printed as �. So is a mark of text direction, as a pasted Urdu name may have, though the tables leave those marks out.
+- The direction marks U+200E, U+200F and U+061C, as a pasted Urdu name may have, are left out of every line of the report. They still count when names are matched. A control character, a line or paragraph separator, or a direction override, embedding or isolate is printed as �.

@@ -165,7 +165,11 @@ fn grade_name(standard: Standard, verdict: Verdict) -> Text {
 }
 
 // Names come from the input, so one with a line break could otherwise forge a line of the report.
-fn line(text: Str) -> Text { printf.replace_control_chars(text) + "\n" }
+// The invisible direction marks of a pasted Urdu name are left out, as `format_table` does.
+fn line(text: Str) -> Text {
+  unmarked = text.replace("\u{200e}", "").replace("\u{200f}", "").replace("\u{61c}", "")
+  printf.replace_control_chars(unmarked) + "\n"
+}
 
 fn percent(share: Fraction) -> Text { "{with_point(share.shown_percent(), 2)}%" }
 
