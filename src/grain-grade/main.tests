@@ -125,6 +125,13 @@ test "--dry-to chooses how far to dry" with scenarios {
   })
 }
 
+test "--help gives the true range of --dry-to" with scenarios {
+  with_examples(() => {
+    expect run_command("--help").stdout.contains("in place of the standard's (0 to 99.99)\n")
+    expect run_command("wheat.json lot.json --dry-to 99.99").exit_code == 0
+  })
+}
+
 test "a lot that's downgraded for moisture isn't called dry enough" with scenarios {
   with_examples(() => {
     printed = run_command("wheat.json lot.json --dry-to 14").stdout
