@@ -132,6 +132,26 @@ test "--help gives the true range of --dry-to" with scenarios {
   })
 }
 
+test "a moisture that's out of range is told a bound that's true, wherever it's given"
+    with scenarios {
+  (value, bound) = each(
+    ("-0.01", "must be at least 0"),
+    ("100", "must be below 100"),
+    ("100.01", "must be below 100"),
+  )
+
+  with_examples(() => {
+    ended = each(
+      run_command("wheat.json lot.json --dry-to {value}"),
+      grade_with("13.6", value),
+      grade_under(`"dry_to_percent": 12`, `"dry_to_percent": ` + value),
+    )
+
+    expect ended.exit_code == 2
+    expect ended.stderr.contains(bound)
+  })
+}
+
 test "a lot that's downgraded for moisture isn't called dry enough" with scenarios {
   with_examples(() => {
     printed = run_command("wheat.json lot.json --dry-to 14").stdout
