@@ -4,10 +4,13 @@ pub module
 
 import big { Nat }
 
-pub type Percent = Decimal(2) where 0 <= it <= 100
+// Percent and Moisture are two ranges of this one type, so either converts to the other.
+pub type Hundredths = Decimal(2)
+pub type Percent = Hundredths where 0 <= it <= 100
 
-// Water as a share of the wet weight.
-pub type Moisture = Percent where it < 100, "must be below 100"
+// Water as a share of the wet weight. It isn't built on Percent, or --help and the errors would
+// give that type's range.
+pub type Moisture = Hundredths where it >= 0, it <= 99.99, "must be below 100"
 
 // 100%, in the units of a Percent.
 pub const whole_percent = 10_000
