@@ -1,14 +1,7 @@
 # Notes
 
 ## Open questions
-The spec leaves these open. Each says what the program does until the owner decides.
-
-- **May the portions weigh more than their sample?** No. The spec allows a loss and not a gain, so even 1 mg too much means no grade.
-- **Whose is the weight that was lost within the allowance?** It counts as part of the rest, never as a defect. A finding is divided by the sample's starting weight, so spilling some of the rest changes nothing. But spilling a defect can move the grade either way. Under the example standard, 2,200 mg of stones in 500 g is Grade II, and with 1,000 mg of them lost it's Grade I. Lost chaff counts as grain, which can take broken kernels from 2.00% of the whole lot to 2.01%. The alternative is to issue no grade when the loss could decide it.
-- **Is a finding rounded before it meets a limit?** No. 2.001% breaks a limit of 2.00%, and is printed as 2.01%. A depot that rounds first would pass it.
-- **Do stones and chaff hold as much water as grain?** The forecasts take it so: cleaning leaves the moisture as it was, and drying leaves each defect's share as it was.
-- **May a stage pick out a defect that no factor counts?** Yes, and it's only reported. So if a standard leaves out its factors for damaged grain, even a lot that's all damaged can be Grade I. The alternative is to refuse that standard.
-- **What's a factor's share if cleaning empties its basis?** 0%. So a cleaner that loses all the sound grain can leave only stones and chaff, and if no factor counts those, the forecast can be Grade I. The alternative is no forecast.
+None.
 
 ## Rules that must always hold
 1. My lot gets the best grade whose limits it meets in full, and never one with a limit that it breaks.
@@ -24,6 +17,8 @@ The spec leaves these open. Each says what the program does until the owner deci
 
 ## Other rules
 - The allowed loss is a percentage of each sample's own weight, rounded down to a whole milligram.
+- Portions may not weigh more than their sample. Even 1 mg too much means no grade.
+- A loss within the allowance counts as part of the rest, never as a defect, and the lot is graded.
 - The first sample may be all of the delivery, and a later one all of the rest before it.
 - A sample may weigh 0 mg just when the one before it has a rest of 0 mg. Any other sample of 0 mg is bad input. It still lists its defects, and its portions must add up, so all are 0.
 - The defects of a sample of 0 mg count as 0%, and so does a factor with that stage as its basis.
@@ -31,10 +26,14 @@ The spec leaves these open. Each says what the program does until the owner deci
 - An unknown field or defect is an error.
 - Names must match exactly, including their case. No factor may be named "moisture".
 - A factor can't count a defect that's picked out before its basis.
+- A stage may pick out a defect that no factor counts. It's only reported.
+- A factor whose basis is empty is 0%, as when cleaning leaves only stones and chaff.
+- A finding isn't rounded before it meets a limit. 2.001% breaks a limit of 2.00%, and is printed as 2.01%.
 - A grade's limits needn't be looser than those of the grade above it. Each grade is tried by itself.
 - When several factors keep a lot out of the next better grade, all are named, with moisture first and then in the standard's order.
 - Percentages that were found are printed rounded up, and weights to the nearest gram.
 - Under "Delivered", the report gives the number of readings, and the lowest and the highest even if they're equal. A single reading is given alone.
+- Stones and chaff are taken to be as wet as grain. So cleaning leaves the moisture as it was, and drying leaves each defect's share as it was.
 - Drying goes only to the standard's target, or to `--dry-to`, and doesn't aim at the next better grade.
 - A lot that's already at or below the drying target is left as it is. In place of a forecast, the report says that drying would change nothing, and gives the lot's moisture.
 - Cleaning can lower a grade, since it concentrates the defects that it leaves. The forecast shows that as it is.

@@ -47,6 +47,8 @@ Both files are JSON. Every field is required except `max_moisture_spread_percent
 
 In the example, 2.6% of the second sample is broken. That's 2.6% of the clean grain, but 2.561% of the whole lot, since stones and chaff were 1.5% of the first sample.
 
+Weight that's lost within the allowance counts as rest, and the lot is graded. So spilling a defect can move the grade, either way. Under the example standard, 2,200 mg of stones in 500 g is Grade II, and with 1,000 mg of them lost it's Grade I. Lost chaff counts as grain, which can take broken kernels from 2.00% of the whole lot to 2.01%.
+
 ## The library
 The modules in this folder are the library, which does no input or output, and the command is in src/grain-grade. Add the library to your project with `stet add THIS_FOLDER depot/grain_grade`. Build a `Standard` and a `Lot`, or decode them from JSON, and call `assess`. `report`, in `depot/grain_grade/report`, takes the same two, and returns the answer in words.
 
@@ -81,4 +83,4 @@ The proofs start from a `Standard` and a `Lot` that have been read, and rely on 
 - Which mistake an error about the standard or the record names, the wording of every error, and the exit codes.
 - The report's text. Every line is compared with an independent model, on generated lots and standards of up to four grades, with three stages, five defects and three factors. Its spacing is compared on the example.
 
-[NOTES.md](NOTES.md) has the choices that were made where the spec is silent.
+[NOTES.md](NOTES.md) has the rules that were settled where the spec is silent.
