@@ -80,7 +80,7 @@ It's also proved that `report` succeeds just when `assess` does, and that both a
 
 The proofs start from a `Standard` and a `Lot` that have been read, and rely on the claims of Stet's own libraries. They don't say what the report's text is. A caller who uses the steps of `assess` by themselves, such as `Verdict.of`, skips the checks that the samples add up and the readings agree. These are only tested:
 - Reading the files and `--dry-to`. The range of each number, and that a name isn't blank and a lot has bags and readings, are checked at run time as the value is read or built.
-- Which mistake an error about the standard or the record names, the wording of every error, and the exit codes.
-- The report's text. Every line is compared with an independent model, on generated lots and standards of up to four grades, with three stages, five defects and three factors. Its spacing is compared on the example.
+- Which mistake an error about the standard or the record names, which one a refusal names if the samples have several, the wording of `--help` and of every error, and the exit codes.
+- The report's text. Every line is compared with an independent model, on generated lots and standards of up to four grades, with three stages, five defects, three factors and three readings. Its spacing is compared on the example.
 
 [NOTES.md](NOTES.md) has the rules that were settled where the spec is silent.
