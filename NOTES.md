@@ -11,9 +11,12 @@ None.
 5. Drying never changes the amount of dry matter, and never adds weight.
 6. Cleaning takes out only what the cleaner is said to remove, and never adds weight. I'm told that it would leave nothing only when that's so.
 7. A defect that's missing from a sample's record is an error, and is never taken as 0.
-8. A consistent standard and a complete record are never turned away as bad input. If the record adds up and its readings are close enough, it always gets a report, even when nothing is left for a later stage.
-9. Every figure in a report belongs to the lot and the standard that it names.
-10. No grade is issued, by the command or the library, from readings further apart than the standard allows, or from a sample heavier than what it came from.
+8. A consistent standard, a complete record and a price sheet that keeps its rules are never turned away as bad input. If the record adds up and its readings are close enough, it always gets a report, even when nothing is left for a later stage.
+9. Every figure in a report belongs to the lot and the standard that it names, and to the price sheet that it was given.
+10. No grade is issued, by the command or the library, from readings further apart than the standard allows, or from a sample heavier than what it came from. A lot that gets no grade gets no advice.
+11. No allowed plan nets me more than the one advised, so the advice never leaves me worse off than no treatment.
+12. Each plan shown gets just the grade and weight shown, and a grade is called out of reach only if no allowed plan meets its limits.
+13. Prices never change a grade. A price sheet adds its section to the report, and changes nothing else in it.
 
 ## Other rules
 - The allowed loss is a percentage of each sample's own weight, rounded down to a whole milligram.
@@ -22,7 +25,7 @@ None.
 - The first sample may be all of the delivery, and a later one all of the rest before it.
 - A sample may weigh 0 mg just when the one before it has a rest of 0 mg. Any other sample of 0 mg is bad input. It still lists its defects, and its portions must add up, so all are 0.
 - The defects of a sample of 0 mg count as 0%, and so does a factor with that stage as its basis.
-- Bad input is reported before any refusal. Then come the samples in order, each compared with its source before its portions are added, and last the readings.
+- Bad input, a bad price sheet included, is reported before any refusal. Then come the samples in order, each compared with its source before its portions are added, and last the readings.
 - An unknown field or defect is an error.
 - Names must match exactly, including their case. No factor may be named "moisture".
 - A factor can't count a defect that's picked out before its basis.
@@ -34,8 +37,17 @@ None.
 - Percentages that were found are printed rounded up, and weights to the nearest gram.
 - Under "Delivered", the report gives the number of readings, and the lowest and the highest even if they're equal. A single reading is given alone.
 - Stones and chaff are taken to be as wet as grain. So cleaning leaves the moisture as it was, and drying leaves each defect's share as it was.
-- Drying goes only to the standard's target, or to `--dry-to`, and doesn't aim at the next better grade.
+- Under "What to expect", drying goes only to the standard's target, or to `--dry-to`, and doesn't aim at the next better grade.
 - A lot that's already at or below the drying target is left as it is. In place of a forecast, the report says that drying would change nothing, and gives the lot's moisture.
 - Cleaning can lower a grade, since it concentrates the defects that it leaves. The forecast shows that as it is.
 - If cleaning would leave nothing, no grade is forecast for it.
+- A price sheet's error begins `prices: `, after the command's name, as those of the other two files do. Once the files are read, the standard is checked first, then the sheet, and then the record.
+- A plan cleans from 0 to `max_cleanings` times, each time on what the last cleaning left, and then may dry. If cleaning would leave nothing, no plan cleans.
+- A plan's drying may stop at any hundredth of a percent that's below the lot's exact moisture and not below the drying target. The result is graded from exact figures.
+- Worth is the weight as printed, to the gram, times its grade's price. Charges are worked out from exact weights and moisture, and added. Each of the two is rounded once, to the nearest paisa, with a half going up. Net is worth less charges, and may be negative.
+- The best plan has the highest net. A tie goes to fewer cleanings, and then to less drying.
+- "What pays" has a row for each better grade that some plan ends in, best first, with the best plan that ends in just that grade, even if it loses money. The lot as delivered is the last row.
+- A better grade whose limits no plan meets gets a remark. It names the fullest plan, which has all the cleanings and drying that are possible, and each of that grade's limits that it still breaks. If nothing is possible, that plan is "no treatment".
+- A grade that plans meet only by getting a better one has neither row nor remark.
+- Money is printed with two decimals and no separators.
 - The direction marks U+200E, U+200F and U+061C, as a pasted Urdu name may have, are left out of every line of the report. They still count when names are matched. A control character, a line or paragraph separator, or a direction override, embedding or isolate is printed as �.
