@@ -1,0 +1,51 @@
+// A depot's price sheet: what it pays for each grade, and what it charges for each treatment.
+pub module
+
+import json { Json }
+
+pub type Rupees = Decimal(2) where 0 <= it <= 1_000_000
+pub type Cleanings = Int where 0 <= it <= 5
+
+pub data Prices {
+  per_quintal: List<Rupees>,  // There's one for each of the standard's grades, best first.
+  below_grade_per_quintal: Rupees,
+  cleaning_per_quintal: Rupees,
+  drying_per_quintal_point: Rupees,
+  max_cleanings: Cleanings,
+}
+
+pub Prices is Json
+
+pub type PricesError =
+  | wrong_price_count(prices: Int, grades: Int)
+  | rising_price(price: Rupees, previous: Rupees)
+
+pub PricesError is Shown {
+  fn text(self) -> Text {
+    match self {
+      :wrong_price_count(prices, grades) =>
+        "there must be one price for each grade, which is {grades}, but the sheet has {prices}"
+      :rising_price(price, previous) =>
+        "the price {price} is higher than the one before it, which is {previous}"
+    }
+  }
+}
+
+// Returns the price of a quintal. Grades are counted from 0, and below them all is one more rank.
+pub fn Prices.at_rank(self, rank: Size) -> Rupees {
+  require rank <= @per_quintal.size
+
+  if rank < @per_quintal.size { @per_quintal[rank] } else { @below_grade_per_quintal }
+}
+
+// Fails unless each grade has its price, and no price is higher than the one before it.
+pub fn Prices.validate(self, grade_count: Size) fails PricesError {
+  if @per_quintal.size != grade_count {
+    fail PricesError.wrong_price_count(@per_quintal.size, grade_count)
+  }
+
+  for rank, previous in @per_quintal {
+    price = @at_rank(rank + 1)
+    if price > previous { fail PricesError.rising_price(price, previous) }
+  }
+}
