@@ -31,6 +31,15 @@ pub fn Fraction.of_percent(percent: Percent) -> Fraction {
   Fraction { top: nat(percent.units), bottom: nat(whole_percent) }
 }
 
+pub fn Fraction.of_whole(take n: Nat) -> Fraction { Fraction { top: n, bottom: nat(1) } }
+
+pub fn Fraction.plus(self, other: Fraction) -> Fraction {
+  Fraction {
+    top: @top.mul(other.bottom).add(other.top.mul(@bottom)),
+    bottom: @bottom.mul(other.bottom),
+  }
+}
+
 pub fn Fraction.times(self, other: Fraction) -> Fraction {
   claim result.top.value() == @top.value() * other.top.value()
   claim result.bottom.value() == @bottom.value() * other.bottom.value()

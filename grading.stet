@@ -52,6 +52,9 @@ pub fn Verdict.of(take findings: List<Finding>, grade_count: Size) -> Verdict {
   Verdict { findings, grade_count, grade: none }
 }
 
+// Returns how many grades are better than the lot's. That's its grade, if it has one.
+pub fn Verdict.rank(self) -> Size { @grade else @grade_count }
+
 // Returns the grade just above the lot's, or none if it has the best.
 pub fn Verdict.next_better(self) -> Size? {
   claim (result else -1) == (@grade else @grade_count) - 1

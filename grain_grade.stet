@@ -202,7 +202,7 @@ spec fn measures(finding: Finding, factor: Factor, standard: Standard, mix: Comp
     and is_share(finding.share, mix, factor.defects, basis)
 }
 
-fn grade(standard: Standard, take grain: Grain) -> Outcome {
+internal fn grade(standard: Standard, take grain: Grain) -> Outcome {
   claim result.grain == old grain and is_graded_by(result, standard)
 
   moisture = Finding {
