@@ -62,6 +62,13 @@ pub fn Verdict.next_better(self) -> Size? {
   Size.of((@grade else @grade_count) - 1)
 }
 
+// Returns the findings that are over this grade's limits.
+pub fn Verdict.faults(self, grade: Size) -> List<Finding> {
+  require grade < @grade_count
+
+  @findings.filter(finding => finding.broken_limit(grade) is not none)
+}
+
 // Returns the findings that keep the lot out of the next better grade.
 pub fn Verdict.limiting(self) -> List<Finding> {
   claim if @next_better() is some(better) {
@@ -72,7 +79,7 @@ pub fn Verdict.limiting(self) -> List<Finding> {
   claim result.is_empty() == ((@grade else @grade_count) == 0)
 
   better = @next_better() else return []
-  @findings.filter(finding => finding.broken_limit(better) is not none)
+  @faults(better)
 }
 
 spec fn is_no_worse(a: Finding, b: Finding) -> Bool {

@@ -20,6 +20,8 @@ pub const no_treatment: Treatment = Treatment { cleanings: 0, dry_to: none }
 // A treatment and what comes of it. Money is in paise.
 pub data Plan { treatment: Treatment, outcome: Outcome, worth: Nat, charges: Nat, net: Integer }
 
+pub fn Plan.rank(self) -> Size { @outcome.verdict.rank() }
+
 // The lot after some cleanings. `fed_grams` adds up the weight that went into each of them.
 pub data Batch { grain: Grain, fed_grams: Fraction }
 

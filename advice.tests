@@ -1,0 +1,100 @@
+import ./examples { example_lot, example_prices, wheat }
+import ./lot { Lot }
+import ./prices { Cleanings, Prices }
+import ./standard { Standard }
+
+fn advice_for(
+  standard: Standard = wheat(),
+  lot: Lot = example_lot(),
+  prices: Prices = example_prices(),
+) -> Advice {
+  advise(Planner(standard, lot, prices))
+}
+
+fn treatment(cleanings: Cleanings, dry_to: Moisture? = none) -> Treatment {
+  Treatment { cleanings, dry_to }
+}
+
+fn Advice.rows(self) -> List<(Size, Treatment)> {
+  @upgrades.map(plan => (plan.rank(), plan.treatment))
+}
+
+// Its grades differ only in their moisture limits.
+fn by_moisture(max_moisture_percent: [Moisture?]) -> Standard {
+  var standard = Standard { ..wheat(), factors: [] }
+  for grade, limit in max_moisture_percent {
+    standard.max_moisture_percent[grade] = if limit is some(percent) { percent } else { none }
+  }
+
+  standard
+}
+
+test "the best grade needn't be the one that pays" {
+  advice = advice_for()
+  expect advice.rows() == [(0, treatment(1, 12)), (1, treatment(1, 13))]
+  expect advice.untreated.rank() == 2
+  expect advice.out_of_reach.is_empty()
+  expect advice.fullest.treatment == treatment(3, 12)
+  expect advice.best == advice.upgrades[1]
+}
+
+test "a grade that needs more drying than the target allows is out of reach" {
+  advice = advice_for(Standard { ..wheat(), dry_to_percent: 12.01 })
+  expect advice.rows() == [(1, treatment(1, 13))]
+  expect advice.out_of_reach == [0]
+  expect advice.fullest.treatment == treatment(3, 12.01)
+}
+
+test "a grade that's met only by getting a better one is neither shown nor out of reach" {
+  advice = advice_for(by_moisture([13, each(12.5, 13), 14]))
+  expect advice.rows() == [(0, treatment(0, 13))]
+  expect advice.out_of_reach.is_empty()
+}
+
+test "a grade can be out of reach though a better one isn't" {
+  advice = advice_for(by_moisture([13, 11, 14]))
+  expect advice.rows() == [(0, treatment(0, 13))]
+  expect advice.out_of_reach == [1]
+}
+
+test "a grade with no real moisture limit needs no drying" {
+  var standard = wheat()
+  standard.max_moisture_percent[1] = each(none, 13.4, 99.99, 100)
+  expect advice_for(standard).rows() == [(0, treatment(1, 12)), (1, treatment(1))]
+}
+
+test "a grade isn't out of reach just because the fullest plan misses it" {
+  // Each cleaning spills so much sound grain that the damaged kernels grow as a share of the rest.
+  var wasteful = wheat()
+  wasteful.cleaning.sound_loss_percent = 30
+
+  advice = advice_for(wasteful)
+  expect advice.fullest.rank() == 2
+  expect advice.rows() == [(1, treatment(1, 13))]
+  expect advice.out_of_reach == [0]
+}
+
+test "a lot of the best grade is left alone" {
+  advice = advice_for(by_moisture([none, 13, 14]))
+  expect advice.upgrades.is_empty() and advice.out_of_reach.is_empty()
+  expect advice.best.treatment == no_treatment
+}
+
+test "a tie goes to fewer cleanings, and then to less drying" {
+  worthless = Prices {
+    per_quintal: [0, 0, 0],
+    below_grade_per_quintal: 0,
+    cleaning_per_quintal: 0,
+    drying_per_quintal_point: 0,
+    max_cleanings: 5,
+  }
+
+  advice = advice_for(prices: worthless)
+  expect advice.rows() == [(0, treatment(1, 12)), (1, treatment(1, 13))]
+  expect advice.best.treatment == no_treatment
+
+  planner = Planner(wheat(), example_lot(), worthless)
+  order = [treatment(0), treatment(0, 13), treatment(0, 12), treatment(1), treatment(1, 13)]
+  (a, b) = (each(0..5), each(0..5))
+  expect beats(planner.plan(order[a]), planner.plan(order[b])) == (a < b)
+}
