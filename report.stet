@@ -1,14 +1,17 @@
 // Words an assessment for the farmer.
 pub module
 
-import big { Nat }
+import big { Integer, Nat }
 import printf
 import unicode
+import ./advice { Advice, advise }
 import ./composition { Composition }
 import ./fraction { Fraction, nat, rounding_keeps_order }
 import ./grading { Finding, Verdict }
 import ./grain_grade { Assessment, Outcome, assess, is_credible, is_good_input }
 import ./lot { Lot }
+import ./planning { Plan, Planner, Treatment, no_treatment }
+import ./prices { Prices, PricesError }
 import ./sampling { Balance, RecordError, Refusal }
 import ./standard { Standard, StandardError }
 
@@ -20,18 +23,33 @@ pub fn report(standard: Standard, lot: Lot) -> Text fails StandardError | Record
   claim never panics except ["deep recursion"]
   claim terminates
 
+  report_around(standard, lot, [])
+}
+
+// The same report, with a section on which treatment pays. It fails as `Planner.new` does.
+pub fn report_with_advice(standard: Standard, lot: Lot, prices: Prices) -> Text
+    fails StandardError | PricesError | RecordError | Refusal {
+  advice = advise(Planner(standard, lot, prices))
+  report_around(standard, lot, [advice_table(standard, advice)])
+}
+
+// The inserted sections follow the forecasts. Nothing else here has seen a price.
+fn report_around(standard: Standard, lot: Lot, inserted: [Text]) -> Text {
   assessment = assess(standard, lot)
   delivered = assessment.delivered.undried
-  sections = [
+  results = [
     heading(standard, lot, delivered.grain.grams),
     decision(standard, delivered.verdict),
     forecasts_table(standard, assessment),
+  ]
+
+  evidence = [
     limits_table(standard, delivered.verdict),
     defects_table(standard, lot, delivered.grain.mix),
     balances_table(assessment.balances),
   ]
 
-  sections.join("\n")
+  (results + inserted + evidence).join("\n")
 }
 
 fn heading(standard: Standard, lot: Lot, grams: Fraction) -> Text {
@@ -101,9 +119,57 @@ inline fn forecast_row(
   proof rounding_keeps_order(after.grain.grams, before.grain.grams)
   grams = after.grain.grams.rounded()
   loss = before.grain.grams.rounded().checked_sub(grams) else panic("no treatment adds weight")
-  limiting = after.verdict.limiting().map(finding => "{finding.name} {percent(finding.share)}")
-  limited_by = if limiting.is_empty() { "nothing" } else { limiting.join(", ") }
+  limiting = after.verdict.limiting()
+  limited_by = if limiting.is_empty() { "nothing" } else { findings_list(limiting) }
   [treatment, grade_name(standard, after.verdict), limited_by, kilograms(grams), kilograms(loss)]
+}
+
+fn findings_list(findings: [Finding]) -> Text {
+  findings.map(finding => "{finding.name} {percent(finding.share)}").join(", ")
+}
+
+fn advice_table(standard: Standard, advice: Advice) -> Text {
+  var rows: List<List<Text>> = [["Grade", "After", "Weight", "Worth", "Charges", "Net"]]
+  for plan in advice.upgrades { rows.push(plan_row(standard, plan)) }
+  rows.push(plan_row(standard, advice.untreated))
+
+  var text = section("What pays, in rupees", rows, text_columns: 2)
+  fullest = treatment_name(advice.fullest.treatment)
+  for grade in advice.out_of_reach {
+    faults = findings_list(advice.fullest.outcome.verdict.faults(grade))
+    text.add(line("  {standard.grades[grade]} is out of reach. After {fullest}: {faults}"))
+  }
+
+  text + line("  Advice: {recommendation(standard, advice)}.")
+}
+
+fn plan_row(standard: Standard, plan: Plan) -> List<Text> {
+  [
+    grade_name(standard, plan.outcome.verdict),
+    treatment_name(plan.treatment),
+    kilograms(plan.outcome.grain.grams.rounded()),
+    rupees(plan.worth.to_integer()),
+    rupees(plan.charges.to_integer()),
+    rupees(plan.net),
+  ]
+}
+
+fn recommendation(standard: Standard, advice: Advice) -> Text {
+  name = treatment_name(advice.best.treatment)
+  if advice.best.treatment == no_treatment { return name }
+
+  gain = advice.best.net.sub(advice.untreated.net)
+  "{name}, for {grade_name(standard, advice.best.outcome.verdict)} and Rs {rupees(gain)} more"
+}
+
+fn treatment_name(treatment: Treatment) -> Text {
+  var steps = List<Text>()
+  if treatment.cleanings > 0 {
+    steps.push(treatment.cleanings.with_noun("cleaning", "cleanings"))
+  }
+
+  if treatment.dry_to is some(stop) { steps.push("drying to {stop}%") }
+  if steps.is_empty() { "no treatment" } else { steps.join(", ") }
 }
 
 fn limits_table(standard: Standard, verdict: Verdict) -> Text {
@@ -174,6 +240,11 @@ fn line(text: Str) -> Text {
 fn percent(share: Fraction) -> Text { "{with_point(share.shown_percent(), 2)}%" }
 
 fn kilograms(grams: Nat) -> Text { "{with_point(grams, 3)} kg" }
+
+fn rupees(paise: Integer) -> Text {
+  sign = if paise.negative { "-" } else { "" }
+  "{sign}{with_point(paise.magnitude, 2)}"
+}
 
 fn with_point(units: Nat, places: Size) -> Text {
   digits = units.decimal().pad_start(places + 1, '0')

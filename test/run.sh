@@ -22,6 +22,9 @@ expect_exit() {
 expect_exit 0 "$PROGRAM" "$examples/wheat.json" "$examples/lot.json"
 diff "$examples/report.txt" out
 
+expect_exit 0 "$PROGRAM" "$examples/wheat.json" "$examples/lot.json" --prices "$examples/prices.json"
+grep -q 'for Grade II and Rs 1647.50 more' out
+
 sed 's/492200/490000/' "$examples/lot.json" > short.json
 expect_exit 1 "$PROGRAM" "$examples/wheat.json" - < short.json
 grep -q 'no grade issued' err

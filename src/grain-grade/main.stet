@@ -5,19 +5,31 @@ import json
 import system
 import grain_grade/fraction { Moisture }
 import grain_grade/lot { Lot }
-import grain_grade/report { report }
+import grain_grade/prices { Prices, PricesError }
+import grain_grade/report { report, report_with_advice }
 import grain_grade/sampling { RecordError, Refusal }
 import grain_grade/standard { Standard, StandardError }
 
 // Grades a lot of grain, and says what decided its grade and what treating it could achieve.
+//
+// With a price sheet, it also says which treatment pays. Money is in rupees, from 0 to 1000000,
+// with at most two decimals, and a quintal is 100 kg. A sheet needs all of these fields:
+// - per_quintal: a price for each grade, best first, and none higher than the one before it
+// - below_grade_per_quintal: the price below every grade, which is no higher than those
+// - cleaning_per_quintal: charged at each cleaning, on the weight that goes into it
+// - drying_per_quintal_point: charged on the weight into the dryer, for each point taken out
+// - max_cleanings: how many times a lot may be cleaned, from 0 to 5
+// There's a sheet with made-up prices in examples/prices.json.
+//
 data Options {
   standard: cli.File,   // the grades and their limits, as JSON
   lot: cli.FileOrDash,  // the inspector's record, as JSON, or - for standard input
   dry_to: Moisture?,    // forecast drying to this moisture, in place of the standard's
+  prices: cli.File?,    // the price sheet, as JSON, for advice on which treatment pays
 }
 
 Options is cli.Cli {
-  standard as "STANDARD", lot as "LOT", dry_to as "--dry-to PERCENT"
+  standard as "STANDARD", lot as "LOT", dry_to as "--dry-to PERCENT", prices as "--prices PRICES"
 }
 
 table Ending  | exit_code: u8 {
@@ -42,10 +54,15 @@ fn run(options: Options) {
   var standard = read_json<Standard>(options.standard.path(), "standard")
   if options.dry_to is some(target) { standard.dry_to_percent = target }
   lot = read_json<Lot>(options.lot.path(), "lot")
+  sheet = options.prices.map(file => read_json<Prices>(file.path(), "prices"))
 
-  text = report(standard, lot) catch e {
+  text = match sheet {
+    some(prices) => report_with_advice(standard, lot, prices)
+    none => report(standard, lot)
+  } catch e {
     match e {
       StandardError(problem) => bad_input("standard", "{problem}")
+      PricesError(problem) => bad_input("prices", "{problem}")
       RecordError(problem) => bad_input("lot", "{problem}")
       Refusal(refusal) => fail Failure { ending: :no_grade, message: "no grade issued: {refusal}" }
     }

@@ -1,6 +1,6 @@
 // These tests run the real main on a simulated machine.
 import server/scenarios { CommandResult, run_command, start_command, write_file }
-import ../../examples { lot_json, wheat, wheat_json }
+import ../../examples { lot_json, prices_json, wheat, wheat_json }
 
 const example_report: [u8] = embed "../../examples/report.txt"
 
@@ -8,6 +8,7 @@ fn with_examples(scene: fn()) {
   scenarios.run(main, autostart: false, () => {
     write_file("wheat.json", wheat_json)
     write_file("lot.json", lot_json)
+    write_file("prices.json", prices_json)
     scene()
   })
 }
@@ -37,6 +38,17 @@ fn grade_all_broken(broken_mg: Int, damaged_mg: Int = 0) -> CommandResult {
       ),
   )
   run_command("wheat.json changed.json")
+}
+
+// Gives the standard a cleaner that takes all of every defect, and all of the sound grain.
+fn write_ruinous_cleaner() {
+  var ruinous = wheat()
+  ruinous.cleaning.sound_loss_percent = 100
+  for defect in ruinous.stages.flat_map(stage => stage.defects) {
+    ruinous.cleaning.removes_percent[Text(defect)] = 100
+  }
+
+  write_file("wheat.json", json.encode(ruinous))
 }
 
 fn failure(exit_code: u8, message: Str) -> CommandResult {
@@ -164,13 +176,7 @@ test "a lot that's downgraded for moisture isn't called dry enough" with scenari
 
 test "a lot that cleans to nothing gets no forecast of a grade" with scenarios {
   with_examples(() => {
-    var ruinous = wheat()
-    ruinous.cleaning.sound_loss_percent = 100
-    for defect in ruinous.stages.flat_map(stage => stage.defects) {
-      ruinous.cleaning.removes_percent[Text(defect)] = 100
-    }
-
-    write_file("wheat.json", json.encode(ruinous))
+    write_ruinous_cleaner()
     printed = run_command("wheat.json lot.json").stdout
     expect printed.contains("  Cleaning would leave nothing.\n")
     expect not printed.contains("  cleaning  ")
@@ -335,5 +341,194 @@ test "a reader that goes away ends the tool with 141" with scenarios {
     process = start_command("wheat.json lot.json")
     process.close_output()
     expect process.wait_for_exit(1m) == 141
+  })
+}
+
+fn run_with_prices(options: Str = "") -> CommandResult {
+  run_command("wheat.json lot.json --prices prices.json {options}".trim())
+}
+
+// Returns the lines under the column names of "What pays", with | between a row's columns.
+fn what_pays(options: Str = "") -> List<Text> {
+  ended = run_with_prices(options)
+  expect ended.stderr == "" and ended.exit_code == 0
+  ended.stdout.split_text("\n\n")[3].lines()[2..].map(row => {
+    row.split_text("  ").map(cell => cell.trim()).filter(cell => not cell.is_empty()).join(" | ")
+  })
+}
+
+const grade_2_row =
+  "Grade II | 1 cleaning, drying to 13.00% | 5736.924 kg | 137686.18 | 1074.30 | 136611.88"
+
+const grade_3_row = "Grade III | no treatment | 5932.500 kg | 134964.38 | 0.00 | 134964.38"
+
+test "a price sheet adds what pays, and leaves the rest of the report as it was" with scenarios {
+  section = """
+    What pays, in rupees
+      Grade      After                              Weight      Worth  Charges        Net
+      Grade I    1 cleaning, drying to 12.00%  5671.732 kg  137539.50  1535.38  136004.12
+      Grade II   1 cleaning, drying to 13.00%  5736.924 kg  137686.18  1074.30  136611.88
+      Grade III  no treatment                  5932.500 kg  134964.38     0.00  134964.38
+      Advice: 1 cleaning, drying to 13.00%, for Grade II and Rs 1647.50 more.
+    """
+
+  with_examples(() => {
+    stdout = example_report.utf8_lossy().replace("\nLimits (", "\n{section}\n\nLimits (")
+    expect run_with_prices() == CommandResult { stdout }
+  })
+}
+
+test "a badly broken lot gains a grade with each cleaning" with scenarios {
+  with_examples(() => {
+    write_file("lot.json", lot_json.replace("2600", "9000").replace("97350", "91000"))
+    expect what_pays() == [
+      "Grade I | 3 cleanings, drying to 12.00% | 5266.961 kg | 127723.80 | 3140.21 | 124583.59",
+      "Grade II | 2 cleanings, drying to 13.00% | 5403.852 kg | 129692.45 | 1900.17 | 127792.28",
+      "Grade III | 1 cleaning | 5577.165 kg | 126880.50 | 889.88 | 125990.62",
+      "below every grade | no treatment | 5932.500 kg | 112717.50 | 0.00 | 112717.50",
+      "Advice: 2 cleanings, drying to 13.00%, for Grade II and Rs 15074.78 more.",
+    ]
+  })
+}
+
+test "--dry-to can put a grade out of reach" with scenarios {
+  with_examples(() => {
+    expect what_pays("--dry-to 12.5") == [
+      grade_2_row,
+      grade_3_row,
+      "Grade I is out of reach. After 3 cleanings, drying to 12.50%: moisture 12.50%",
+      "Advice: 1 cleaning, drying to 13.00%, for Grade II and Rs 1647.50 more.",
+    ]
+  })
+}
+
+test "no plan cleans if the sheet forbids it, or if it would leave nothing" with scenarios {
+  is_forbidden = each(true, false)
+  with_examples(() => {
+    if is_forbidden {
+      write_file("prices.json", prices_json.replace(": 3", ": 0"))
+    } else {
+      write_ruinous_cleaner()
+    }
+
+    expect what_pays() == [
+      grade_3_row,
+      "Grade I is out of reach. After drying to 12.00%: "
+        + "stones 0.62%, foreign matter 1.50%, broken 2.60%, total defects 5.74%",
+      "Grade II is out of reach. After drying to 12.00%: stones 0.62%",
+      "Advice: no treatment.",
+    ]
+
+    expect what_pays("--dry-to 13.4")[2]
+      == "Grade II is out of reach. After no treatment: moisture 13.40%, stones 0.62%"
+  })
+}
+
+test "a grade that cleaning skips over has neither row nor remark" with scenarios {
+  with_examples(() => {
+    write_file("lot.json", lot_json.replace("13.2, 13.6, 13.4", "11.5"))
+    expect what_pays() == [
+      "Grade I | 1 cleaning | 5763.423 kg | 139763.01 | 889.88 | 138873.13",
+      grade_3_row,
+      "Advice: 1 cleaning, for Grade I and Rs 3908.75 more.",
+    ]
+  })
+}
+
+test "a plan that loses money is shown, but isn't advised" with scenarios {
+  with_examples(() => {
+    write_file("prices.json", prices_json.replace("15", "2500"))
+    expect what_pays() == [
+      "Grade I | 1 cleaning, drying to 12.00% | 5671.732 kg | 137539.50 | 148958.00 | -11418.50",
+      "Grade II | 1 cleaning, drying to 13.00% | 5736.924 kg | 137686.18 | 148496.93 | -10810.75",
+      grade_3_row,
+      "Advice: no treatment.",
+    ]
+  })
+}
+
+test "a tie goes to no treatment, and one paisa breaks it" with scenarios {
+  (price, advice) = each(
+    ("2369.04", "Advice: no treatment."),
+    ("2369.03", "Advice: drying to 13.00%, for Grade II and Rs 0.01 more."),
+  )
+
+  with_examples(() => {
+    lot = lot_json
+      .replace(`118, "net_kg": 50}, {"count": 1, "net_kg": 32.5`, `1, "net_kg": 100`)
+      .replace("13.2, 13.6, 13.4", "13.87")
+      .replace("3100", "1000")
+      .replace("492200", "494600")
+    write_file("lot.json", lot)
+    write_file("prices.json", prices_json.replace(": 3", ": 0").replace("2275", price))
+    expect what_pays() == [
+      "Grade II | drying to 13.00% | 99.000 kg | 2376.00 | 6.96 | 2369.04",
+      "Grade III | no treatment | 100.000 kg | {price} | 0.00 | {price}",
+      "Grade I is out of reach. After drying to 12.00%: "
+        + "foreign matter 1.08%, broken 2.60%, total defects 5.34%",
+      advice,
+    ]
+  })
+}
+
+test "a bad sheet is explained, even if the lot would be refused" with scenarios {
+  readings = each("13.2, 13.6, 13.4", "12, 14.01")
+  (good, bad, message) = each(
+    (", 2275", "", "there must be one price for each grade, which is 3, but the sheet has 2"),
+    ("2400", "2426", "the price 2426.00 is higher than the one before it, which is 2425.00"),
+    ("1900", "2275.01", "the price 2275.01 is higher than the one before it, which is 2275.00"),
+    (": 3", ": 6", `"max_cleanings": must be 0 to 5`),
+    (": 8", ": 8.125", `"drying_per_quintal_point": must have at most 2 digits after the point`),
+    (": 3", `: 3, "x": 0`, "line 6: the name at column 23 isn't allowed here"),
+  )
+
+  with_examples(() => {
+    write_file("lot.json", lot_json.replace("13.2, 13.6, 13.4", readings))
+    write_file("prices.json", prices_json.replace(good, bad))
+    expect run_with_prices() == failure(2, "prices: {message}")
+  })
+}
+
+test "a sheet that can't be read is bad input" with scenarios {
+  with_examples(() => {
+    expect run_command("wheat.json lot.json --prices x")
+      == failure(2, `prices: "x": no such file or folder`)
+  })
+}
+
+test "one price for every grade is allowed, and then no treatment pays" with scenarios {
+  with_examples(() => {
+    write_file("prices.json", prices_json.replace("2425, 2400, 2275", "2400, 2400, 2400"))
+    expect what_pays().last() == "Advice: no treatment."
+  })
+}
+
+test "a lot that gets no grade gets no advice" with scenarios {
+  with_examples(() => {
+    write_file("lot.json", lot_json.replace("13.2, 13.6, 13.4", "12, 14.01"))
+    expect run_with_prices() == failure(
+      1,
+      "no grade issued: the moisture readings run from 12.00% to 14.01%, "
+        + "but may differ by only 2.00 points",
+    )
+  })
+}
+
+test "a grade's name can't forge a line of advice" with scenarios {
+  with_examples(() => {
+    write_file("wheat.json", wheat_json.replace("Grade I", `Grade\n  Advice: I`))
+    lines = what_pays("--dry-to 12.5")
+    expect lines.size == 4
+    expect lines.count(line => line.starts_with("Advice")) == 1
+  })
+}
+
+test "--help explains each field of a price sheet" with scenarios {
+  with_examples(() => {
+    help = run_command("--help").stdout
+    expect help.contains("--prices PRICES")
+    for field in json.decode<Map<Text, json.RawJson>>(prices_json).keys() {
+      expect help.contains("- {field}: ")
+    }
   })
 }
