@@ -2,8 +2,9 @@
 // model takes the lot apart as a pile of tiny grains, so many that every division comes out even.
 import json
 import ./examples { example_lot, lot_json, wheat, wheat_json }
-import ./fraction { Percent }
+import ./fraction { Hundredths, Percent }
 import ./lot { Bags, Milligrams, Sample }
+import ./prices { Cleanings, Rupees }
 import ./sampling { Reason, Refusal }
 import ./standard { Cleaning, Factor, Limits, Name, Stage }
 
@@ -445,6 +446,187 @@ test "the report agrees with the model when any stage leaves nothing for the nex
 
   expect scene.refusal() is none
   expect_agreement(scene)
+}
+
+// Each price is some steps above the next. With steps of a paisa, plans often tie.
+data Sheet {
+  is_in_paise: Bool,
+  price_steps: [Step; 5],
+  cleaning_steps: Step,
+  drying_steps: Step,
+  max_cleanings: Cleanings,
+}
+
+fn Sheet.price(self, rank: Int) -> Int {
+  @price_steps[rank..].sum() * if @is_in_paise { 1 } else { 10_001 }
+}
+
+fn Sheet.charge(self, steps: Step) -> Int {
+  steps * if @is_in_paise { 1 } else { 103 }
+}
+
+fn Sheet.prices(self, grade_count: GradeCount) -> Prices {
+  Prices {
+    per_quintal: List.filled_by(grade_count, grade => Rupees.units(@price(grade))),
+    below_grade_per_quintal: Rupees.units(@price(grade_count)),
+    cleaning_per_quintal: Rupees.units(@charge(@cleaning_steps)),
+    drying_per_quintal_point: Rupees.units(@charge(@drying_steps)),
+    max_cleanings: @max_cleanings,
+  }
+}
+
+// One plan, worked out. Here moisture is in 300ths of a percent, so that every stop is whole.
+data Trial { cleanings: Int, moisture: Int, rank: Int, grams: Int, worth: Int, charges: Int }
+
+fn Trial.net(self) -> Int { @worth - @charges }
+
+fn nearest(top: i128, bottom: i128) -> Int { Int((2 * top + bottom) / (2 * bottom)) }
+
+fn money(paise: Int) -> Text { "{Hundredths.units(paise)}" }
+
+// The lot after each number of cleanings, in grains so tiny that five cleanings come out even.
+fn Scene.piles(self, max_cleanings: Int) -> List<Pile> {
+  (start, finer) = (@delivered(), 40.pow(4))
+  var piles: List<Pile> = [
+    Pile { ..start, defects: start.defects.map(n => n * finer), sound: start.sound * finer },
+  ]
+  if @clean(start).total(0) == 0 { return piles }
+
+  for done in 0..max_cleanings { piles.push(@clean(piles[done])) }
+  piles
+}
+
+// Tries every plan that's allowed, in the order that wins ties, and says which grades any meets.
+fn Scene.trials(self, sheet: Sheet) -> (List<Trial>, [Bool; 4]) {
+  piles = @piles(sheet.max_cleanings)
+  (whole, wet) = (piles[0].total(0), 250 * piles[0].water)
+  var moistures: List<Int> = [wet]
+  for stop in reverse (250 * @dry_to)..10_000 {
+    if 3 * stop < wet { moistures.push(3 * stop) }
+  }
+
+  var trials = List<Trial>(), is_met = [false; 4], fed: i128 = 0
+  for cleanings, pile in piles {
+    left = @grams() * pile.total(0)
+    is_clean_enough =
+      List.filled_by(@grade_count, grade => @faults(Pile { ..pile, water: 0 }, grade).is_empty())
+    for moisture in moistures {
+      var rank = Int(@grade_count)
+      for grade in reverse 0..@grade_count {
+        is_too_wet = @moisture_limits[grade] is some(limit) and moisture > 750 * limit
+        if is_too_wet or not is_clean_enough[grade] { continue }
+        is_met[grade] = true
+        rank = grade
+      }
+
+      grams = nearest(left * (30_000 - wet), whole * (30_000 - moisture))
+      cleaning = 300 * fed * sheet.charge(sheet.cleaning_steps)
+      drying = left * (wet - moisture) * sheet.charge(sheet.drying_steps)
+      trials.push(Trial {
+        cleanings,
+        moisture,
+        rank,
+        grams,
+        worth: nearest(grams * sheet.price(rank), 100_000),
+        charges: nearest(cleaning + drying, 300 * whole * 100_000),
+      })
+    }
+
+    fed += left
+  }
+
+  (trials, is_met)
+}
+
+fn first_best(trials: [Trial]) -> Trial? {
+  highest = try trials.map(trial => trial.net()).max()
+  trials.first_where(trial => trial.net() == highest)
+}
+
+fn Scene.plan_name(self, trial: Trial) -> Text {
+  cleaning = if trial.cleanings == 1 { "1 cleaning" } else { "{trial.cleanings} cleanings" }
+  drying = "drying to {Percent.units(trial.moisture / 3)}%"
+  match (trial.cleanings > 0, trial.moisture < 250 * @readings.sum()) {
+    (true, true) => "{cleaning}, {drying}"
+    (true, false) => cleaning
+    (false, true) => drying
+    (false, false) => "no treatment"
+  }
+}
+
+fn Scene.plan_row(self, trial: Trial) -> Text {
+  grade = if trial.rank < @grade_count { "G{trial.rank}" } else { "below every grade" }
+  figures = [trial.worth, trial.charges, trial.net()].map(paise => money(paise)).join(" ")
+  "{grade} {@plan_name(trial)} {kg(trial.grams)} {figures}"
+}
+
+fn Scene.what_pays(self, sheet: Sheet) -> List<Text> {
+  (trials, is_met) = @trials(sheet)
+  (untreated, fullest) = (trials[0], trials[trials.size - 1])
+
+  var lines: List<Text> = ["What pays, in rupees", "Grade After Weight Worth Charges Net"]
+  for grade in 0..untreated.rank {
+    if first_best(trials.filter(trial => trial.rank == grade)) is some(trial) {
+      lines.push(@plan_row(trial))
+    }
+  }
+
+  lines.push(@plan_row(untreated))
+  for grade in 0..untreated.rank {
+    if is_met[grade] { continue }
+    faults = @faults(@dry(@piles(sheet.max_cleanings)[fullest.cleanings]), grade)
+    listed = faults.map(fault => "{fault.name} {fault.found()}").join(", ")
+    lines.push("G{grade} is out of reach. After {@plan_name(fullest)}: {listed}")
+  }
+
+  best = first_best(trials) else panic("no treatment is a plan")
+  gain = ", for G{best.rank} and Rs {money(best.net() - untreated.net())} more"
+  lines + ["Advice: {@plan_name(best)}{if best == untreated { "" } else { gain }}."]
+}
+
+fn expect_same_advice(scene: Scene, sheet: Sheet) {
+  (standard, lot, prices) = (scene.standard(), scene.lot(), sheet.prices(scene.grade_count))
+  if scene.refusal() is some(expected) {
+    expect report_with_advice(standard, lot, prices) fails Refusal(refusal) and refusal == expected
+    return
+  }
+
+  var sections = sections_of(report_with_advice(standard, lot, prices))
+  expect sections.remove(3) == scene.what_pays(sheet)
+  expect sections == sections_of(report(standard, lot))
+}
+
+test "the advice agrees with a model that tries every plan" (scene: Scene, sheet: Sheet) {
+  expect_same_advice(scene, sheet)
+
+  // Many scenes are refused for their losses or their readings, and have advice without those.
+  if scene.refusal() is not none {
+    expect_same_advice(Scene { ..scene, lost_mg: [0; 3], max_spread: none }, sheet)
+  }
+}
+
+test "the advice agrees with the model when each grade takes more treatment than the next" {
+  var scene = Scene {
+    ..plain_scene(),
+    picked_mg: [10, 2, 5, 1, 10],
+    readings: [5, 5, 6],
+    moisture_limits: each([3, 4, 5, 5], [5, 3, none, 4]),
+    dry_to: each(3, 4),
+    removed: [5, none, 0, 5, each(3, 5)],
+    spilled: each(0, 16),
+  }
+
+  for edit rule in scene.rules { rule.limits = [1, 3, 5, 8] }
+  sheet = Sheet {
+    is_in_paise: each(false, true),
+    price_steps: [1, 2, 4, 1, 10],
+    cleaning_steps: each(0, 10),
+    drying_steps: 5,
+    max_cleanings: each(2, 5),
+  }
+
+  expect scene.refusal() is none
+  expect_same_advice(scene, sheet)
 }
 
 test "a report's weights are those of the drying target that it names" {
