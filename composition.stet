@@ -164,6 +164,12 @@ pub spec fn leaves_nothing(mix: Composition, cleaning: Cleaning) -> Bool {
     and every parts in mix.stages { are_all_removed(parts, cleaning) }
 }
 
+// Whatever gets through the cleaner once can get through it again.
+pub proof fn something_is_left_again(after: Composition, before: Composition, cleaning: Cleaning) {
+  require is_left_by(after, before, cleaning) and not leaves_nothing(before, cleaning)
+  claim not leaves_nothing(after, cleaning)
+}
+
 // To keep the amounts whole, the result's scale is `whole_percent` times finer than this one's.
 pub fn Composition.cleaned(self, cleaning: Cleaning) -> Composition {
   claim is_left_by(result, self, cleaning)

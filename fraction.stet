@@ -33,7 +33,14 @@ pub fn Fraction.of_percent(percent: Percent) -> Fraction {
 
 pub fn Fraction.of_whole(take n: Nat) -> Fraction { Fraction { top: n, bottom: nat(1) } }
 
+pub spec fn is_sum(sum: Fraction, a: Fraction, b: Fraction) -> Bool {
+  sum.top.value() == a.top.value() * b.bottom.value() + b.top.value() * a.bottom.value()
+    and sum.bottom.value() == a.bottom.value() * b.bottom.value()
+}
+
 pub fn Fraction.plus(self, other: Fraction) -> Fraction {
+  claim is_sum(result, self, other)
+
   Fraction {
     top: @top.mul(other.bottom).add(other.top.mul(@bottom)),
     bottom: @bottom.mul(other.bottom),
@@ -66,9 +73,14 @@ pub fn Fraction.shown_percent(self) -> Nat {
   if division.remainder.is_zero() { division.quotient } else { division.quotient.add(nat(1)) }
 }
 
+pub spec fn nearest(top: Int, bottom: Int) -> Int {
+  if bottom > 0 { (2 * top + bottom) / (2 * bottom) } else { 0 }
+}
+
 // Returns the nearest whole number. A half goes up.
 pub fn Fraction.rounded(self) -> Nat {
   claim -@bottom.value() < 2 * (result.value() * @bottom.value() - @top.value()) <= @bottom.value()
+  claim result.value() == nearest(@top.value(), @bottom.value())
 
   division = @top.add(@top).add(@bottom).div_rem(@bottom.add(@bottom)) else never
   division.quotient

@@ -153,6 +153,7 @@ spec fn is_prospect_under(both: Prospect, standard: Standard) -> Bool {
 }
 
 fn prospect(standard: Standard, grain: Grain) -> Prospect {
+  proved require is_valid(standard) and grain.mix.stages.size == standard.stages.size
   claim result.undried.grain == grain and is_prospect_under(result, standard)
   claim is_no_heavier(result.dried.grain, grain)
 
@@ -162,7 +163,7 @@ fn prospect(standard: Standard, grain: Grain) -> Prospect {
   }
 }
 
-spec fn is_as_recorded(grain: Grain, lot: Lot) -> Bool {
+pub spec fn is_as_recorded(grain: Grain, lot: Lot) -> Bool {
   grain.grams.top.value() == lot.bags.sum(bags => bags.count * bags.net_kg.units)
     and grain.grams.bottom.value() == 1
     and grain.moisture.top.value() == lot.moisture_percent.sum(reading => reading.units)
@@ -181,7 +182,7 @@ fn as_recorded(lot: Lot) -> Grain {
 }
 
 // The verdict weighs every limit of the standard, each against this grain's own figure.
-spec fn is_graded_by(outcome: Outcome, standard: Standard) -> Bool {
+pub spec fn is_graded_by(outcome: Outcome, standard: Standard) -> Bool {
   findings = outcome.verdict.findings
   outcome.verdict.grade_count == standard.grades.size
     and findings.size == standard.factors.size + 1
@@ -203,7 +204,9 @@ spec fn measures(finding: Finding, factor: Factor, standard: Standard, mix: Comp
 }
 
 internal fn grade(standard: Standard, take grain: Grain) -> Outcome {
+  proved require is_valid(standard) and grain.mix.stages.size == standard.stages.size
   claim result.grain == old grain and is_graded_by(result, standard)
+  claim never panics except ["deep recursion"]
 
   moisture = Finding {
     name: moisture_name,

@@ -31,15 +31,28 @@ pub PricesError is Shown {
   }
 }
 
+// The price of a quintal in paise, at a grade or below them all.
+pub spec fn price_at(prices: Prices, rank: Int) -> Int {
+  (prices.per_quintal.get(rank) else prices.below_grade_per_quintal).units
+}
+
+pub spec fn is_valid_sheet(prices: Prices, grade_count: Int) -> Bool {
+  prices.per_quintal.size == grade_count
+    and every rank in 0..grade_count { price_at(prices, rank + 1) <= price_at(prices, rank) }
+}
+
 // Returns the price of a quintal. Grades are counted from 0, and below them all is one more rank.
 pub fn Prices.at_rank(self, rank: Size) -> Rupees {
   require rank <= @per_quintal.size
+  claim result.units == price_at(self, rank)
 
   if rank < @per_quintal.size { @per_quintal[rank] } else { @below_grade_per_quintal }
 }
 
 // Fails unless each grade has its price, and no price is higher than the one before it.
 pub fn Prices.validate(self, grade_count: Size) fails PricesError {
+  claim succeeds == is_valid_sheet(self, grade_count)
+
   if @per_quintal.size != grade_count {
     fail PricesError.wrong_price_count(@per_quintal.size, grade_count)
   }
