@@ -5,8 +5,11 @@
 // past that grade's moisture limit only loses weight and adds charges.
 pub module
 
+part proofs/advice
+
 import ./fraction { Moisture }
-import ./planning { Plan, Planner, Treatment, no_treatment }
+import ./grading { meets_in_full }
+import ./planning { Plan, Planner, Treatment, is_allowed, is_plan_of, no_treatment }
 
 pub data Advice {
   upgrades: List<Plan>,  // The best plan for each better grade that some plan ends in, best first.
@@ -16,17 +19,134 @@ pub data Advice {
   best: Plan,
 }
 
+spec fn rank_of(plan: Plan) -> Int {
+  plan.outcome.verdict.grade else plan.outcome.verdict.grade_count
+}
+
+spec fn meets_limits(plan: Plan, grade: Int) -> Bool {
+  meets_in_full(plan.outcome.verdict.findings, grade)
+}
+
+// Where drying stops, in hundredths of a percent. No drying counts as higher than any stop.
+spec fn wetness(dry_to: Moisture?) -> Int {
+  if dry_to is some(stop) { stop.units } else { 10_000 }
+}
+
+spec fn is_better(a: Plan, b: Plan) -> Bool {
+  if a.net.value() != b.net.value() { return a.net.value() > b.net.value() }
+  if a.treatment.cleanings != b.treatment.cleanings {
+    return a.treatment.cleanings < b.treatment.cleanings
+  }
+
+  wetness(a.treatment.dry_to) > wetness(b.treatment.dry_to)
+}
+
+// It's an allowed plan, and no other that ends in the same grade is better.
+spec fn is_best_of_its_grade(plan: Plan, planner: Planner) -> Bool {
+  is_plan_of(plan, planner) and every other: Plan {
+    if is_plan_of(other, planner) and rank_of(other) == rank_of(plan) { not is_better(other, plan) }
+  }
+}
+
+spec fn is_reached(grade: Int, planner: Planner) -> Bool {
+  any plan: Plan { is_plan_of(plan, planner) and meets_limits(plan, grade) }
+}
+
+spec fn is_fullest(treatment: Treatment, planner: Planner) -> Bool {
+  every other: Treatment {
+    if is_allowed(other, planner) {
+      other.cleanings <= treatment.cleanings and wetness(other.dry_to) >= wetness(treatment.dry_to)
+    }
+  }
+}
+
 pub fn advise(planner: Planner) -> Advice {
+  claim is_plan_of(result.untreated, planner) and result.untreated.treatment == no_treatment
+  claim is_plan_of(result.fullest, planner) and is_fullest(result.fullest.treatment, planner)
+
+  // The advice is the best of all the plans that are allowed, and not just of those that were
+  // tried.
+  claim is_plan_of(result.best, planner)
+  claim every other: Plan {
+    if is_plan_of(other, planner) { not is_better(other, result.best) }
+  }
+
+  // A farmer is never told to pay for a treatment that doesn't gain both money and a grade.
+  claim result.best == result.untreated
+    or (result.best.net.value() > result.untreated.net.value() and result.upgrades.has(result.best))
+
+  // Each better grade that some plan ends in has its best plan, once and in order.
+  claim every plan in result.upgrades {
+    rank_of(plan) < rank_of(result.untreated) and is_best_of_its_grade(plan, planner)
+  }
+
+  claim every at in 1..result.upgrades.size {
+    rank_of(result.upgrades[at - 1]) < rank_of(result.upgrades[at])
+  }
+
+  claim every other: Plan {
+    if is_plan_of(other, planner) and rank_of(other) < rank_of(result.untreated) {
+      any plan in result.upgrades { rank_of(plan) == rank_of(other) }
+    }
+  }
+
+  // A better grade is called out of reach just when no allowed plan meets its limits.
+  claim every grade in result.out_of_reach { grade < rank_of(result.untreated) }
+  claim every grade in 0..rank_of(result.untreated) {
+    result.out_of_reach.has(grade) == not is_reached(grade, planner)
+  }
+
+  claim never panics except ["deep recursion"]
+  claim terminates
+
   untreated = planner.plan(no_treatment)
   var upgrades = List<Plan>(), out_of_reach = List<Size>(), best = untreated
   for grade in 0..untreated.rank() {
+    invariant is_plan_of(best, planner) and not is_better(untreated, best)
+    invariant best == untreated or (best.net.value() > untreated.net.value() and upgrades.has(best))
+    invariant every plan in upgrades {
+      rank_of(plan) < grade and is_best_of_its_grade(plan, planner) and not is_better(plan, best)
+    }
+
+    invariant every at in 1..upgrades.size { rank_of(upgrades[at - 1]) < rank_of(upgrades[at]) }
+    invariant every other: Plan {
+      if is_plan_of(other, planner) and rank_of(other) < grade {
+        any plan in upgrades { rank_of(plan) == rank_of(other) }
+      }
+    }
+
+    invariant every missed in out_of_reach { missed < grade }
+    invariant every done in 0..grade { out_of_reach.has(done) == not is_reached(done, planner) }
+
     plans = plans_aimed_at(planner, grade)
+    prove is_reached(grade, planner) == any plan in plans { meets_limits(plan, grade) }
+    prove every other: Plan {
+      if is_plan_of(other, planner) and rank_of(other) == grade {
+        any plan in plans {
+          meets_limits(plan, grade) and rank_of(plan) == grade and not is_better(other, plan)
+        }
+      }
+    } by {
+      prove stands_in_for(plans[other.treatment.cleanings], other, grade)
+      prove meets_limits(other, grade)
+    }
+
     if plans.all(plan => not plan.outcome.verdict.faults(grade).is_empty()) {
+      prove every plan in plans { not meets_limits(plan, grade) }
       out_of_reach.push(grade)
     } else if best_ending_in(plans, grade) is some(plan) {
+      prove is_best_of_its_grade(plan, planner)
       if beats(plan, best) { best = plan }
       upgrades.push(plan)
     }
+  }
+
+  prove every other: Plan {
+    if is_plan_of(other, planner) and rank_of(other) >= rank_of(untreated) {
+      not is_better(other, untreated)
+    }
+  } by {
+    only_a_better_grade_pays(planner, other, untreated)
   }
 
   Advice { upgrades, untreated, out_of_reach, fullest: fullest_plan(planner), best }
@@ -34,18 +154,46 @@ pub fn advise(planner: Planner) -> Advice {
 
 // Every number of cleanings is tried, since cleaning can make a factor worse as well as better.
 fn plans_aimed_at(planner: Planner, grade: Size) -> List<Plan> {
+  require grade < planner.standard.grades.size
+  claim result.size == planner.batches.size and every plan in result { is_plan_of(plan, planner) }
+  claim every other: Plan {
+    if is_plan_of(other, planner) {
+      stands_in_for(result[other.treatment.cleanings], other, grade)
+    }
+  }
+
   dry_to = stop_for(planner, grade)
-  List.filled_by(planner.batches.size, cleanings => planner.plan(Treatment { cleanings, dry_to }))
+  plans =
+    List.filled_by(planner.batches.size, cleanings => planner.plan(Treatment { cleanings, dry_to }))
+  prove every other: Plan {
+    if is_plan_of(other, planner) {
+      stands_in_for(plans[other.treatment.cleanings], other, grade)
+    }
+  } by {
+    least_drying_is_enough(planner, plans[other.treatment.cleanings], other, grade)
+  }
+
+  plans
 }
 
 // Returns the grade's moisture limit, or none if drying to it isn't needed or isn't allowed.
 fn stop_for(planner: Planner, grade: Size) -> Moisture? {
+  require grade < planner.standard.grades.size
+  claim is_aimed_at(result, grade, planner)
+
   limit = try planner.standard.max_moisture_percent[grade]
   stop = try Moisture.of(limit)  // Every lot is within a limit of 100%.
   if planner.can_dry_to(stop) { stop } else { none }
 }
 
 fn best_ending_in(plans: [Plan], grade: Size) -> Plan? {
+  claim (result is none) == plans.all(plan => rank_of(plan) != grade)
+  claim if result is some(found) {
+    plans.has(found)
+      and rank_of(found) == grade
+      and every plan in plans { rank_of(plan) != grade or not is_better(plan, found) }
+  }
+
   var best: Plan? = none
   for plan in plans {
     if plan.rank() != grade { continue }
@@ -58,6 +206,8 @@ fn best_ending_in(plans: [Plan], grade: Size) -> Plan? {
 
 // The higher net wins. A tie goes to fewer cleanings, and then to less drying.
 fn beats(plan: Plan, other: Plan) -> Bool {
+  claim result == is_better(plan, other)
+
   (mine, theirs) = (plan.treatment, other.treatment)
   order = plan.net.compare(other.net)
   if order != 0 { return order > 0 }
@@ -69,6 +219,8 @@ fn beats(plan: Plan, other: Plan) -> Bool {
 }
 
 fn fullest_plan(planner: Planner) -> Plan {
+  claim is_plan_of(result, planner) and is_fullest(result.treatment, planner)
+
   target = planner.standard.dry_to_percent
   planner.plan(Treatment {
     cleanings: planner.batches.size - 1,

@@ -65,6 +65,8 @@ pub fn Verdict.next_better(self) -> Size? {
 // Returns the findings that are over this grade's limits.
 pub fn Verdict.faults(self, grade: Size) -> List<Finding> {
   require grade < @grade_count
+  claim result == @findings.filter(finding => not meets(finding, grade))
+  claim result.is_empty() == meets_in_full(@findings, grade)
 
   @findings.filter(finding => finding.broken_limit(grade) is not none)
 }

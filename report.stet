@@ -11,7 +11,7 @@ import ./grading { Finding, Verdict }
 import ./grain_grade { Assessment, Outcome, assess, is_credible, is_good_input }
 import ./lot { Lot }
 import ./planning { Plan, Planner, Treatment, no_treatment }
-import ./prices { Prices, PricesError }
+import ./prices { Prices, PricesError, is_valid_sheet }
 import ./sampling { Balance, RecordError, Refusal }
 import ./standard { Standard, StandardError }
 
@@ -29,12 +29,23 @@ pub fn report(standard: Standard, lot: Lot) -> Text fails StandardError | Record
 // The same report, with a section on which treatment pays. It fails as `Planner.new` does.
 pub fn report_with_advice(standard: Standard, lot: Lot, prices: Prices) -> Text
     fails StandardError | PricesError | RecordError | Refusal {
+  claim succeeds
+    == (is_good_input(standard, lot)
+      and is_valid_sheet(prices, standard.grades.size)
+      and is_credible(standard, lot))
+  claim never panics except ["deep recursion"]
+  claim terminates
+
   advice = advise(Planner(standard, lot, prices))
   report_around(standard, lot, [advice_table(standard, advice)])
 }
 
 // The inserted sections follow the forecasts. Nothing else here has seen a price.
 fn report_around(standard: Standard, lot: Lot, inserted: [Text]) -> Text {
+  claim succeeds == (is_good_input(standard, lot) and is_credible(standard, lot))
+  claim never panics except ["deep recursion"]
+  claim terminates
+
   assessment = assess(standard, lot)
   delivered = assessment.delivered.undried
   results = [
