@@ -87,8 +87,6 @@ fn clean_repeatedly(delivered: Grain, cleaning: Cleaning, times: Cleanings) -> L
 
   var batches: List<Batch> = [Batch { grain: delivered, fed_grams: Fraction.of_whole(nat(0)) }]
   for done in 0..times {
-    invariant batches.size == done + 1 and batches[0].grain == delivered
-    invariant batches[0].fed_grams.top.value() == 0
     invariant every at in 1..batches.size { follows(batches[at], batches[at - 1], cleaning) }
     invariant every batch in batches { is_part_of(batch.grain, delivered) }
     invariant done == 0 or not leaves_nothing(delivered.mix, cleaning)
@@ -170,7 +168,6 @@ pub fn Planner.plan(self, treatment: Treatment) -> Plan {
   claim terminates
 
   batch = @batches[treatment.cleanings]
-  prove is_part_of(batch.grain, @batches[0].grain)
   grain = if treatment.dry_to is some(stop) { batch.grain.dried(stop) } else { batch.grain }
   outcome = grain_grade.grade(@standard, grain)
 

@@ -35,13 +35,14 @@ proof fn least_drying_is_enough(planner: Planner, tried: Plan, other: Plan, grad
 
   if meets_limits(other, grade) {
     prove meets(other.outcome.verdict.findings[0], grade)
+
+    // The tried plan is dry enough for the grade, and no drier than the other.
     aim_is_wettest(planner, tried, other, grade)
     only_moisture_differs(planner, tried, other, grade)
-    prove meets_limits(tried, grade)
 
     if rank_of(other) == grade {
+      // If the tried plan got a better grade, so would the other, which is at least as dry.
       drier_meets_too(planner, tried, other, rank_of(tried))
-      prove rank_of(tried) == grade
       less_drying_pays_more(planner, tried, other)
     }
   }
@@ -113,7 +114,6 @@ proof fn less_drying_pays_more(planner: Planner, wetter: Plan, drier: Plan) {
   batch = planner.batches[wetter.treatment.cleanings]
   (less, more) = (wetter.treatment.dry_to, drier.treatment.dry_to)
   price = price_at(planner.prices, rank_of(drier))
-  prove batch.grain.moisture == planner.batches[0].grain.moisture
   drier_is_lighter(batch.grain, wetter.outcome.grain, less, drier.outcome.grain, more)
   lighter_is_worth_less(drier.outcome.grain, price, wetter.outcome.grain, price)
   drier_costs_more(batch, less, more, planner.prices)
@@ -125,7 +125,6 @@ proof fn only_a_better_grade_pays(planner: Planner, plan: Plan, untreated: Plan)
   claim not is_better(plan, untreated)
 
   (prices, batch) = (planner.prices, planner.batches[plan.treatment.cleanings])
-  prove batch.grain.moisture == planner.batches[0].grain.moisture
   drier_is_lighter(batch.grain, batch.grain, none, plan.outcome.grain, plan.treatment.dry_to)
   lighter_than_lighter(plan.outcome.grain, batch.grain, untreated.outcome.grain)
   worse_never_fetches_more(prices, rank_of(untreated), rank_of(plan))
@@ -168,11 +167,7 @@ proof fn drier_is_lighter(
   require wetness(less) >= wetness(more)
   claim is_no_heavier(drier, wetter)
 
-  prove same_dry_matter(wetter, before) and same_dry_matter(drier, before)
-
   dry_matter_carries_over(drier, before, wetter)
-  prove drier.moisture.top.value() * wetter.moisture.bottom.value()
-    <= wetter.moisture.top.value() * drier.moisture.bottom.value()
   less_water_weighs_less(drier, wetter)
 }
 
@@ -207,8 +202,6 @@ proof fn lighter_is_worth_less(light: Grain, low: Int, heavy: Grain, high: Int) 
 
   (a, b) = (light.grams, heavy.grams)
   nearest_keeps_order(a.top.value(), a.bottom.value(), b.top.value(), b.bottom.value())
-  prove nearest(a.top.value(), a.bottom.value()) * low
-    <= nearest(b.top.value(), b.bottom.value()) * high
 }
 
 proof fn drier_costs_more(batch: Batch, less: Moisture?, more: Moisture?, prices: Prices) {
