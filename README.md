@@ -1,10 +1,11 @@
 # Grain lot grading
 
-A library, and a small command, that grade a delivery of grain from its moisture and its successively divided samples. The report gives the grade, the factors that decided it, and the grade and weight to expect after drying, cleaning or both. All arithmetic is exact.
+A library, and a small command, that grade a delivery of grain from its moisture and its successively divided samples. The report gives the grade, the factors that decided it, and the grade and weight to expect after drying, cleaning or both. Given a price sheet, it also says which treatment pays. All arithmetic is exact.
 
     stet release
     out/grain-grade examples/wheat.json examples/lot.json
     out/grain-grade examples/wheat.json - --dry-to 13 < examples/lot.json
+    out/grain-grade examples/wheat.json examples/lot.json --prices examples/prices.json
 
 This is from the first report. [The rest](examples/report.txt) shows every limit, finding and sample weight.
 
@@ -19,10 +20,21 @@ This is from the first report. [The rest](examples/report.txt) shows every limit
       cleaning          Grade III  moisture 13.40%  5763.423 kg  169.077 kg
       both              Grade I    nothing          5671.732 kg  260.768 kg
 
+With `--prices`, this section comes next:
+
+    What pays, in rupees
+      Grade      After                              Weight      Worth  Charges        Net
+      Grade I    1 cleaning, drying to 12.00%  5671.732 kg  137539.50  1535.38  136004.12
+      Grade II   1 cleaning, drying to 13.00%  5736.924 kg  137686.18  1074.30  136611.88
+      Grade III  no treatment                  5932.500 kg  134964.38     0.00  134964.38
+      Advice: 1 cleaning, drying to 13.00%, for Grade II and Rs 1647.50 more.
+
+A plan cleans the lot up to `max_cleanings` times, and then may dry it, as far as the drying target. Each row is the best plan for a better grade, even if it loses money, and the last is the lot as delivered. A better grade whose limits no plan meets is said to be out of reach. The advice is the plan with the highest net, which is worth less charges. What the cleaner takes out is counted as worth nothing, and each cleaning is taken to work as well as the first.
+
 It exits with 0 after a report, even for a lot below every grade. 1 means that no grade is issued, because the samples don't add up or the moisture readings are too far apart. 2 means that the input is wrong, and 3 that the report couldn't be written.
 
 ## The input
-Both files are JSON. Every field is required except `max_moisture_spread_percent`, and a percentage has at most two decimal places.
+The files are JSON. Every field is required except `max_moisture_spread_percent`, and a percentage has at most two decimal places.
 
 **The standard** ([example](examples/wheat.json), whose limits are made up):
 
@@ -33,7 +45,7 @@ Both files are JSON. Every field is required except `max_moisture_spread_percent
 | `max_moisture_percent` | One limit for each grade, or `null` where a grade sets none. |
 | `max_moisture_spread_percent` | The most that a lot's highest reading may be above its lowest. If it's left out or `null`, there's no limit. It can't catch readings that are all wrong alike, or a wrong one that's the only reading. |
 | `factors` | Each has a `name`, one or more `defects` to add together, a `basis`, and `max_percent` for each grade, as above. The basis names a stage, and means all that's left once the earlier stages' defects are out. |
-| `dry_to_percent` | The moisture that drying stops at. `--dry-to` replaces it. |
+| `dry_to_percent` | The drying target: the moisture that the forecasts dry to, and the lowest that a plan may. `--dry-to` replaces it. |
 | `cleaning` | `removes_percent` for each defect that the cleaner takes out, and the `sound_loss_percent` of good grain that goes too. |
 
 **The lot** ([example](examples/lot.json)):
@@ -49,18 +61,40 @@ In the example, 2.6% of the second sample is broken. That's 2.6% of the clean gr
 
 Weight that's lost within the allowance counts as rest, and the lot is graded. So spilling a defect can move the grade, either way. Under the example standard, 2,200 mg of stones in 500 g is Grade II, and with 1,000 mg of them lost it's Grade I. Lost chaff counts as grain, which can take broken kernels from 2.00% of the whole lot to 2.01%.
 
+**The price sheet** ([example](examples/prices.json), whose prices are made up) is given with `--prices`. Money is in rupees, from 0 to 1,000,000, with at most two decimals. A quintal is 100 kg.
+
+| Field | Meaning |
+|-|-|
+| `per_quintal` | A price for each grade, best first. |
+| `below_grade_per_quintal` | The price below every grade. No price may be higher than the one before it, with this one last. |
+| `cleaning_per_quintal` | Charged at each cleaning, on the weight that goes into it. |
+| `drying_per_quintal_point` | Charged on the weight that goes into the dryer, for each point of moisture taken out, fractions included. |
+| `max_cleanings` | The most times that a plan may clean, from 0 to 5. |
+
 ## The library
 The modules in this folder are the library, which does no input or output, and the command is in src/grain-grade. Add the library to your project with `stet add THIS_FOLDER depot/grain_grade`. Build a `Standard` and a `Lot`, or decode them from JSON, and call `assess`. `report`, in `depot/grain_grade/report`, takes the same two, and returns the answer in words.
 
+For advice, make a `Planner` from those two and a `Prices`, and pass it to `advise`. The answer holds each `Plan` that the report shows, with its treatment, grade and weight, and its worth, charges and net in paise. `planner.plan(treatment)` works out any other, and requires `planner.allows(treatment)`. `report_with_advice` takes the same three as a `Planner`, and returns the report with its section on what pays.
+
 ```stet
+import big { Integer }
 import depot/grain_grade { assess }
+import depot/grain_grade/advice { advise }
 import depot/grain_grade/lot { Lot }
+import depot/grain_grade/planning { Planner }
+import depot/grain_grade/prices { Prices }
 import depot/grain_grade/standard { Standard }
 
 // Fails with a `sampling.Refusal` if the samples don't add up or the readings don't agree.
 pub fn grade_once_dried(standard: Standard, lot: Lot) -> Text? {
   grade = try assess(standard, lot).delivered.dried.verdict.grade
   standard.grades[grade]
+}
+
+// Fails in the same way, or with a `prices.PricesError` if the sheet breaks its rules.
+pub fn paise_to_gain(standard: Standard, lot: Lot, prices: Prices) -> Integer {
+  advice = advise(Planner(standard, lot, prices))
+  advice.best.net.sub(advice.untreated.net)
 }
 ```
 
@@ -76,11 +110,19 @@ These are proved of the answers of `assess`, for every input:
 - Cleaning takes out just the stated share of each defect and of the sound grain. It has no forecast just when it would take everything.
 - No forecast is heavier than the delivery.
 
-It's also proved that `report` succeeds just when `assess` does, and that both always end and never crash. That leaves out running out of memory, or of stack in the big-number arithmetic.
+These are proved of `Planner` and `advise`, for every input:
+- A `Planner` is made just when the lot would be assessed and the sheet has one price for each grade, with none higher than the one before it. A bad sheet is reported before any refusal.
+- The plans allowed are those that clean from 0 to `max_cleanings` times, or not at all if cleaning would leave nothing, and whose drying, if any, stops below the lot's moisture and not below the target.
+- Each plan has just the weight that its cleanings and drying leave, and the best grade whose limits that grain meets, whatever the prices. Its worth, charges and net follow the sheet, with worth and charges each rounded once.
+- No allowed plan nets more than the one advised, or as much with fewer cleanings, or with as many and less drying. A treatment is advised only if it gains both money and a better grade.
+- Each better grade that some plan ends in is listed once, best first, with the best plan that ends in it.
+- A better grade is called out of reach just when no allowed plan meets its limits. No allowed plan cleans or dries more than the fullest.
 
-The proofs start from a `Standard` and a `Lot` that have been read, and rely on the claims of Stet's own libraries. They don't say what the report's text is. A caller who uses the steps of `assess` by themselves, such as `Verdict.of`, skips the checks that the samples add up and the readings agree. These are only tested:
+It's also proved that `report` succeeds just when `assess` does, and `report_with_advice` just when a `Planner` can be made, and that those three functions and `advise` always end and never crash. That leaves out running out of memory, or of stack in the big-number arithmetic.
+
+The proofs start from a `Standard`, a `Lot` and any `Prices` that have been read, and rely on the claims of Stet's own libraries. They don't say what the report's text is. A caller who uses the steps of `assess` by themselves, such as `Verdict.of`, skips the checks that the samples add up and the readings agree. These are only tested:
 - Reading the files and `--dry-to`. The range of each number, and that a name isn't blank and a lot has bags and readings, are checked at run time as the value is read or built.
-- Which mistake an error about the standard or the record names, which one a refusal names if the samples have several, the wording of `--help` and of every error, and the exit codes.
-- The report's text. Every line is compared with an independent model, on generated lots and standards of up to four grades, with three stages, five defects, three factors and three readings. Its spacing is compared on the example.
+- Which mistake an error about the standard, the record or the sheet names, which one a refusal names if the samples have several, the wording of `--help` and of every error, and the exit codes.
+- The report's text. Every line is compared with an independent model, on generated lots and standards of up to four grades, with three stages, five defects, three factors and three readings. For "What pays", the model tries every allowed plan, and the rest of the report must be the same as without a sheet. Its spacing is compared on the example.
 
 [NOTES.md](NOTES.md) has the rules that were settled where the spec is silent.

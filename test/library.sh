@@ -11,20 +11,29 @@ stet new depot tool empty
 cd depot
 stet add "$library" depot/grain_grade
 
-cp "$library/examples/wheat.json" "$library/examples/lot.json" src/
+cp "$library"/examples/*.json src/
 sed -n '/^```stet$/,/^```$/p' "$library/README.md" | grep -v '^```' > src/example.stet
 cat > src/example.tests <<'END'
 import json
-import depot/grain_grade/report { report }
+import depot/grain_grade/report { report, report_with_advice }
 
 const wheat_json: [u8] = embed "wheat.json"
 const lot_json: [u8] = embed "lot.json"
+const prices_json: [u8] = embed "prices.json"
 
 test "another project can grade a lot and word its report" {
   standard = json.decode_strict<Standard>(wheat_json)
   lot = json.decode_strict<Lot>(lot_json)
   expect grade_once_dried(standard, lot) == "Grade III"
   expect report(standard, lot).contains("Result: Grade III\n")
+}
+
+test "another project can get advice, as values and in words" {
+  standard = json.decode_strict<Standard>(wheat_json)
+  lot = json.decode_strict<Lot>(lot_json)
+  prices = json.decode_strict<Prices>(prices_json)
+  expect paise_to_gain(standard, lot, prices).to_int() == 164_750
+  expect report_with_advice(standard, lot, prices).contains("Rs 1647.50 more.\n")
 }
 END
 
