@@ -1,7 +1,7 @@
 # Notes
 
 ## Open questions
-None.
+- Should a plan that gains no grade be advised when its screenings make it pay best? The ticket on screenings says that the advice is the row with the highest net, and the rows were only for better grades and the lot as delivered. But cleaning can now pay by itself, as when screenings fetch more than grain that's below every grade, and then the best of those rows would break rule 11. Rule 11 is kept: on just those inputs, that plan gets a row and is advised. If the depot doesn't want to advise cleaning for feed alone, rule 11 has to change.
 
 ## Rules that must always hold
 1. My lot gets the best grade whose limits it meets in full, and never one with a limit that it breaks.
@@ -17,6 +17,8 @@ None.
 11. No allowed plan nets me more than the one advised, so the advice never leaves me worse off than no treatment.
 12. Each plan shown gets just the grade and weight shown, and a grade is called out of reach only if no allowed plan meets its limits.
 13. Prices never change a grade. A price sheet adds its section to the report, and changes nothing else in it.
+14. I'm paid once for what the cleaner takes out, and never for what the dryer does. Before any drying, the screenings and the cleaned grain add up to my delivery, to the gram.
+15. With a sheet that has no price for screenings, they count for nothing: they change no net and no advice, and the report doesn't show them.
 
 ## Other rules
 - The allowed loss is a percentage of each sample's own weight, rounded down to a whole milligram.
@@ -44,9 +46,12 @@ None.
 - A price sheet's error begins `prices: `, after the command's name, as those of the other two files do. Once the files are read, the standard is checked first, then the sheet, and then the record.
 - A plan cleans from 0 to `max_cleanings` times, each time on what the last cleaning left, and then may dry. If cleaning would leave nothing, no plan cleans.
 - A plan's drying may stop at any hundredth of a percent that's below the lot's exact moisture and not below the drying target. The result is graded from exact figures.
-- Worth is the weight as printed, to the gram, times its grade's price. Charges are worked out from exact weights and moisture, and added. Each of the two is rounded once, to the nearest paisa, with a half going up. Net is worth less charges, and may be negative.
+- Worth is the weight as printed, to the gram, times its grade's price. Charges are worked out from exact weights and moisture, and added. Each of the two is rounded once, to the nearest paisa, with a half going up. Net is worth, plus what the screenings sell for, less charges, and may be negative.
+- A plan's screenings are all that its cleanings take out, stones and sound grain included. They weigh the delivery's weight less the weight after the last cleaning, before any drying, with both taken to the nearest gram. They sell for that weight times their price, rounded once to the nearest paisa, with a half going up.
+- The price of screenings may be higher than that of any grade, and `null` is the same as leaving it out. With a price, even of 0, "What pays" has the columns "Screenings" and "Sold for". Without one, a library caller still gets their weight, and they sell for 0.
 - The best plan has the highest net. A tie goes to fewer cleanings, and then to less drying.
 - "What pays" has a row for each better grade that some plan ends in, best first, with the best plan that ends in just that grade, even if it loses money. The lot as delivered is the last row.
+- The advice is the row with the best plan. If a plan that ends in the lot's own grade, or a worse one, nets more than all of those rows, the best such plan gets a row too, just above the last, and is advised. One that only ties with the best row gets none, even if it has fewer cleanings.
 - A better grade whose limits no plan meets gets a remark. It names the fullest plan, which has all the cleanings and drying that are possible, and each of that grade's limits that it still breaks. If nothing is possible, that plan is "no treatment".
 - A grade that plans meet only by getting a better one has neither row nor remark.
 - Money is printed with two decimals and no separators.
