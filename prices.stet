@@ -12,6 +12,7 @@ pub data Prices {
   cleaning_per_quintal: Rupees,
   drying_per_quintal_point: Rupees,
   max_cleanings: Cleanings,
+  screenings_per_quintal: Rupees? = none,  // What the cleaner takes out sells for this, as feed.
 }
 
 pub Prices is Json

@@ -1,4 +1,4 @@
-import ./examples { decode_without, example_prices, prices_json }
+import ./examples { decode_without, example_prices, prices_json, with_screenings_at }
 
 fn validate_with(per_quintal: [Rupees], below: Rupees = 1900) {
   Prices { ..example_prices(), per_quintal, below_grade_per_quintal: below }.validate(3)
@@ -33,6 +33,16 @@ test "money is from 0 to a million rupees, with at most two places" {
   expect json.decode_strict<Prices>(bad) fails json.Error(e) and e.path == field
 }
 
+test "the price of screenings is any amount that a charge may be, or is left out" {
+  expect example_prices().screenings_per_quintal is none
+
+  (given, screenings_per_quintal): (Str, Rupees?) =
+    each(("null", none), ("0", 0), ("900.12", 900.12), ("1000000", 1_000_000))
+  prices = json.decode_strict<Prices>(with_screenings_at(given))
+  expect prices == Prices { ..example_prices(), screenings_per_quintal }
+  expect prices.validate(3) succeeds
+}
+
 test "a sheet allows from 0 to 5 cleanings" {
   expect json.decode_strict<Prices>(prices_json.replace(": 3", each(": 0", ": 5"))) succeeds
 
@@ -40,7 +50,7 @@ test "a sheet allows from 0 to 5 cleanings" {
   expect json.decode_strict<Prices>(bad) fails json.Error { path: "max_cleanings", .. }
 }
 
-test "every field of a sheet is required" {
+test "every field of the example sheet is required" {
   field: Str = each(
     "per_quintal",
     "below_grade_per_quintal",

@@ -1,6 +1,6 @@
 // These tests run the real main on a simulated machine.
 import server/scenarios { CommandResult, run_command, start_command, write_file }
-import ../../examples { lot_json, prices_json, wheat, wheat_json }
+import ../../examples { lot_json, prices_json, wheat, wheat_json, with_screenings_at }
 
 const example_report: [u8] = embed "../../examples/report.txt"
 
@@ -486,6 +486,19 @@ test "a bad sheet is explained, even if the lot would be refused" with scenarios
     write_file("lot.json", lot_json.replace("13.2, 13.6, 13.4", readings))
     write_file("prices.json", prices_json.replace(good, bad))
     expect run_with_prices() == failure(2, "prices: {message}")
+  })
+}
+
+test "a bad price for screenings is a bad sheet" with scenarios {
+  (price, message) = each(
+    ("-1", "must be 0 to 1000000"),
+    ("900.125", "must have at most 2 digits after the point"),
+    ("1000000.01", "must be 0 to 1000000"),
+  )
+
+  with_examples(() => {
+    write_file("prices.json", with_screenings_at(price))
+    expect run_with_prices() == failure(2, `prices: "screenings_per_quintal": ` + message)
   })
 }
 
