@@ -3,11 +3,15 @@ pub module
 
 import big { Integer, Nat }
 import ./composition { leaves_nothing, something_is_left_again }
-import ./fraction { Fraction, Moisture, at_most, is_sum, nat, nearest, whole_percent }
+import ./fraction {
+  Fraction, Moisture, at_most, is_sum, nat, nearest, rounding_keeps_order, whole_percent,
+}
 import ./grain { Grain, is_cleaned_from, is_dried_from, is_no_heavier }
 import ./grain_grade { Outcome, assess, is_as_recorded, is_credible, is_good_input, is_graded_by }
 import ./lot { Lot }
-import ./prices { Cleanings, Prices, PricesError, Rupees, is_valid_sheet, price_at }
+import ./prices {
+  Cleanings, Prices, PricesError, Rupees, is_valid_sheet, price_at, screenings_price,
+}
 import ./sampling { RecordError, Refusal }
 import ./standard { Cleaning, Standard, StandardError, is_valid }
 
@@ -17,7 +21,15 @@ pub data Treatment { cleanings: Cleanings, dry_to: Moisture? }
 pub const no_treatment: Treatment = Treatment { cleanings: 0, dry_to: none }
 
 // A treatment and what comes of it. Money is in paise.
-pub data Plan { treatment: Treatment, outcome: Outcome, worth: Nat, charges: Nat, net: Integer }
+pub data Plan {
+  treatment: Treatment,
+  outcome: Outcome,
+  worth: Nat,
+  screenings_grams: Nat,  // All that the cleanings take out.
+  sold_for: Nat,  // What the screenings fetch, which is 0 if the sheet has no price for them.
+  charges: Nat,
+  net: Integer,
+}
 
 pub fn Plan.rank(self) -> Size { @outcome.verdict.rank() }
 
@@ -130,8 +142,16 @@ pub spec fn is_plan_of(plan: Plan, planner: Planner) -> Bool {
   is_treated_from(plan.outcome.grain, batch.grain, plan.treatment.dry_to)
     and is_graded_by(plan.outcome, planner.standard)
     and plan.worth.value() == exact_worth(plan.outcome.grain.grams, price)
+    and plan.screenings_grams.value()
+      == whole_grams(planner.batches[0].grain) - whole_grams(batch.grain)
+    and plan.sold_for.value()
+      == nearest(plan.screenings_grams.value() * screenings_price(planner.prices), 100_000)
     and plan.charges.value() == exact_charges(batch, plan.treatment.dry_to, planner.prices)
-    and plan.net.value() == plan.worth.value() - plan.charges.value()
+    and plan.net.value() == plan.worth.value() + plan.sold_for.value() - plan.charges.value()
+}
+
+pub spec fn whole_grams(grain: Grain) -> Int {
+  nearest(grain.grams.top.value(), grain.grams.bottom.value())
 }
 
 pub spec fn is_treated_from(after: Grain, before: Grain, dry_to: Moisture?) -> Bool {
@@ -172,8 +192,22 @@ pub fn Planner.plan(self, treatment: Treatment) -> Plan {
   outcome = grain_grade.grade(@standard, grain)
 
   worth = worth_of(outcome.grain.grams, @prices.at_rank(outcome.verdict.rank()))
+  screenings_grams = screenings_of(@batches[0].grain, batch.grain)
+  price = @prices.screenings_per_quintal else 0
+  sold_for = worth_of(Fraction.of_whole(screenings_grams), price)
   charges = charges_for(batch, treatment.dry_to, @prices)
-  Plan { treatment, outcome, worth, charges, net: worth.to_integer().sub(charges.to_integer()) }
+  net = worth.add(sold_for).to_integer().sub(charges.to_integer())
+  Plan { treatment, outcome, worth, screenings_grams, sold_for, charges, net }
+}
+
+// Both weights are rounded first, so that the screenings and the grain add up as they're printed.
+fn screenings_of(delivered: Grain, cleaned: Grain) -> Nat {
+  proved require is_no_heavier(cleaned, delivered)
+  claim result.value() == whole_grams(delivered) - whole_grams(cleaned)
+
+  proof rounding_keeps_order(cleaned.grams, delivered.grams)
+  delivered.grams.rounded().checked_sub(cleaned.grams.rounded())
+    else panic("cleaning never adds weight")
 }
 
 // Worth goes by the weight as it's printed, so that the farmer can check it.

@@ -84,3 +84,47 @@ test "a bad sheet is reported after a bad standard, and before a refusal" {
   expect planner_for(scattered, bad) fails :wrong_price_count(0, 3)
   expect Planner(Standard { ..wheat(), grades: [] }, scattered, example_prices()) fails :no_grades
 }
+
+fn selling_at(price: Rupees?) -> Prices {
+  Prices { ..example_prices(), screenings_per_quintal: price }
+}
+
+// The grams of screenings, and then what they sell for and the net in paise.
+fn Plan.sale(self) -> Text { "{@screenings_grams} {@sold_for} {@net}" }
+
+test "what the screenings sell for adds to the net, and not to the worth" {
+  planner = planner_for(example_lot(), selling_at(900))
+  treated = planner.plan(Treatment { cleanings: 1, dry_to: 13 })
+  expect treated.figures() == "5736924 13768618 107430 13813357"
+  expect treated.sale() == "169077 152169 13813357"
+  expect planner.plan(no_treatment).sale() == "0 0 13496438"
+}
+
+test "screenings that have no price are weighed, but sell for nothing" {
+  planner = planner_for(example_lot(), selling_at(each(none, 0)))
+  expect planner.plan(Treatment { cleanings: 1, dry_to: 13 }).sale() == "169077 0 13661188"
+}
+
+test "the screenings and the cleaned grain add up to the delivery, however far it's then dried" {
+  planner = planner_for(example_lot(), selling_at(900))
+  cleanings = each(0..=3)
+  cleaned = planner.plan(Treatment { cleanings, dry_to: none })
+  expect cleaned.screenings_grams.add(cleaned.outcome.grain.grams.rounded()) == nat(5_932_500)
+
+  dried = planner.plan(Treatment { cleanings, dry_to: each(12, 13.39) })
+  expect dried.screenings_grams == cleaned.screenings_grams and dried.sold_for == cleaned.sold_for
+}
+
+test "half a gram that's rounded up for the grain isn't counted in the screenings too" {
+  // The cleaner takes 2.85% of 1 kg, which is 28.5 g, and leaves 971.5 g.
+  var standard = wheat()
+  standard.cleaning.sound_loss_percent = 2.85
+  for defect in standard.stages.flat_map(stage => stage.defects) {
+    standard.cleaning.removes_percent[Text(defect)] = 2.85
+  }
+
+  lot = Lot { ..example_lot(), bags: [Bags { count: 1, net_kg: 1 }] }
+  plan = Planner(standard, lot, selling_at(1000)).plan(Treatment { cleanings: 1, dry_to: none })
+  expect plan.outcome.grain.grams.rounded() == nat(972)
+  expect plan.screenings_grams == nat(28) and plan.sold_for == nat(28)
+}

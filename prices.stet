@@ -37,6 +37,11 @@ pub spec fn price_at(prices: Prices, rank: Int) -> Int {
   (prices.per_quintal.get(rank) else prices.below_grade_per_quintal).units
 }
 
+// The price of a quintal of screenings in paise. They count for nothing if the sheet has none.
+pub spec fn screenings_price(prices: Prices) -> Int {
+  if prices.screenings_per_quintal is some(price) { price.units } else { 0 }
+}
+
 pub spec fn is_valid_sheet(prices: Prices, grade_count: Int) -> Bool {
   prices.per_quintal.size == grade_count
     and every rank in 0..grade_count { price_at(prices, rank + 1) <= price_at(prices, rank) }
