@@ -1,8 +1,8 @@
 // Chooses among the plans for one lot: the best for each better grade, and the best of all.
 //
 // There may be 60,000 plans, but few need to be tried. No treatment adds weight, and no grade
-// fetches more than a better one, so a plan can pay only by ending in a better grade. And drying
-// past that grade's moisture limit only loses weight and adds charges.
+// fetches more than a better one, so a plan can pay only by ending in a better grade or by selling
+// its screenings. And drying past its grade's moisture limit only loses weight and adds charges.
 pub module
 
 part proofs/advice
@@ -15,8 +15,8 @@ pub data Advice {
   upgrades: List<Plan>,  // The best plan for each better grade that some plan ends in, best first.
   untreated: Plan,
   out_of_reach: List<Size>,  // The better grades whose limits no plan meets, best first.
-  fullest: Plan,             // This has all the cleanings and all the drying that are possible.
-  best: Plan,
+  fullest: Plan,  // This has all the cleanings and all the drying that are possible.
+  best: Plan,  // It's an upgrade or `untreated`, unless screenings make another plan net more.
 }
 
 spec fn rank_of(plan: Plan) -> Int {
@@ -141,20 +141,39 @@ pub fn advise(planner: Planner) -> Advice {
     }
   }
 
-  prove every other: Plan {
-    if is_plan_of(other, planner) and rank_of(other) >= rank_of(untreated) {
-      not is_better(other, untreated)
-    }
-  } by {
-    only_a_better_grade_pays(planner, other, untreated)
-  }
+  // A plan that gains no grade has to net more to be advised, and doesn't win a tie.
+  rival = best_without_upgrade(planner, untreated)
+  if rival.net.compare(best.net) > 0 { best = rival }
 
   Advice { upgrades, untreated, out_of_reach, fullest: fullest_plan(planner), best }
 }
 
+// Returns the best plan that ends in the lot's own grade or a worse one, as cleaning may.
+fn best_without_upgrade(planner: Planner, untreated: Plan) -> Plan {
+  if planner.prices.screenings_per_quintal is none {
+    prove every other: Plan {
+      if is_plan_of(other, planner) and rank_of(other) >= rank_of(untreated) {
+        not is_better(other, untreated)
+      }
+    } by {
+      only_a_better_grade_pays(planner, other, untreated)
+    }
+
+    return untreated
+  }
+
+  var best = untreated
+  for rank in untreated.rank()..planner.standard.grades.size + 1 {
+    plan = best_ending_in(plans_aimed_at(planner, rank), rank) else continue
+    if beats(plan, best) { best = plan }
+  }
+
+  best
+}
+
 // Every number of cleanings is tried, since cleaning can make a factor worse as well as better.
 fn plans_aimed_at(planner: Planner, grade: Size) -> List<Plan> {
-  require grade < planner.standard.grades.size
+  require grade <= planner.standard.grades.size
   claim result.size == planner.batches.size and every plan in result { is_plan_of(plan, planner) }
   claim every other: Plan {
     if is_plan_of(other, planner) {
@@ -178,9 +197,10 @@ fn plans_aimed_at(planner: Planner, grade: Size) -> List<Plan> {
 
 // Returns the grade's moisture limit, or none if drying to it isn't needed or isn't allowed.
 fn stop_for(planner: Planner, grade: Size) -> Moisture? {
-  require grade < planner.standard.grades.size
+  require grade <= planner.standard.grades.size
   claim is_aimed_at(result, grade, planner)
 
+  if grade == planner.standard.grades.size { return none }  // Below every grade there's no limit.
   limit = try planner.standard.max_moisture_percent[grade]
   stop = try Moisture.of(limit)  // Every lot is within a limit of 100%.
   if planner.can_dry_to(stop) { stop } else { none }

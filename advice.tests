@@ -1,6 +1,6 @@
 import ./examples { example_lot, example_prices, wheat }
 import ./lot { Lot }
-import ./prices { Cleanings, Prices }
+import ./prices { Cleanings, Prices, Rupees }
 import ./standard { Standard }
 
 fn advice_for(
@@ -97,4 +97,59 @@ test "a tie goes to fewer cleanings, and then to less drying" {
   order = [treatment(0), treatment(0, 13), treatment(0, 12), treatment(1), treatment(1, 13)]
   (a, b) = (each(0..5), each(0..5))
   expect beats(planner.plan(order[a]), planner.plan(order[b])) == (a < b)
+}
+
+fn selling_at(price: Rupees) -> Prices {
+  Prices { ..example_prices(), screenings_per_quintal: price }
+}
+
+test "screenings can make another cleaning pay, on the way to the same grade" {
+  // A kilogram of screenings gains about Rs 26, and a cleaning costs about Rs 860. The second takes
+  // out 56 kg, and the third only 31.
+  advice = advice_for(prices: selling_at(5000))
+  expect advice.rows() == [(0, treatment(2, 12)), (1, treatment(2, 13))]
+  expect advice.best == advice.upgrades[1]
+}
+
+test "a lot of the best grade is cleaned if its screenings pay for that" {
+  standard = by_moisture([none, 13, 14])
+  expect advice_for(standard, prices: selling_at(900)).best.treatment == no_treatment
+
+  advice = advice_for(standard, prices: selling_at(3000))
+  expect advice.upgrades.is_empty()
+  expect advice.best.treatment == treatment(1) and advice.best.rank() == 0
+}
+
+test "a lot that stays below every grade is cleaned if its screenings pay for that" {
+  prices = Prices { ..selling_at(900), below_grade_per_quintal: 0, cleaning_per_quintal: 0 }
+  advice = advice_for(by_moisture([9, 10, 11]), prices: prices)
+  expect advice.out_of_reach == [0, 1, 2]
+  expect advice.best.treatment == treatment(3) and advice.best.rank() == 3
+}
+
+test "screenings can pay for a worse grade, and for the drying that it needs" {
+  // The lot is of the best grade until cleaning concentrates its damaged kernels.
+  var wasteful = by_moisture([14, 13, 12])
+  wasteful.factors = wheat().factors.filter(factor => factor.name == "damaged")
+  wasteful.cleaning.sound_loss_percent = 30
+
+  advice = advice_for(wasteful, prices: Prices { ..selling_at(5000), max_cleanings: 2 })
+  expect advice.untreated.rank() == 0
+  expect advice.best.treatment == treatment(2, 13) and advice.best.rank() == 1
+}
+
+test "a plan that gains no grade is advised only if it nets more than every upgrade" {
+  // Only the screenings fetch anything, so drying for a grade costs just its charge.
+  (drying_per_quintal_point, dry_to): (Rupees, Moisture?) = each((0, 13), (0.01, none))
+  prices = Prices {
+    ..selling_at(900),
+    per_quintal: [0, 0, 0],
+    below_grade_per_quintal: 0,
+    cleaning_per_quintal: 0,
+    drying_per_quintal_point,
+  }
+
+  advice = advice_for(prices: prices)
+  expect advice.rows() == [(0, treatment(3, 12)), (1, treatment(3, 13))]
+  expect advice.best.treatment == treatment(3, dry_to)
 }
