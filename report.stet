@@ -37,7 +37,7 @@ pub fn report_with_advice(standard: Standard, lot: Lot, prices: Prices) -> Text
   claim terminates
 
   advice = advise(Planner(standard, lot, prices))
-  report_around(standard, lot, [advice_table(standard, advice)])
+  report_around(standard, lot, [advice_table(standard, prices, advice)])
 }
 
 // The inserted sections follow the forecasts. Nothing else here has seen a price.
@@ -139,10 +139,21 @@ fn findings_list(findings: [Finding]) -> Text {
   findings.map(finding => "{finding.name} {percent(finding.share)}").join(", ")
 }
 
-fn advice_table(standard: Standard, advice: Advice) -> Text {
-  var rows: List<List<Text>> = [["Grade", "After", "Weight", "Worth", "Charges", "Net"]]
-  for plan in advice.upgrades { rows.push(plan_row(standard, plan)) }
-  rows.push(plan_row(standard, advice.untreated))
+fn advice_table(standard: Standard, prices: Prices, advice: Advice) -> Text {
+  shows_screenings = prices.screenings_per_quintal is not none
+  var titles: List<Text> = ["Grade", "After", "Weight", "Worth"]
+  if shows_screenings { titles.append(["Screenings", "Sold for"]) }
+  titles.append(["Charges", "Net"])
+
+  var rows: List<List<Text>> = [titles]
+  for plan in advice.upgrades { rows.push(plan_row(standard, plan, shows_screenings)) }
+
+  // A treatment that's advised for its screenings alone isn't among the upgrades.
+  if advice.best.treatment != no_treatment and advice.best.rank() >= advice.untreated.rank() {
+    rows.push(plan_row(standard, advice.best, shows_screenings))
+  }
+
+  rows.push(plan_row(standard, advice.untreated, shows_screenings))
 
   var text = section("What pays, in rupees", rows, text_columns: 2)
   fullest = treatment_name(advice.fullest.treatment)
@@ -154,15 +165,19 @@ fn advice_table(standard: Standard, advice: Advice) -> Text {
   text + line("  Advice: {recommendation(standard, advice)}.")
 }
 
-fn plan_row(standard: Standard, plan: Plan) -> List<Text> {
-  [
+fn plan_row(standard: Standard, plan: Plan, shows_screenings: Bool) -> List<Text> {
+  var row: List<Text> = [
     grade_name(standard, plan.outcome.verdict),
     treatment_name(plan.treatment),
     kilograms(plan.outcome.grain.grams.rounded()),
     rupees(plan.worth.to_integer()),
-    rupees(plan.charges.to_integer()),
-    rupees(plan.net),
   ]
+
+  if shows_screenings {
+    row.append([kilograms(plan.screenings_grams), rupees(plan.sold_for.to_integer())])
+  }
+
+  row + [rupees(plan.charges.to_integer()), rupees(plan.net)]
 }
 
 fn recommendation(standard: Standard, advice: Advice) -> Text {

@@ -19,6 +19,8 @@ import grain_grade/standard { Standard, StandardError }
 // - cleaning_per_quintal: charged at each cleaning, on the weight that goes into it
 // - drying_per_quintal_point: charged on the weight into the dryer, for each point taken out
 // - max_cleanings: how many times a lot may be cleaned, from 0 to 5
+// It may also have this one, which adds what the cleaner takes out, and its sale, to each plan:
+// - screenings_per_quintal: what the screenings sell for, or null if they aren't counted
 // There's a sheet with made-up prices in examples/prices.json.
 //
 data Options {

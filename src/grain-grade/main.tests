@@ -362,6 +362,12 @@ const grade_2_row =
 
 const grade_3_row = "Grade III | no treatment | 5932.500 kg | 134964.38 | 0.00 | 134964.38"
 
+fn example_report_with(section: Str) -> CommandResult {
+  CommandResult {
+    stdout: example_report.utf8_lossy().replace("\nLimits (", "\n{section}\n\nLimits ("),
+  }
+}
+
 test "a price sheet adds what pays, and leaves the rest of the report as it was" with scenarios {
   section = """
     What pays, in rupees
@@ -373,8 +379,10 @@ test "a price sheet adds what pays, and leaves the rest of the report as it was"
     """
 
   with_examples(() => {
-    stdout = example_report.utf8_lossy().replace("\nLimits (", "\n{section}\n\nLimits (")
-    expect run_with_prices() == CommandResult { stdout }
+    expect run_with_prices() == example_report_with(section)
+
+    write_file("prices.json", with_screenings_at("null"))
+    expect run_with_prices() == example_report_with(section)
   })
 }
 
@@ -447,6 +455,16 @@ test "a plan that loses money is shown, but isn't advised" with scenarios {
   })
 }
 
+// It's one bag, which drying alone takes to Grade II.
+fn write_one_damp_quintal() {
+  lot = lot_json
+    .replace(`118, "net_kg": 50}, {"count": 1, "net_kg": 32.5`, `1, "net_kg": 100`)
+    .replace("13.2, 13.6, 13.4", "13.87")
+    .replace("3100", "1000")
+    .replace("492200", "494600")
+  write_file("lot.json", lot)
+}
+
 test "a tie goes to no treatment, and one paisa breaks it" with scenarios {
   (price, advice) = each(
     ("2369.04", "Advice: no treatment."),
@@ -454,12 +472,7 @@ test "a tie goes to no treatment, and one paisa breaks it" with scenarios {
   )
 
   with_examples(() => {
-    lot = lot_json
-      .replace(`118, "net_kg": 50}, {"count": 1, "net_kg": 32.5`, `1, "net_kg": 100`)
-      .replace("13.2, 13.6, 13.4", "13.87")
-      .replace("3100", "1000")
-      .replace("492200", "494600")
-    write_file("lot.json", lot)
+    write_one_damp_quintal()
     write_file("prices.json", prices_json.replace(": 3", ": 0").replace("2275", price))
     expect what_pays() == [
       "Grade II | drying to 13.00% | 99.000 kg | 2376.00 | 6.96 | 2369.04",
@@ -540,8 +553,109 @@ test "--help explains each field of a price sheet" with scenarios {
   with_examples(() => {
     help = run_command("--help").stdout
     expect help.contains("--prices PRICES")
-    for field in json.decode<Map<Text, json.RawJson>>(prices_json).keys() {
+    for field in json.decode<Map<Text, json.RawJson>>(with_screenings_at("900")).keys() {
       expect help.contains("- {field}: ")
     }
+  })
+}
+
+test "a price for screenings adds their weight and their sale to each row" with scenarios {
+  section = """
+    What pays, in rupees
+      Grade      After                              Weight      Worth  Screenings  Sold for  Charges        Net
+      Grade I    1 cleaning, drying to 12.00%  5671.732 kg  137539.50  169.077 kg   1521.69  1535.38  137525.81
+      Grade II   1 cleaning, drying to 13.00%  5736.924 kg  137686.18  169.077 kg   1521.69  1074.30  138133.57
+      Grade III  no treatment                  5932.500 kg  134964.38    0.000 kg      0.00     0.00  134964.38
+      Advice: 1 cleaning, drying to 13.00%, for Grade II and Rs 3169.19 more.
+    """
+
+  with_examples(() => {
+    write_file("prices.json", with_screenings_at("900"))
+    expect run_with_prices() == example_report_with(section)
+  })
+}
+
+test "the screenings of all the cleanings are sold together, and half a paisa goes up"
+    with scenarios {
+  with_examples(() => {
+    write_file("lot.json", lot_json.replace("2600", "9000").replace("97350", "91000"))
+    write_file("prices.json", with_screenings_at("900"))
+    expect what_pays() == [
+      "Grade I | 3 cleanings, drying to 12.00% | 5266.961 kg | 127723.80 | "
+        + "580.392 kg | 5223.53 | 3140.21 | 129807.12",
+      "Grade II | 2 cleanings, drying to 13.00% | 5403.852 kg | 129692.45 | "
+        + "503.688 kg | 4533.19 | 1900.17 | 132325.47",
+      "Grade III | 1 cleaning | 5577.165 kg | 126880.50 | "
+        + "355.335 kg | 3198.02 | 889.88 | 129188.64",
+      "below every grade | no treatment | 5932.500 kg | 112717.50 | "
+        + "0.000 kg | 0.00 | 0.00 | 112717.50",
+      "Advice: 2 cleanings, drying to 13.00%, for Grade II and Rs 19607.97 more.",
+    ]
+  })
+}
+
+// The example's rows, as far as the weight of their screenings.
+const grade_1_start =
+  "Grade I | 1 cleaning, drying to 12.00% | 5671.732 kg | 137539.50 | 169.077 kg"
+
+const grade_2_start =
+  "Grade II | 1 cleaning, drying to 13.00% | 5736.924 kg | 137686.18 | 169.077 kg"
+
+const grade_3_start = "Grade III | no treatment | 5932.500 kg | 134964.38 | 0.000 kg"
+
+test "screenings can pay for a cleaning that would otherwise lose money" with scenarios {
+  with_examples(() => {
+    write_file("prices.json", with_screenings_at("900").replace("15", "50"))
+    expect what_pays() == [
+      "{grade_1_start} | 1521.69 | 3611.75 | 135449.44",
+      "{grade_2_start} | 1521.69 | 3150.68 | 136057.19",
+      "{grade_3_start} | 0.00 | 0.00 | 134964.38",
+      "Advice: 1 cleaning, drying to 13.00%, for Grade II and Rs 1092.81 more.",
+    ]
+
+    write_file("prices.json", prices_json.replace("15", "50"))
+    expect what_pays().last() == "Advice: no treatment."
+  })
+}
+
+test "what the dryer takes out isn't screenings" with scenarios {
+  with_examples(() => {
+    write_one_damp_quintal()
+    write_file("prices.json", with_screenings_at("900").replace(": 3", ": 0"))
+    expect what_pays() == [
+      "Grade II | drying to 13.00% | 99.000 kg | 2376.00 | 0.000 kg | 0.00 | 6.96 | 2369.04",
+      "Grade III | no treatment | 100.000 kg | 2275.00 | 0.000 kg | 0.00 | 0.00 | 2275.00",
+      "Grade I is out of reach. After drying to 12.00%: "
+        + "foreign matter 1.08%, broken 2.60%, total defects 5.34%",
+      "Advice: drying to 13.00%, for Grade II and Rs 94.04 more.",
+    ]
+  })
+}
+
+test "a price of 0 still shows the screenings" with scenarios {
+  with_examples(() => {
+    write_file("prices.json", with_screenings_at("0"))
+    expect what_pays() == [
+      "{grade_1_start} | 0.00 | 1535.38 | 136004.12",
+      "{grade_2_start} | 0.00 | 1074.30 | 136611.88",
+      "{grade_3_start} | 0.00 | 0.00 | 134964.38",
+      "Advice: 1 cleaning, drying to 13.00%, for Grade II and Rs 1647.50 more.",
+    ]
+  })
+}
+
+test "a plan that's advised for its screenings alone has a row, above the last" with scenarios {
+  // The lot can't be dried for a better grade. Cleaning it leaves 57.63423 quintals at Rs 2275, and
+  // 1.69077 at Rs 3000.
+  with_examples(() => {
+    write_file("prices.json", with_screenings_at("3000"))
+    expect what_pays("--dry-to 13.4") == [
+      "Grade III | 1 cleaning | 5763.423 kg | 131117.87 | "
+        + "169.077 kg | 5072.31 | 889.88 | 135300.30",
+      "{grade_3_start} | 0.00 | 0.00 | 134964.38",
+      "Grade I is out of reach. After 3 cleanings: moisture 13.40%",
+      "Grade II is out of reach. After 3 cleanings: moisture 13.40%",
+      "Advice: 1 cleaning, for Grade III and Rs 335.92 more.",
+    ]
   })
 }
