@@ -448,6 +448,8 @@ test "the report agrees with the model when any stage leaves nothing for the nex
   expect_agreement(scene)
 }
 
+type FeedSteps = Int where 0 <= it <= 100  // Screenings may fetch far more than any grade.
+
 // Each price is some steps above the next. With steps of a paisa, plans often tie.
 data Sheet {
   is_in_paise: Bool,
@@ -455,10 +457,15 @@ data Sheet {
   cleaning_steps: Step,
   drying_steps: Step,
   max_cleanings: Cleanings,
+  screenings_steps: FeedSteps?,
 }
 
 fn Sheet.price(self, rank: Int) -> Int {
   @price_steps[rank..].sum() * if @is_in_paise { 1 } else { 10_001 }
+}
+
+fn Sheet.screenings_price(self) -> Int? {
+  @screenings_steps.map(steps => steps * if @is_in_paise { 1 } else { 10_001 })
 }
 
 fn Sheet.charge(self, steps: Step) -> Int {
@@ -472,13 +479,23 @@ fn Sheet.prices(self, grade_count: GradeCount) -> Prices {
     cleaning_per_quintal: Rupees.units(@charge(@cleaning_steps)),
     drying_per_quintal_point: Rupees.units(@charge(@drying_steps)),
     max_cleanings: @max_cleanings,
+    screenings_per_quintal: @screenings_price().map(paise => Rupees.units(paise)),
   }
 }
 
 // One plan, worked out. Here moisture is in 300ths of a percent, so that every stop is whole.
-data Trial { cleanings: Int, moisture: Int, rank: Int, grams: Int, worth: Int, charges: Int }
+data Trial {
+  cleanings: Int,
+  moisture: Int,
+  rank: Int,
+  grams: Int,
+  worth: Int,
+  screenings: Int,
+  sold_for: Int,
+  charges: Int,
+}
 
-fn Trial.net(self) -> Int { @worth - @charges }
+fn Trial.net(self) -> Int { @worth + @sold_for - @charges }
 
 fn nearest(top: i128, bottom: i128) -> Int { Int((2 * top + bottom) / (2 * bottom)) }
 
@@ -508,6 +525,7 @@ fn Scene.trials(self, sheet: Sheet) -> (List<Trial>, [Bool; 4]) {
   var trials = List<Trial>(), is_met = [false; 4], fed: i128 = 0
   for cleanings, pile in piles {
     left = @grams() * pile.total(0)
+    screenings = @grams() - nearest(left, whole)
     is_clean_enough =
       List.filled_by(@grade_count, grade => @faults(Pile { ..pile, water: 0 }, grade).is_empty())
     for moisture in moistures {
@@ -528,6 +546,8 @@ fn Scene.trials(self, sheet: Sheet) -> (List<Trial>, [Bool; 4]) {
         rank,
         grams,
         worth: nearest(grams * sheet.price(rank), 100_000),
+        screenings,
+        sold_for: nearest(screenings * (sheet.screenings_price() else 0), 100_000),
         charges: nearest(cleaning + drying, 300 * whole * 100_000),
       })
     }
@@ -554,24 +574,37 @@ fn Scene.plan_name(self, trial: Trial) -> Text {
   }
 }
 
-fn Scene.plan_row(self, trial: Trial) -> Text {
-  grade = if trial.rank < @grade_count { "G{trial.rank}" } else { "below every grade" }
-  figures = [trial.worth, trial.charges, trial.net()].map(paise => money(paise)).join(" ")
-  "{grade} {@plan_name(trial)} {kg(trial.grams)} {figures}"
+fn Scene.grade_of(self, trial: Trial) -> Text {
+  if trial.rank < @grade_count { "G{trial.rank}" } else { "below every grade" }
+}
+
+fn Scene.plan_row(self, trial: Trial, sheet: Sheet) -> Text {
+  sale = if sheet.screenings_steps is none {
+    ""
+  } else {
+    " {kg(trial.screenings)} {money(trial.sold_for)}"
+  }
+
+  figures = "{money(trial.worth)}{sale} {money(trial.charges)} {money(trial.net())}"
+  "{@grade_of(trial)} {@plan_name(trial)} {kg(trial.grams)} {figures}"
 }
 
 fn Scene.what_pays(self, sheet: Sheet) -> List<Text> {
   (trials, is_met) = @trials(sheet)
   (untreated, fullest) = (trials[0], trials[trials.size - 1])
 
-  var lines: List<Text> = ["What pays, in rupees", "Grade After Weight Worth Charges Net"]
+  var rows = List<Trial>()
   for grade in 0..untreated.rank {
-    if first_best(trials.filter(trial => trial.rank == grade)) is some(trial) {
-      lines.push(@plan_row(trial))
-    }
+    if first_best(trials.filter(trial => trial.rank == grade)) is some(trial) { rows.push(trial) }
   }
 
-  lines.push(@plan_row(untreated))
+  rows.push(untreated)
+  richest = first_best(trials) else panic("no treatment is a plan")
+  if rows.all(row => row.net() < richest.net()) { rows.insert(rows.size - 1, richest) }
+
+  sale = if sheet.screenings_steps is none { "" } else { " Screenings Sold for" }
+  var lines: List<Text> = ["What pays, in rupees", "Grade After Weight Worth{sale} Charges Net"]
+  for row in rows { lines.push(@plan_row(row, sheet)) }
   for grade in 0..untreated.rank {
     if is_met[grade] { continue }
     faults = @faults(@dry(@piles(sheet.max_cleanings)[fullest.cleanings]), grade)
@@ -579,8 +612,9 @@ fn Scene.what_pays(self, sheet: Sheet) -> List<Text> {
     lines.push("G{grade} is out of reach. After {@plan_name(fullest)}: {listed}")
   }
 
-  best = first_best(trials) else panic("no treatment is a plan")
-  gain = ", for G{best.rank} and Rs {money(best.net() - untreated.net())} more"
+  best = first_best(trials.filter(trial => rows.has(trial))) else panic("there's always a row")
+  if sheet.screenings_steps is none { expect best == richest }
+  gain = ", for {@grade_of(best)} and Rs {money(best.net() - untreated.net())} more"
   lines + ["Advice: {@plan_name(best)}{if best == untreated { "" } else { gain }}."]
 }
 
@@ -623,9 +657,33 @@ test "the advice agrees with the model when each grade takes more treatment than
     cleaning_steps: each(0, 10),
     drying_steps: 5,
     max_cleanings: each(2, 5),
+    screenings_steps: each(none, 5, 30),
   }
 
   expect scene.refusal() is none
+  expect_same_advice(scene, sheet)
+}
+
+test "the advice agrees with the model when cleaning for screenings costs the lot its grade" {
+  // The cleaner leaves the defect that's counted, and the lower grades need drier grain.
+  var scene = Scene {
+    ..plain_scene(),
+    moisture_limits: [5, 5, 4, 4],
+    removed: [none; 5],
+    spilled: 16,
+  }
+
+  for edit rule in scene.rules { rule.limits = [3, 5, 7, 10] }
+  sheet = Sheet {
+    is_in_paise: each(false, true),
+    price_steps: [1, 1, 1, 1, 10],
+    cleaning_steps: each(0, 10),
+    drying_steps: each(0, 5),
+    max_cleanings: each(1..=3),
+    screenings_steps: each(13, 14, 15, 20),
+  }
+
+  expect scene.judge(scene.delivered()).0 == "G0"
   expect_same_advice(scene, sheet)
 }
 
