@@ -83,3 +83,15 @@ words = report("--prices", "prices.json", standard=standard, lot=lot, prices=pri
 sound = Fraction(WEIGHT - STAGES * DEFECTS, WEIGHT)
 grams = math.floor(bags * 50_000 * sound * Fraction(80, 90) + Fraction(1, 2))
 assert f"Advice: 1 cleaning, drying to 10.00%, for grade 10 and Rs {grams * 10}.00 more." in words
+
+# The lot is of the best grade, so every worse one is searched. Only the screenings have a price.
+standard["max_moisture_percent"] = list(range(GRADES, 0, -1))
+for factor in factors:
+    factor["max_percent"] = [0.01] * GRADES
+
+standard["cleaning"]["sound_loss_percent"] = 50
+prices.update(per_quintal=[0] * GRADES, screenings_per_quintal=1_000_000)
+words = report("--prices", "prices.json", standard=standard, lot=lot, prices=prices)
+screenings = bags * 50_000 - math.floor(bags * 50_000 * sound / 32 + Fraction(1, 2))
+assert f"{screenings // 1000}.{screenings % 1000:03} kg {screenings * 10}.00 0.00 " in words
+assert f"Advice: 5 cleanings, for grade 0 and Rs {screenings * 10}.00 more." in words

@@ -35,6 +35,14 @@ test "another project can get advice, as values and in words" {
   expect paise_to_gain(standard, lot, prices).to_int() == 164_750
   expect report_with_advice(standard, lot, prices).contains("Rs 1647.50 more.\n")
 }
+
+test "another project gets each plan's screenings, and what they sell for" {
+  standard = json.decode_strict<Standard>(wheat_json)
+  lot = json.decode_strict<Lot>(lot_json)
+  prices = Prices { ..json.decode_strict<Prices>(prices_json), screenings_per_quintal: 900 }
+  best = advise(Planner(standard, lot, prices)).best
+  expect "{best.screenings_grams} {best.sold_for} {best.net}" == "169077 152169 13813357"
+}
 END
 
 stet test src/example.tests
