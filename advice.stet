@@ -10,6 +10,7 @@ part proofs/advice
 import ./fraction { Moisture }
 import ./grading { meets_in_full }
 import ./planning { Plan, Planner, Treatment, is_allowed, is_plan_of, no_treatment }
+import ./prices { screenings_price }
 
 pub data Advice {
   upgrades: List<Plan>,  // The best plan for each better grade that some plan ends in, best first.
@@ -64,16 +65,31 @@ pub fn advise(planner: Planner) -> Advice {
   claim is_plan_of(result.untreated, planner) and result.untreated.treatment == no_treatment
   claim is_plan_of(result.fullest, planner) and is_fullest(result.fullest.treatment, planner)
 
-  // The advice is the best of all the plans that are allowed, and not just of those that were
+  // The advice nets the most of all the plans that are allowed, and not just of those that were
   // tried.
   claim is_plan_of(result.best, planner)
   claim every other: Plan {
-    if is_plan_of(other, planner) { not is_better(other, result.best) }
+    if is_plan_of(other, planner) { other.net.value() <= result.best.net.value() }
   }
 
-  // A farmer is never told to pay for a treatment that doesn't gain both money and a grade.
+  // It wins its ties too, except that an upgrade is preferred to a plan that gains no grade and
+  // nets as much by its screenings.
+  claim every other: Plan {
+    if is_plan_of(other, planner) and is_better(other, result.best) {
+      screenings_price(planner.prices) > 0
+        and result.upgrades.has(result.best)
+        and rank_of(other) >= rank_of(result.untreated)
+    }
+  }
+
+  // A farmer is never told to pay for a treatment that doesn't gain money. It gains a grade too,
+  // unless its screenings make it net more than any that does.
+  claim result.best == result.untreated or result.best.net.value() > result.untreated.net.value()
   claim result.best == result.untreated
-    or (result.best.net.value() > result.untreated.net.value() and result.upgrades.has(result.best))
+    or result.upgrades.has(result.best)
+    or (screenings_price(planner.prices) > 0
+      and rank_of(result.best) >= rank_of(result.untreated)
+      and every plan in result.upgrades { plan.net.value() < result.best.net.value() })
 
   // Each better grade that some plan ends in has its best plan, once and in order.
   claim every plan in result.upgrades {
@@ -135,9 +151,15 @@ pub fn advise(planner: Planner) -> Advice {
       prove every plan in plans { not meets_limits(plan, grade) }
       out_of_reach.push(grade)
     } else if best_ending_in(plans, grade) is some(plan) {
-      prove is_best_of_its_grade(plan, planner)
+      proof best_tried_is_best(planner, plans, plan)
       if beats(plan, best) { best = plan }
       upgrades.push(plan)
+    }
+  }
+
+  prove every other: Plan {
+    if is_plan_of(other, planner) and rank_of(other) < rank_of(untreated) {
+      not is_better(other, best)
     }
   }
 
@@ -150,7 +172,16 @@ pub fn advise(planner: Planner) -> Advice {
 
 // Returns the best plan that ends in the lot's own grade or a worse one, as cleaning may.
 fn best_without_upgrade(planner: Planner, untreated: Plan) -> Plan {
-  if planner.prices.screenings_per_quintal is none {
+  proved require is_plan_of(untreated, planner) and untreated.treatment == no_treatment
+  claim is_plan_of(result, planner) and rank_of(result) >= rank_of(untreated)
+  claim if screenings_price(planner.prices) == 0 { result == untreated }
+  claim every other: Plan {
+    if is_plan_of(other, planner) and rank_of(other) >= rank_of(untreated) {
+      not is_better(other, result)
+    }
+  }
+
+  if (planner.prices.screenings_per_quintal else 0) == 0 {
     prove every other: Plan {
       if is_plan_of(other, planner) and rank_of(other) >= rank_of(untreated) {
         not is_better(other, untreated)
@@ -164,7 +195,16 @@ fn best_without_upgrade(planner: Planner, untreated: Plan) -> Plan {
 
   var best = untreated
   for rank in untreated.rank()..planner.standard.grades.size + 1 {
-    plan = best_ending_in(plans_aimed_at(planner, rank), rank) else continue
+    invariant is_plan_of(best, planner) and rank_of(best) >= rank_of(untreated)
+    invariant every other: Plan {
+      if is_plan_of(other, planner) and rank_of(untreated) <= rank_of(other) < rank {
+        not is_better(other, best)
+      }
+    }
+
+    plans = plans_aimed_at(planner, rank)
+    plan = best_ending_in(plans, rank) else continue
+    proof best_tried_is_best(planner, plans, plan)
     if beats(plan, best) { best = plan }
   }
 

@@ -184,11 +184,22 @@ pub spec fn points_top(moisture: Fraction, dry_to: Moisture?) -> Int {
 pub fn Planner.plan(self, treatment: Treatment) -> Plan {
   require @allows(treatment)
   claim result.treatment == treatment and is_plan_of(result, self)
+
+  // No gram is paid for twice, none goes missing before the dryer, and water is never sold as feed.
+  spec delivered = @batches[0].grain.grams.rounded().value()
+  spec paid_for = result.screenings_grams.value() + result.outcome.grain.grams.rounded().value()
+  claim paid_for <= delivered
+  claim if treatment.dry_to is none { paid_for == delivered }
+  claim if treatment.cleanings == 0 {
+    result.screenings_grams.is_zero() and result.sold_for.is_zero()
+  }
+
   claim never panics except ["deep recursion"]
   claim terminates
 
   batch = @batches[treatment.cleanings]
   grain = if treatment.dry_to is some(stop) { batch.grain.dried(stop) } else { batch.grain }
+  proof rounding_keeps_order(grain.grams, batch.grain.grams)
   outcome = grain_grade.grade(@standard, grain)
 
   worth = worth_of(outcome.grain.grams, @prices.at_rank(outcome.verdict.rank()))

@@ -9,8 +9,9 @@ import ../prices { Prices, is_valid_sheet, price_at }
 
 // The drying stops at the grade's moisture limit if it can, and otherwise there's none.
 spec fn is_aimed_at(dry_to: Moisture?, grade: Int, planner: Planner) -> Bool {
-  require 0 <= grade < planner.standard.max_moisture_percent.size
+  require 0 <= grade <= planner.standard.max_moisture_percent.size
 
+  if grade == planner.standard.max_moisture_percent.size { return dry_to is none }
   limit = planner.standard.max_moisture_percent[grade] else return dry_to is none
   if limit.units < planner.standard.dry_to_percent.units
       or at_most(planner.batches[0].grain.moisture, limit) {
@@ -26,14 +27,33 @@ spec fn stands_in_for(tried: Plan, other: Plan, grade: Int) -> Bool {
     and if rank_of(other) == grade { rank_of(tried) == grade and not is_better(other, tried) }
 }
 
+proof fn best_tried_is_best(planner: Planner, tried: [Plan], best: Plan) {
+  require tried.size == planner.batches.size, is_plan_of(best, planner)
+  require every other: Plan {
+    if is_plan_of(other, planner) {
+      stands_in_for(tried[other.treatment.cleanings], other, rank_of(best))
+    }
+  }
+
+  require every plan in tried { rank_of(plan) != rank_of(best) or not is_better(plan, best) }
+  claim is_best_of_its_grade(best, planner)
+}
+
 proof fn least_drying_is_enough(planner: Planner, tried: Plan, other: Plan, grade: Int) {
   require is_plan_of(tried, planner), is_plan_of(other, planner)
-  require 0 <= grade < planner.standard.grades.size
+  require 0 <= grade <= planner.standard.grades.size
   require tried.treatment.cleanings == other.treatment.cleanings
   require is_aimed_at(tried.treatment.dry_to, grade, planner)
   claim stands_in_for(tried, other, grade)
 
-  if meets_limits(other, grade) {
+  if grade == planner.standard.grades.size {
+    prove not meets(other.outcome.verdict.findings[0], grade)
+    if rank_of(other) == grade {
+      // If the undried plan got any grade, so would the other.
+      if rank_of(tried) < grade { drier_meets_too(planner, tried, other, rank_of(tried)) }
+      less_drying_pays_more(planner, tried, other)
+    }
+  } else if meets_limits(other, grade) {
     prove meets(other.outcome.verdict.findings[0], grade)
 
     // The tried plan is dry enough for the grade, and no drier than the other.
@@ -122,6 +142,7 @@ proof fn less_drying_pays_more(planner: Planner, wetter: Plan, drier: Plan) {
 proof fn only_a_better_grade_pays(planner: Planner, plan: Plan, untreated: Plan) {
   require is_plan_of(plan, planner), is_plan_of(untreated, planner)
   require untreated.treatment == no_treatment, rank_of(plan) >= rank_of(untreated)
+  require screenings_price(planner.prices) == 0
   claim not is_better(plan, untreated)
 
   (prices, batch) = (planner.prices, planner.batches[plan.treatment.cleanings])
