@@ -118,13 +118,11 @@ pub fn advise(planner: Planner) -> Advice {
   untreated = planner.plan(no_treatment)
   var upgrades = List<Plan>(), out_of_reach = List<Size>(), best = untreated
   for grade in 0..untreated.rank() {
-    invariant is_plan_of(best, planner) and not is_better(untreated, best)
     invariant best == untreated or (best.net.value() > untreated.net.value() and upgrades.has(best))
     invariant every plan in upgrades {
       rank_of(plan) < grade and is_best_of_its_grade(plan, planner) and not is_better(plan, best)
     }
 
-    invariant every at in 1..upgrades.size { rank_of(upgrades[at - 1]) < rank_of(upgrades[at]) }
     invariant every other: Plan {
       if is_plan_of(other, planner) and rank_of(other) < grade {
         any plan in upgrades { rank_of(plan) == rank_of(other) }
@@ -143,7 +141,6 @@ pub fn advise(planner: Planner) -> Advice {
         }
       }
     } by {
-      prove stands_in_for(plans[other.treatment.cleanings], other, grade)
       prove meets_limits(other, grade)
     }
 
@@ -195,7 +192,6 @@ fn best_without_upgrade(planner: Planner, untreated: Plan) -> Plan {
 
   var best = untreated
   for rank in untreated.rank()..planner.standard.grades.size + 1 {
-    invariant is_plan_of(best, planner) and rank_of(best) >= rank_of(untreated)
     invariant every other: Plan {
       if is_plan_of(other, planner) and rank_of(untreated) <= rank_of(other) < rank {
         not is_better(other, best)

@@ -54,8 +54,6 @@ proof fn least_drying_is_enough(planner: Planner, tried: Plan, other: Plan, grad
       less_drying_pays_more(planner, tried, other)
     }
   } else if meets_limits(other, grade) {
-    prove meets(other.outcome.verdict.findings[0], grade)
-
     // The tried plan is dry enough for the grade, and no drier than the other.
     aim_is_wettest(planner, tried, other, grade)
     only_moisture_differs(planner, tried, other, grade)
@@ -63,6 +61,8 @@ proof fn least_drying_is_enough(planner: Planner, tried: Plan, other: Plan, grad
     if rank_of(other) == grade {
       // If the tried plan got a better grade, so would the other, which is at least as dry.
       drier_meets_too(planner, tried, other, rank_of(tried))
+
+      // The two have the same screenings, so they differ only in worth and charges.
       less_drying_pays_more(planner, tried, other)
     }
   }
@@ -88,7 +88,6 @@ proof fn aim_is_wettest(planner: Planner, tried: Plan, other: Plan, grade: Int) 
   claim meets(tried.outcome.verdict.findings[0], grade)
   claim wetness(tried.treatment.dry_to) >= wetness(other.treatment.dry_to)
 
-  moisture_is_as_planned(planner, tried)
   moisture_is_as_planned(planner, other)
 }
 
