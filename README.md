@@ -29,12 +29,23 @@ With `--prices`, this section comes next:
       Grade III  no treatment                  5932.500 kg  134964.38     0.00  134964.38
       Advice: 1 cleaning, drying to 13.00%, for Grade II and Rs 1647.50 more.
 
-A plan cleans the lot up to `max_cleanings` times, and then may dry it, as far as the drying target. Each row is the best plan for a better grade, even if it loses money, and the last is the lot as delivered. A better grade whose limits no plan meets is said to be out of reach. The advice is the plan with the highest net, which is worth less charges. What the cleaner takes out is counted as worth nothing, and each cleaning is taken to work as well as the first.
+A plan cleans the lot up to `max_cleanings` times, and then may dry it, as far as the drying target. Each row is the best plan for a better grade, even if it loses money, and the last is the lot as delivered. A better grade whose limits no plan meets is said to be out of reach. The advice is the plan with the highest net, which is worth, plus what the screenings sell for, less charges. Each cleaning is taken to work as well as the first.
+
+The screenings are all that the cleaner takes out, stones and sound grain included, and never the water that the dryer does. They count for nothing unless the sheet has a price for them. With `"screenings_per_quintal": 900` added to the example, the section is:
+
+    What pays, in rupees
+      Grade      After                              Weight      Worth  Screenings  Sold for  Charges        Net
+      Grade I    1 cleaning, drying to 12.00%  5671.732 kg  137539.50  169.077 kg   1521.69  1535.38  137525.81
+      Grade II   1 cleaning, drying to 13.00%  5736.924 kg  137686.18  169.077 kg   1521.69  1074.30  138133.57
+      Grade III  no treatment                  5932.500 kg  134964.38    0.000 kg      0.00     0.00  134964.38
+      Advice: 1 cleaning, drying to 13.00%, for Grade II and Rs 3169.19 more.
+
+Where screenings fetch more than the grain, cleaning can pay with no better grade, or even with a worse one. If such a plan nets more than every row, it gets a row too, just above the last, and is advised.
 
 It exits with 0 after a report, even for a lot below every grade. 1 means that no grade is issued, because the samples don't add up or the moisture readings are too far apart. 2 means that the input is wrong, and 3 that the report couldn't be written.
 
 ## The input
-The files are JSON. Every field is required except `max_moisture_spread_percent`, and a percentage has at most two decimal places.
+The files are JSON. Every field is required except `max_moisture_spread_percent` and `screenings_per_quintal`, and a percentage has at most two decimal places.
 
 **The standard** ([example](examples/wheat.json), whose limits are made up):
 
@@ -70,11 +81,12 @@ Weight that's lost within the allowance counts as rest, and the lot is graded. S
 | `cleaning_per_quintal` | Charged at each cleaning, on the weight that goes into it. |
 | `drying_per_quintal_point` | Charged on the weight that goes into the dryer, for each point of moisture taken out, fractions included. |
 | `max_cleanings` | The most times that a plan may clean, from 0 to 5. |
+| `screenings_per_quintal` | What the screenings sell for. They weigh the delivery less the grain after its last cleaning, before any drying, with both taken to the nearest gram. Any price, even 0, adds their two columns. If it's left out or `null`, they aren't counted or shown. |
 
 ## The library
 The modules in this folder are the library, which does no input or output, and the command is in src/grain-grade. Add the library to your project with `stet add THIS_FOLDER depot/grain_grade`. Build a `Standard` and a `Lot`, or decode them from JSON, and call `assess`. `report`, in `depot/grain_grade/report`, takes the same two, and returns the answer in words.
 
-For advice, make a `Planner` from those two and a `Prices`, and pass it to `advise`. The answer holds each `Plan` that the report shows, with its treatment, grade and weight, and its worth, charges and net in paise. `planner.plan(treatment)` works out any other, and requires `planner.allows(treatment)`. `report_with_advice` takes the same three as a `Planner`, and returns the report with its section on what pays.
+For advice, make a `Planner` from those two and a `Prices`, and pass it to `advise`. The answer holds each `Plan` that the report shows, with its treatment, grade and weight, its `screenings_grams`, and its `worth`, `sold_for`, `charges` and `net` in paise. If the sheet has no price for screenings, they're still weighed, and `sold_for` is 0. `planner.plan(treatment)` works out any other, and requires `planner.allows(treatment)`. `report_with_advice` takes the same three as a `Planner`, and returns the report with its section on what pays.
 
 ```stet
 import big { Integer }
@@ -113,8 +125,10 @@ These are proved of the answers of `assess`, for every input:
 These are proved of `Planner` and `advise`, for every input:
 - A `Planner` is made just when the lot would be assessed and the sheet has one price for each grade, with none higher than the one before it. A bad sheet is reported before any refusal.
 - The plans allowed are those that clean from 0 to `max_cleanings` times, or not at all if cleaning would leave nothing, and whose drying, if any, stops below the lot's moisture and not below the target.
-- Each plan has just the weight that its cleanings and drying leave, and the best grade whose limits that grain meets, whatever the prices. Its worth, charges and net follow the sheet, with worth and charges each rounded once.
-- No allowed plan nets more than the one advised, or as much with fewer cleanings, or with as many and less drying. A treatment is advised only if it gains both money and a better grade.
+- Each plan has just the weight that its cleanings and drying leave, and the best grade whose limits that grain meets, whatever the prices. Its worth, what its screenings sell for, its charges and its net follow the sheet, with the first three each rounded once.
+- Before any drying, a plan's screenings and its cleaned grain add up to the delivery, to the gram. Drying adds nothing to the screenings, and a plan that doesn't clean has none.
+- No allowed plan nets more than the one advised. A tie goes to fewer cleanings, and then to less drying, except that a treatment that gains no grade never wins a tie with one that does.
+- A treatment is advised only if it gains money. It gains a better grade too, unless screenings have a price above 0 and it nets more than every plan that does.
 - Each better grade that some plan ends in is listed once, best first, with the best plan that ends in it.
 - A better grade is called out of reach just when no allowed plan meets its limits. No allowed plan cleans or dries more than the fullest.
 
@@ -123,6 +137,6 @@ It's also proved that `report` succeeds just when `assess` does, and `report_wit
 The proofs start from a `Standard`, a `Lot` and any `Prices` that have been read, and rely on the claims of Stet's own libraries. They don't say what the report's text is. A caller who uses the steps of `assess` by themselves, such as `Verdict.of`, skips the checks that the samples add up and the readings agree. These are only tested:
 - Reading the files and `--dry-to`. The range of each number, and that a name isn't blank and a lot has bags and readings, are checked at run time as the value is read or built.
 - Which mistake an error about the standard, the record or the sheet names, which one a refusal names if the samples have several, the wording of `--help` and of every error, and the exit codes.
-- The report's text. Every line is compared with an independent model, on generated lots and standards of up to four grades, with three stages, five defects, three factors and three readings. For "What pays", the model tries every allowed plan, and the rest of the report must be the same as without a sheet. Its spacing is compared on the example.
+- The report's text. Every line is compared with an independent model, on generated lots and standards of up to four grades, with three stages, five defects, three factors and three readings. For "What pays", the model tries every allowed plan, and the rest of the report must be the same as without a sheet. Its spacing is compared on the example. So it's only tested that the columns for screenings are shown just when the sheet has their price, and that the plan advised always has a row.
 
 [NOTES.md](NOTES.md) has the rules that were settled where the spec is silent.
