@@ -123,20 +123,26 @@ These are proved of the answers of `assess`, for every input:
 - No forecast is heavier than the delivery.
 
 These are proved of `Planner` and `advise`, for every input:
-- A `Planner` is made just when the lot would be assessed and the sheet has one price for each grade, with none higher than the one before it. A bad sheet is reported before any refusal.
+- A `Planner` is made just when the lot would be assessed and the sheet has one price for each grade. No price may be higher than the one before it, down to the price below every grade. A bad sheet is reported before any refusal.
 - The plans allowed are those that clean from 0 to `max_cleanings` times, or not at all if cleaning would leave nothing, and whose drying, if any, stops below the lot's moisture and not below the target.
-- Each plan has just the weight that its cleanings and drying leave, and the best grade whose limits that grain meets, whatever the prices. Its worth, what its screenings sell for, its charges and its net follow the sheet, with the first three each rounded once.
+- Each plan has just the weight that its cleanings and drying leave, and the best grade whose limits that grain meets, whatever the prices.
+- A plan's net is its worth, plus what its screenings sell for, less its charges. Each of those three follows the sheet, to the nearest paisa. The first two go by weights to the nearest gram, and the charges by exact ones. If the sheet has no price for screenings, they sell for 0.
 - Before any drying, a plan's screenings and its cleaned grain add up to the delivery, to the gram. Drying adds nothing to the screenings, and a plan that doesn't clean has none.
-- No allowed plan nets more than the one advised. A tie goes to fewer cleanings, and then to less drying, except that a treatment that gains no grade never wins a tie with one that does.
-- A treatment is advised only if it gains money. It gains a better grade too, unless screenings have a price above 0 and it nets more than every plan that does.
-- Each better grade that some plan ends in is listed once, best first, with the best plan that ends in it.
-- A better grade is called out of reach just when no allowed plan meets its limits. No allowed plan cleans or dries more than the fullest.
+- No allowed plan nets more than the one advised. Cleaning or drying is advised only if it nets more than no treatment.
+- If treatments tie for the highest net, one that gains a better grade comes first. Then the tie goes to fewer cleanings, and then to less drying.
+- A treatment that gains no better grade is advised only if screenings have a price above 0. It may even lower the grade.
+- The answer lists each better grade that some plan ends in, once and best first, with the plan that nets the most in that grade.
+- A better grade is called out of reach just when no allowed plan meets its limits. The plan that's given to show why has all the cleanings and drying that are allowed.
 
-It's also proved that `report` succeeds just when `assess` does, and `report_with_advice` just when a `Planner` can be made, and that those three functions and `advise` always end and never crash. That leaves out running out of memory, or of stack in the big-number arithmetic.
+It's also proved that `report` succeeds just when `assess` does, and `report_with_advice` just when a `Planner` can be made. `assess`, `advise`, `report` and `report_with_advice` always end and never crash, unless they run out of memory, or of stack in the big-number arithmetic.
 
-The proofs start from a `Standard`, a `Lot` and any `Prices` that have been read, and rely on the claims of Stet's own libraries. They don't say what the report's text is. A caller who uses the steps of `assess` by themselves, such as `Verdict.of`, skips the checks that the samples add up and the readings agree. These are only tested:
+The proofs start from a `Standard`, a `Lot` and any `Prices` that have been read, and rely on the claims of Stet's own libraries. They're about the library's answers, and not the report's text.
+
+A library caller can bypass the checks in two ways. Using the steps of `assess` by themselves, such as `Verdict.of`, skips the checks that the samples add up and the readings agree. And `json.decode` ignores a misspelled optional field, which silently drops the limit on readings or the price of screenings. Use `json.decode_strict`, as the command does.
+
+These are only tested:
 - Reading the files and `--dry-to`. The range of each number, and that a name isn't blank and a lot has bags and readings, are checked at run time as the value is read or built.
 - Which mistake an error about the standard, the record or the sheet names, which one a refusal names if the samples have several, the wording of `--help` and of every error, and the exit codes.
-- The report's text. Every line is compared with an independent model, on generated lots and standards of up to four grades, with three stages, five defects, three factors and three readings. For "What pays", the model tries every allowed plan, and the rest of the report must be the same as without a sheet. Its spacing is compared on the example. So it's only tested that the columns for screenings are shown just when the sheet has their price, and that the plan advised always has a row.
+- The report's text. Every line is compared with an independent model, on generated lots and standards of up to four grades, with three stages, five defects, three factors and three readings. For "What pays", the model tries every allowed plan, and the rest of the report must be the same as without a sheet. Its spacing is compared on the example. So it's only tested that the columns for screenings are shown just when the sheet has their price, that the plan advised always has a row, and that the "Loss" column and the advice's "Rs … more" are right.
 
 [NOTES.md](NOTES.md) has the rules that were settled where the spec is silent.
