@@ -299,6 +299,40 @@ test "a standard's fault is explained" with scenarios {
   })
 }
 
+test "a mistyped limit can't give wet grain the best grade" with scenarios {
+  with_examples(() => {
+    write_file("wheat.json", wheat_json.replace("[12, 13, 14]", "[21, 13, 14]"))
+    write_file("lot.json", lot_json.replace("13.2, 13.6, 13.4", "20"))
+    expect each(run_command("wheat.json lot.json"), run_with_prices())
+      == failure(2, `standard: "moisture" allows 21.00% for Grade I, but only 13.00% for Grade II`)
+  })
+}
+
+test "grades that are listed worst first are bad input" with scenarios {
+  var backward = wheat()
+  backward.grades.reverse()
+  backward.max_moisture_percent.reverse()
+  for edit factor in backward.factors { factor.max_percent.reverse() }
+
+  with_examples(() => {
+    write_file("wheat.json", json.encode(backward))
+    expect run_command("wheat.json lot.json") == failure(
+      2,
+      `standard: "moisture" allows 14.00% for Grade III, but only 13.00% for Grade II`,
+    )
+  })
+}
+
+test "no limit is looser than any number, and equal limits are allowed" with scenarios {
+  with_examples(() => {
+    expect grade_under("[4, 7, null]", "[4, null, 7]") == failure(
+      2,
+      `standard: "total defects" has no limit for Grade II, but allows only 7.00% for Grade III`,
+    )
+    expect grade_under("[12, 13, 14]", "[13, 13, 14]").stdout.contains("\nResult: Grade III\n")
+  })
+}
+
 test "an unknown field is refused, in either file" with scenarios {
   with_examples(() => {
     expect grade_under(`"grades"`, `"x": 0, "grades"`)
