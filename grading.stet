@@ -62,6 +62,11 @@ pub fn Verdict.next_better(self) -> Size? {
   Size.of((@grade else @grade_count) - 1)
 }
 
+// The lot meets the limits of its own grade, and those of every grade below it.
+pub spec fn is_fit_for_worse_grades(verdict: Verdict) -> Bool {
+  every worse in verdict.rank()..verdict.grade_count { meets_in_full(verdict.findings, worse) }
+}
+
 // Returns the findings that are over this grade's limits.
 pub fn Verdict.faults(self, grade: Size) -> List<Finding> {
   require grade < @grade_count

@@ -3,14 +3,16 @@ pub module
 
 import ./composition { Composition, agrees_with, is_share, leaves_nothing }
 import ./fraction { Fraction, nat }
-import ./grading { Finding, Verdict }
+import ./grading { Finding, Verdict, is_fit_for_worse_grades }
 import ./grain { Grain, is_cleaned_from, is_dried_from, is_no_heavier }
 import ./lot { Lot, delivered_mg }
 import ./sampling {
   Balance, all_add_up, are_balances_of, is_complete_record, is_true_of_readings, is_true_of_samples,
   readings_agree,
 }
-import ./standard { Factor, Name, Standard, StandardError, is_valid, moisture_name, picks_out }
+import ./standard {
+  Factor, Name, Standard, StandardError, has_limits_in_order, is_valid, moisture_name, picks_out,
+}
 
 // Some grain, and its grade. The verdict's first finding is moisture, and the standard's factors
 // follow in order.
@@ -56,6 +58,9 @@ pub fn assess(standard: Standard, lot: Lot) -> Assessment
     is_cleaned_from(cleaned.undried.grain, result.delivered.undried.grain, standard.cleaning)
       and is_prospect_under(cleaned, standard)
   }
+
+  // No grade comes from a standard whose better grade allows more than a worse one.
+  claim if succeeds { has_limits_in_order(standard) }
 
   // Nothing that a factor counts is left out of it, to pass as 0%.
   claim if succeeds {
@@ -206,6 +211,10 @@ spec fn measures(finding: Finding, factor: Factor, standard: Standard, mix: Comp
 internal fn grade(standard: Standard, take grain: Grain) -> Outcome {
   proved require is_valid(standard) and grain.mix.stages.size == standard.stages.size
   claim result.grain == old grain and is_graded_by(result, standard)
+
+  // Every grade is given here, forecasts and plans included. None goes to grain that a worse grade
+  // would turn away.
+  claim is_fit_for_worse_grades(result.verdict)
   claim never panics except ["deep recursion"]
 
   moisture = Finding {

@@ -93,6 +93,20 @@ spec fn is_valid_factor(factor: Factor, standard: Standard) -> Bool {
     and every defect in factor.defects { is_picked_from(standard.stages, basis, defect) }
 }
 
+// No grade allows more than any that's below it. A grade with no limit allows any amount.
+pub spec fn never_tighten(limits: [Percent?]) -> Bool {
+  every worse in 0..limits.size {
+    every better in 0..worse {
+      if limits[worse] is some(loose) { limits[better] is some(strict) and strict <= loose }
+    }
+  }
+}
+
+pub spec fn has_limits_in_order(standard: Standard) -> Bool {
+  never_tighten(standard.max_moisture_percent)
+    and every factor in standard.factors { never_tighten(factor.max_percent) }
+}
+
 pub spec fn is_valid(standard: Standard) -> Bool {
   standard.grades.size > 0
     and standard.stages.size > 0
