@@ -19,6 +19,7 @@
 13. Prices never change a grade. A price sheet adds its section to the report, and changes nothing else in it.
 14. I'm paid once for what the cleaner takes out, and never for what the dryer does. Before any drying, the screenings and the cleaned grain add up to my delivery, to the gram.
 15. With a sheet that has no price for screenings, they count for nothing: they change no net and no advice, and the report doesn't show them.
+16. No grade is issued under a standard whose better grade allows more than a worse one.
 
 ## Other rules
 - The allowed loss is a percentage of each sample's own weight, rounded down to a whole milligram.
@@ -34,7 +35,7 @@
 - A stage may pick out a defect that no factor counts. It's only reported.
 - A factor whose basis is empty is 0%, as when cleaning leaves only stones and chaff.
 - A finding isn't rounded before it meets a limit. 2.001% breaks a limit of 2.00%, and is printed as 2.01%.
-- A grade's limits needn't be looser than those of the grade above it. Each grade is tried by itself.
+- A standard is bad input if, for moisture or any factor, a grade's limit is stricter than that of the grade above it. Equal is allowed, and `null` is looser than any number. Any other mistake in the standard is named first, and then the first such pair, taking moisture and then the factors in order.
 - When several factors keep a lot out of the next better grade, all are named, with moisture first and then in the standard's order.
 - Percentages that were found are printed rounded up, and weights to the nearest gram.
 - Under "Delivered", the report gives the number of readings, and the lowest and the highest even if they're equal. A single reading is given alone.

@@ -53,7 +53,7 @@ The files are JSON. Every field is required except `max_moisture_spread_percent`
 |-|-|
 | `name`, `grades` | Its name, and those of its grades, best first. |
 | `stages` | Each division of the sample: its `name`, the `defects` that are picked out, and its `allowed_loss_percent`. The next sample is taken from the rest. |
-| `max_moisture_percent` | One limit for each grade, or `null` where a grade sets none. |
+| `max_moisture_percent` | One limit for each grade, or `null` where a grade sets none. No limit may be stricter than that of the grade above it, so only `null` can follow `null`. |
 | `max_moisture_spread_percent` | The most that a lot's highest reading may be above its lowest. If it's left out or `null`, there's no limit. It can't catch readings that are all wrong alike, or a wrong one that's the only reading. |
 | `factors` | Each has a `name`, one or more `defects` to add together, a `basis`, and `max_percent` for each grade, as above. The basis names a stage, and means all that's left once the earlier stages' defects are out. |
 | `dry_to_percent` | The drying target: the moisture that the forecasts dry to, and the lowest that a plan may. `--dry-to` replaces it. |
@@ -113,6 +113,7 @@ pub fn paise_to_gain(standard: Standard, lot: Lot, prices: Prices) -> Integer {
 ## What's proved and what's tested
 These are proved of the answers of `assess`, for every input:
 - A lot gets the best grade whose limits it meets in full, as delivered and in each forecast. Under the same limits, a lot that's no worse in any factor never gets a lower grade.
+- No lot is assessed under a standard whose better grade allows more than a worse one. Grain that gets a grade meets the limits of every worse grade too.
 - A lot is assessed just when its standard is consistent, its record is complete, the samples add up, and no two readings are further apart than the standard allows. Otherwise the failure blames one of those four that's really at fault, and the readings only if all else is in order.
 - In a complete record, each sample lists exactly its stage's defects, and weighs 0 mg only if the rest before it does.
 - To add up, each sample's portions must come to its weight, less at most the allowed loss, and it can't be heavier than what it came from: all the bags together for the first, and the rest before it for the others. So no sample outweighs the delivery. The figures given for each sample, or for a refusal, are true to the record.

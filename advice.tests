@@ -46,20 +46,18 @@ test "a grade that needs more drying than the target allows is out of reach" {
 }
 
 test "a grade that's met only by getting a better one is neither shown nor out of reach" {
-  advice = advice_for(by_moisture([13, each(12.5, 13), 14]))
+  advice = advice_for(by_moisture([13, 13, 14]))
   expect advice.rows() == [(0, treatment(0, 13))]
   expect advice.out_of_reach.is_empty()
 }
 
-test "a grade can be out of reach though a better one isn't" {
-  advice = advice_for(by_moisture([13, 11, 14]))
-  expect advice.rows() == [(0, treatment(0, 13))]
-  expect advice.out_of_reach == [1]
+test "there's no advice if a worse grade needs more drying than a better one" {
+  expect advice_for(by_moisture([13, each(11, 12.5), 14])) fails :tightening_limit(_, _, _, _, _)
 }
 
 test "a grade with no real moisture limit needs no drying" {
   var standard = wheat()
-  standard.max_moisture_percent[1] = each(none, 13.4, 99.99, 100)
+  standard.max_moisture_percent = [12, each(none, 13.4, 99.99, 100), none]
   expect advice_for(standard).rows() == [(0, treatment(1, 12)), (1, treatment(1))]
 }
 
@@ -75,7 +73,7 @@ test "a grade isn't out of reach just because the fullest plan misses it" {
 }
 
 test "a lot of the best grade is left alone" {
-  advice = advice_for(by_moisture([none, 13, 14]))
+  advice = advice_for(by_moisture([none, none, none]))
   expect advice.upgrades.is_empty() and advice.out_of_reach.is_empty()
   expect advice.best.treatment == no_treatment
 }
@@ -112,7 +110,7 @@ test "screenings can make another cleaning pay, on the way to the same grade" {
 }
 
 test "a lot of the best grade is cleaned if its screenings pay for that" {
-  standard = by_moisture([none, 13, 14])
+  standard = by_moisture([none, none, none])
   expect advice_for(standard, prices: selling_at(900)).best.treatment == no_treatment
 
   advice = advice_for(standard, prices: selling_at(3000))
@@ -127,15 +125,15 @@ test "a lot that stays below every grade is cleaned if its screenings pay for th
   expect advice.best.treatment == treatment(3) and advice.best.rank() == 3
 }
 
-test "screenings can pay for a worse grade, and for the drying that it needs" {
+test "screenings can pay for a worse grade" {
   // The lot is of the best grade until cleaning concentrates its damaged kernels.
-  var wasteful = by_moisture([14, 13, 12])
+  var wasteful = by_moisture([14, 14, 14])
   wasteful.factors = wheat().factors.filter(factor => factor.name == "damaged")
   wasteful.cleaning.sound_loss_percent = 30
 
   advice = advice_for(wasteful, prices: Prices { ..selling_at(5000), max_cleanings: 2 })
   expect advice.untreated.rank() == 0
-  expect advice.best.treatment == treatment(2, 13) and advice.best.rank() == 1
+  expect advice.best.treatment == treatment(2) and advice.best.rank() == 1
 }
 
 test "a plan that gains no grade is advised only if it nets more than every upgrade" {

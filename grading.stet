@@ -38,7 +38,7 @@ pub type Verdict {
   claim if @grade is some(grade) { grade < @grade_count and meets_in_full(@findings, grade) }
   claim every better in 0..(@grade else @grade_count) { not meets_in_full(@findings, better) }
 
-// Each grade is tried by itself, since a standard's limits needn't loosen from one to the next.
+// Each grade is tried by itself, so the findings needn't come from a standard that was validated.
 pub fn Verdict.of(take findings: List<Finding>, grade_count: Size) -> Verdict {
   require findings.all(finding => finding.max_percent.size == grade_count)
   claim result.findings == old findings and result.grade_count == grade_count

@@ -137,6 +137,40 @@ fn Scene.lot(self) -> Lot {
   }
 }
 
+// No limit counts as a step that's above all the others.
+fn looseness(limit: Step?) -> Int { limit else 11 }
+
+// Returns the first limit that's stricter than the one above it.
+fn Scene.mistake(self) -> StandardError? {
+  for measure in @measures(@delivered()) {
+    for grade in 1..@grade_count {
+      (above, limit) = (measure.limits[grade - 1], measure.limits[grade])
+      if limit is some(step) and step < looseness(above) {
+        loose = above.map(n => step_percent(n))
+        return :tightening_limit(
+          measure.name,
+          "G{grade - 1}",
+          loose,
+          "G{grade}",
+          step_percent(step),
+        )
+      }
+    }
+  }
+
+  none
+}
+
+fn Scene.with_limits_in_order(self) -> Scene {
+  var scene = self
+  scene.moisture_limits[..@grade_count].sort_by(limit => looseness(limit))
+  for edit rule in scene.rules {
+    rule.limits[..@grade_count].sort_by(limit => looseness(limit))
+  }
+
+  scene
+}
+
 // Returns what's wrong with the first sample that doesn't add up, or else with the readings.
 fn Scene.refusal(self) -> Refusal? {
   for stage in 0..3 {
@@ -377,7 +411,16 @@ fn expect_agreement(scene: Scene) {
   expect sections[5] == scene.balances()
 }
 
-test "the report agrees with a plain model" (scene: Scene) {
+test "a standard is bad input just when a limit is stricter than the one above it" (scene: Scene) {
+  if scene.mistake() is some(expected) {
+    expect report(scene.standard(), scene.lot()) fails StandardError(error) and error == expected
+  } else {
+    scene.standard().validate()
+  }
+}
+
+test "the report agrees with a plain model" (drawn: Scene) {
+  scene = drawn.with_limits_in_order()
   expect_agreement(scene)
 
   // A scene that's refused only for its readings still has a report to compare.
@@ -630,7 +673,8 @@ fn expect_same_advice(scene: Scene, sheet: Sheet) {
   expect sections == sections_of(report(standard, lot))
 }
 
-test "the advice agrees with a model that tries every plan" (scene: Scene, sheet: Sheet) {
+test "the advice agrees with a model that tries every plan" (drawn: Scene, sheet: Sheet) {
+  scene = drawn.with_limits_in_order()
   expect_same_advice(scene, sheet)
 
   // Many scenes are refused for their losses or their readings, and have advice without those.
@@ -644,7 +688,7 @@ test "the advice agrees with the model when each grade takes more treatment than
     ..plain_scene(),
     picked_mg: [10, 2, 5, 1, 10],
     readings: [5, 5, 6],
-    moisture_limits: each([3, 4, 5, 5], [5, 3, none, 4]),
+    moisture_limits: each([3, 4, 5, 5], [3, 4, 5, none]),
     dry_to: each(3, 4),
     removed: [5, none, 0, 5, each(3, 5)],
     spilled: each(0, 16),
@@ -665,10 +709,10 @@ test "the advice agrees with the model when each grade takes more treatment than
 }
 
 test "the advice agrees with the model when cleaning for screenings costs the lot its grade" {
-  // The cleaner leaves the defect that's counted, and the lower grades need drier grain.
+  // The cleaner leaves the defect that's counted.
   var scene = Scene {
     ..plain_scene(),
-    moisture_limits: [5, 5, 4, 4],
+    moisture_limits: [5, 5, 5, 5],
     removed: [none; 5],
     spilled: 16,
   }

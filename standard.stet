@@ -47,6 +47,7 @@ pub type StandardError =
   | unknown_basis(factor: Text, basis: Text)
   | unknown_defect(user: Text, defect: Text)
   | outside_basis(factor: Text, defect: Text)
+  | tightening_limit(factor: Text, better: Text, loose: Percent?, worse: Text, strict: Percent)
 
 pub StandardError is Shown {
   fn text(self) -> Text {
@@ -62,6 +63,10 @@ pub StandardError is Shown {
       :unknown_defect(user, defect) => "\"{user}\" names \"{defect}\", which no stage picks out"
       :outside_basis(factor, defect) =>
         "\"{factor}\" counts \"{defect}\", which is picked out before its basis"
+      :tightening_limit(factor, better, some(loose), worse, strict) =>
+        "\"{factor}\" allows {loose}% for {better}, but only {strict}% for {worse}"
+      :tightening_limit(factor, better, none, worse, strict) =>
+        "\"{factor}\" has no limit for {better}, but allows only {strict}% for {worse}"
     }
   }
 }
@@ -116,6 +121,7 @@ pub spec fn is_valid(standard: Standard) -> Bool {
     and are_distinct(standard.factors.map(factor => factor.name) + ["moisture"])
     and standard.max_moisture_percent.size == standard.grades.size
     and (every factor in standard.factors { is_valid_factor(factor, standard) })
+    and has_limits_in_order(standard)
     and every defect, _ in standard.cleaning.removes_percent {
       is_picked_from(standard.stages, 0, defect)
     }
@@ -139,6 +145,10 @@ pub fn Standard.validate(self) fails StandardError {
   for defect, _ in @cleaning.removes_percent {
     if @find_defect(defect) is none { fail StandardError.unknown_defect("cleaning", defect) }
   }
+
+  // These come last, since the order of limits means little in a standard with any other mistake.
+  @check_order(moisture_name, @max_moisture_percent)
+  for factor in @factors { @check_order(factor.name, factor.max_percent) }
 }
 
 fn Standard.check_factor(self, factor: Factor) {
@@ -163,6 +173,18 @@ fn Standard.find_defect(self, defect: Str) -> Size? {
 fn Standard.check_limits(self, factor: Str, limits: Limits) {
   if limits.size != @grades.size {
     fail StandardError.wrong_limit_count(factor, limits.size, @grades.size)
+  }
+}
+
+fn Standard.check_order(self, factor: Str, limits: Limits) {
+  require limits.size == @grades.size
+  claim succeeds == never_tighten(limits)
+
+  for worse in 1..limits.size {
+    strict = limits[worse] else continue
+    above = limits[worse - 1]
+    if above is some(limit) and limit <= strict { continue }
+    fail StandardError.tightening_limit(factor, @grades[worse - 1], above, @grades[worse], strict)
   }
 }
 

@@ -58,6 +58,34 @@ test "the cleaner removes only known defects" {
   )
 }
 
+test "a limit may equal the one above it, and may not be stricter" {
+  validate_changed(s => s.factors[2].max_percent = each([4, 4, 4], [0, 100, none], [none; 3]))
+  expect validate_changed(s => s.factors[2].max_percent = [2, 4, 3.99]) fails :tightening_limit(
+    "broken",
+    "Grade II",
+    some(4),
+    "Grade III",
+    3.99,
+  )
+  expect validate_changed(s => s.factors[2].max_percent = [
+    none,
+    none,
+    100,
+  ]) fails :tightening_limit("broken", "Grade II", none, "Grade III", 100)
+}
+
+test "any other mistake in a standard is named before its limits' order" {
+  expect validate_changed(s => {
+    s.max_moisture_percent[0] = 21
+    s.factors[4].max_percent.clear()
+  }) fails :wrong_limit_count("total defects", 0, 3)
+
+  expect validate_changed(s => {
+    s.max_moisture_percent[0] = 21
+    s.cleaning.removes_percent["stone"] = 50
+  }) fails :unknown_defect("cleaning", "stone")
+}
+
 test "a limit is a percentage with at most two places" {
   text = wheat_json.replace("[0.25,", each("[0.255,", "[-1,", "[100.01,"))
   expect json.decode_strict<Standard>(text) fails json.Error {

@@ -85,7 +85,7 @@ grams = math.floor(bags * 50_000 * sound * Fraction(80, 90) + Fraction(1, 2))
 assert f"Advice: 1 cleaning, drying to 10.00%, for grade 10 and Rs {grams * 10}.00 more." in words
 
 # The lot is of the best grade, so every worse one is searched. Only the screenings have a price.
-standard["max_moisture_percent"] = list(range(GRADES, 0, -1))
+standard["max_moisture_percent"] = list(range(21, 21 + GRADES))
 for factor in factors:
     factor["max_percent"] = [0.01] * GRADES
 

@@ -114,9 +114,9 @@ test "a lot of the best grade is blamed for nothing" with scenarios {
     write_file(
       "wheat.json",
       wheat_json
-        .replace("[12,", "[14,")
-        .replace("[0.25,", "[1,")
-        .replace("[0.75,", "[2,")
+        .replace("[12, 13,", "[14, 14,")
+        .replace("[0.25, 0.5,", "[1, 1,")
+        .replace("[0.75, 1.5,", "[2, 2,")
         .replace("[2, 4,", "[4, 4,")
         .replace("[4, 7,", "[7, 7,"),
     )
