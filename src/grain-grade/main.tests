@@ -410,6 +410,9 @@ test "a price sheet adds what pays, and leaves the rest of the report as it was"
       Grade II   1 cleaning, drying to 13.00%  5736.924 kg  137686.18  1074.30  136611.88
       Grade III  no treatment                  5932.500 kg  134964.38     0.00  134964.38
       Advice: 1 cleaning, drying to 13.00%, for Grade II and Rs 1647.50 more.
+      To get Grade II, check after treating:
+        moisture: expect 13.00%, where the limit is 13.00% (no margin)
+        stones: expect 0.04%, where the limit is 0.50%
     """
 
   with_examples(() => {
@@ -601,6 +604,9 @@ test "a price for screenings adds their weight and their sale to each row" with 
       Grade II   1 cleaning, drying to 13.00%  5736.924 kg  137686.18  169.077 kg   1521.69  1074.30  138133.57
       Grade III  no treatment                  5932.500 kg  134964.38    0.000 kg      0.00     0.00  134964.38
       Advice: 1 cleaning, drying to 13.00%, for Grade II and Rs 3169.19 more.
+      To get Grade II, check after treating:
+        moisture: expect 13.00%, where the limit is 13.00% (no margin)
+        stones: expect 0.04%, where the limit is 0.50%
     """
 
   with_examples(() => {
@@ -690,6 +696,34 @@ test "a plan that's advised for its screenings alone has a row, above the last" 
       "Grade I is out of reach. After 3 cleanings: moisture 13.40%",
       "Grade II is out of reach. After 3 cleanings: moisture 13.40%",
       "Advice: 1 cleaning, for Grade III and Rs 335.92 more.",
+    ]
+  })
+}
+
+// Gives the sheet this price for screenings, and returns "What pays" from its advice on.
+fn advice_selling_at(price: Str, options: Str = "") -> List<Text> {
+  write_file("prices.json", with_screenings_at(price))
+  lines = what_pays(options)
+  copy lines[(lines.find_where(line => line.starts_with("Advice: ")) else panic("no advice"))..]
+}
+
+fn write_broken(broken_mg: Int) {
+  write_file(
+    "lot.json",
+    lot_json.replace("2600", "{broken_mg}").replace("97350", "{100_000 - broken_mg}"),
+  )
+}
+
+test "the advice is followed by each limit that the lot must newly meet" with scenarios {
+  with_examples(() => {
+    write_broken(14_000)
+    expect advice_selling_at("900") == [
+      "Advice: 2 cleanings, drying to 13.00%, for Grade II and Rs 16391.06 more.",
+      "To get Grade II, check after treating:",
+      "moisture: expect 13.00%, where the limit is 13.00% (no margin)",
+      "stones: expect 0.01%, where the limit is 0.50%",
+      "broken: expect 3.93%, where the limit is 4.00%",
+      "total defects: expect 5.63%, where the limit is 7.00%",
     ]
   })
 }
