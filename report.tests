@@ -632,6 +632,29 @@ fn Scene.plan_row(self, trial: Trial, sheet: Sheet) -> Text {
   "{@grade_of(trial)} {@plan_name(trial)} {kg(trial.grams)} {figures}"
 }
 
+// Whatever grade the advised plan ends in, the farmer is told each of its limits that the lot
+// doesn't meet yet.
+fn Scene.checks(self, advised: Trial) -> List<Text> {
+  if advised.rank == @grade_count { return [] }
+
+  var after = @measures(@piles(advised.cleanings)[advised.cleanings])
+  after[0] = Measure { ..after[0], part: advised.moisture, whole: 30_000 }
+
+  var lines = List<Text>()
+  for at, before in @measures(@delivered()) {
+    if not before.is_over(advised.rank) { continue }
+    (found, limit) = (after[at].found(), before.limit(advised.rank))
+    warning = if found == limit { " (no margin)" } else { "" }
+    lines.push("{before.name}: expect {found}, where the limit is {limit}{warning}")
+  }
+
+  if not lines.is_empty() {
+    lines.insert(0, "To get G{advised.rank}, check after treating:")
+  }
+
+  lines
+}
+
 fn Scene.what_pays(self, sheet: Sheet) -> List<Text> {
   (trials, is_met) = @trials(sheet)
   (untreated, fullest) = (trials[0], trials[trials.size - 1])
@@ -658,7 +681,7 @@ fn Scene.what_pays(self, sheet: Sheet) -> List<Text> {
   best = first_best(trials.filter(trial => rows.has(trial))) else panic("there's always a row")
   if sheet.screenings_steps is none { expect best == richest }
   gain = ", for {@grade_of(best)} and Rs {money(best.net() - untreated.net())} more"
-  lines + ["Advice: {@plan_name(best)}{if best == untreated { "" } else { gain }}."]
+  lines + ["Advice: {@plan_name(best)}{if best == untreated { "" } else { gain }}."] + @checks(best)
 }
 
 fn expect_same_advice(scene: Scene, sheet: Sheet) {
