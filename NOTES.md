@@ -20,6 +20,7 @@
 14. I'm paid once for what the cleaner takes out, and never for what the dryer does. Before any drying, the screenings and the cleaned grain add up to my delivery, to the gram.
 15. With a sheet that has no price for screenings, they count for nothing: they change no net and no advice, and the report doesn't show them.
 16. No grade is issued under a standard whose better grade allows more than a worse one.
+17. I'm told of every limit that my lot must newly meet to get the advised grade.
 
 ## Other rules
 - The allowed loss is a percentage of each sample's own weight, rounded down to a whole milligram.
@@ -53,6 +54,7 @@
 - The best plan has the highest net. A tie goes to fewer cleanings, and then to less drying.
 - "What pays" has a row for each better grade that some plan ends in, best first, with the best plan that ends in just that grade, even if it loses money. The lot as delivered is the last row.
 - The advice is the row with the best plan. If a plan that ends in the lot's own grade, or a worse one, nets more than all of those rows, the best such plan gets a row too, just above the last, and is advised. One that only ties with the best row gets none, even if it has fewer cleanings.
+- When the advised plan gains a grade, the advice is followed by each limit of that grade that the delivered lot is over, with moisture first and then in the standard's order. Each has its figure after the plan, and "(no margin)" if that's printed the same as the limit. A limit that the delivered lot already meets isn't listed, even if cleaning brings it close.
 - A better grade whose limits no plan meets gets a remark. It names the fullest plan, which has all the cleanings and drying that are possible, and each of that grade's limits that it still breaks. If nothing is possible, that plan is "no treatment".
 - A grade that plans meet only by getting a better one has neither row nor remark.
 - Money is printed with two decimals and no separators.

@@ -28,8 +28,13 @@ With `--prices`, this section comes next:
       Grade II   1 cleaning, drying to 13.00%  5736.924 kg  137686.18  1074.30  136611.88
       Grade III  no treatment                  5932.500 kg  134964.38     0.00  134964.38
       Advice: 1 cleaning, drying to 13.00%, for Grade II and Rs 1647.50 more.
+      To get Grade II, check after treating:
+        moisture: expect 13.00%, where the limit is 13.00% (no margin)
+        stones: expect 0.04%, where the limit is 0.50%
 
 A plan cleans the lot up to `max_cleanings` times, and then may dry it, as far as the drying target. Each row is the best plan for a better grade, even if it loses money, and the last is the lot as delivered. A better grade whose limits no plan meets is said to be out of reach. The advice is the plan with the highest net, which is worth, plus what the screenings sell for, less charges. Each cleaning is taken to work as well as the first.
+
+Advice that gains a grade is followed by each limit of that grade that the lot is over as delivered, and the figure to expect after the plan. "(no margin)" marks a figure that's printed the same as its limit. Here, a dryer that stops at 13.01% leaves the lot in Grade III, with the charges still to pay.
 
 The screenings are all that the cleaner takes out, stones and sound grain included, and never the water that the dryer does. They count for nothing unless the sheet has a price for them. With `"screenings_per_quintal": 900` added to the example, the section is:
 
@@ -39,6 +44,9 @@ The screenings are all that the cleaner takes out, stones and sound grain includ
       Grade II   1 cleaning, drying to 13.00%  5736.924 kg  137686.18  169.077 kg   1521.69  1074.30  138133.57
       Grade III  no treatment                  5932.500 kg  134964.38    0.000 kg      0.00     0.00  134964.38
       Advice: 1 cleaning, drying to 13.00%, for Grade II and Rs 3169.19 more.
+      To get Grade II, check after treating:
+        moisture: expect 13.00%, where the limit is 13.00% (no margin)
+        stones: expect 0.04%, where the limit is 0.50%
 
 Where screenings fetch more than the grain, cleaning can pay with no better grade, or even with a worse one. If such a plan nets more than every row, it gets a row too, just above the last, and is advised.
 
@@ -86,7 +94,7 @@ Weight that's lost within the allowance counts as rest, and the lot is graded. S
 ## The library
 The modules in this folder are the library, which does no input or output, and the command is in src/grain-grade. Add the library to your project with `stet add THIS_FOLDER depot/grain_grade`. Build a `Standard` and a `Lot`, or decode them from JSON, and call `assess`. `report`, in `depot/grain_grade/report`, takes the same two, and returns the answer in words.
 
-For advice, make a `Planner` from those two and a `Prices`, and pass it to `advise`. The answer holds each `Plan` that the report shows, with its treatment, grade and weight, its `screenings_grams`, and its `worth`, `sold_for`, `charges` and `net` in paise. If the sheet has no price for screenings, they're still weighed, and `sold_for` is 0. `planner.plan(treatment)` works out any other, and requires `planner.allows(treatment)`. `report_with_advice` takes the same three as a `Planner`, and returns the report with its section on what pays.
+For advice, make a `Planner` from those two and a `Prices`, and pass it to `advise`. The answer holds each `Plan` that the report shows, with its treatment, grade and weight, its `screenings_grams`, and its `worth`, `sold_for`, `charges` and `net` in paise. If the sheet has no price for screenings, they're still weighed, and `sold_for` is 0. The answer's `checks` are the limits that the lot must newly meet, each with its `name`, its `limit`, the `expected` figure and `has_margin()`. `planner.plan(treatment)` works out any other, and requires `planner.allows(treatment)`. `report_with_advice` takes the same three as a `Planner`, and returns the report with its section on what pays.
 
 ```stet
 import big { Integer }
@@ -132,6 +140,7 @@ These are proved of `Planner` and `advise`, for every input:
 - No allowed plan nets more than the one advised. Cleaning or drying is advised only if it nets more than no treatment.
 - If treatments tie for the highest net, one that gains a better grade comes first. Then the tie goes to fewer cleanings, and then to less drying.
 - A treatment that gains no better grade is advised only if screenings have a price above 0. It may even lower the grade.
+- The advice has a check for each limit of the advised grade that the delivered lot is over, and for no other, with that limit and the exact figure after the plan. There are checks just when the plan gains a grade.
 - The answer lists each better grade that some plan ends in, once and best first, with the plan that nets the most in that grade.
 - A better grade is called out of reach just when no allowed plan meets its limits. The plan that's given to show why has all the cleanings and drying that are allowed.
 
@@ -144,6 +153,6 @@ A library caller can bypass the checks in two ways. Using the steps of `assess` 
 These are only tested:
 - Reading the files and `--dry-to`. The range of each number, and that a name isn't blank and a lot has bags and readings, are checked at run time as the value is read or built.
 - Which mistake an error about the standard, the record or the sheet names, which one a refusal names if the samples have several, the wording of `--help` and of every error, and the exit codes.
-- The report's text. Every line is compared with an independent model, on generated lots and standards of up to four grades, with three stages, five defects, three factors and three readings. For "What pays", the model tries every allowed plan, and the rest of the report must be the same as without a sheet. Its spacing is compared on the example. So it's only tested that the columns for screenings are shown just when the sheet has their price, that the plan advised always has a row, and that the "Loss" column and the advice's "Rs … more" are right.
+- The report's text. Every line is compared with an independent model, on generated lots and standards of up to four grades, with three stages, five defects, three factors and three readings. For "What pays", the model tries every allowed plan, and the rest of the report must be the same as without a sheet. Its spacing is compared on the example. So it's only tested that the columns for screenings are shown just when the sheet has their price, that the plan advised always has a row, that the checks come once each, in order, and with "(no margin)" where it's due, and that the "Loss" column and the advice's "Rs … more" are right.
 
 [NOTES.md](NOTES.md) has the rules that were settled where the spec is silent.

@@ -7,8 +7,8 @@ pub module
 
 part proofs/advice
 
-import ./fraction { Moisture }
-import ./grading { meets_in_full }
+import ./fraction { Fraction, Moisture, Percent, at_most, nat }
+import ./grading { Finding, is_fit_for_worse_grades, meets, meets_in_full }
 import ./planning { Plan, Planner, Treatment, is_allowed, is_plan_of, no_treatment }
 import ./prices { screenings_price }
 
@@ -18,7 +18,14 @@ pub data Advice {
   out_of_reach: List<Size>,  // The better grades whose limits no plan meets, best first.
   fullest: Plan,  // This has all the cleanings and all the drying that are possible.
   best: Plan,  // It's an upgrade or `untreated`, unless screenings make another plan net more.
+  checks: List<Check>,  // The limits of `best`'s grade that the delivered lot is over, in order.
 }
+
+// A limit that the lot must newly meet, and the figure to expect once it's treated.
+pub data Check { name: Text, expected: Fraction, limit: Percent }
+
+// There's no margin if the figure is printed the same as its limit.
+pub fn Check.has_margin(self) -> Bool { @expected.shown_percent().compare(nat(@limit.units)) < 0 }
 
 spec fn rank_of(plan: Plan) -> Int {
   plan.outcome.verdict.grade else plan.outcome.verdict.grade_count
@@ -59,6 +66,28 @@ spec fn is_fullest(treatment: Treatment, planner: Planner) -> Bool {
       other.cleanings <= treatment.cleanings and wetness(other.dry_to) >= wetness(treatment.dry_to)
     }
   }
+}
+
+spec fn is_check_of(check: Check, before: Finding, after: Finding, grade: Int) -> Bool {
+  not meets(before, grade)
+    and check.name == before.name
+    and before.max_percent.get(grade) is some(some(limit))
+    and check.limit == limit
+    and check.expected == after.share
+}
+
+// There's a check for each limit of the plan's grade that the untreated lot is over, and no other.
+spec fn are_checks_for(checks: [Check], plan: Plan, untreated: Plan) -> Bool {
+  (before, after) = (untreated.outcome.verdict.findings, plan.outcome.verdict.findings)
+  grade = plan.outcome.verdict.grade else return checks.is_empty()
+  before.size == after.size
+    and (every at in 0..before.size {
+      meets(before[at], grade)
+        or any check in checks { is_check_of(check, before[at], after[at], grade) }
+    })
+    and every check in checks {
+      any at in 0..before.size { is_check_of(check, before[at], after[at], grade) }
+    }
 }
 
 pub fn advise(planner: Planner) -> Advice {
@@ -112,6 +141,11 @@ pub fn advise(planner: Planner) -> Advice {
     result.out_of_reach.has(grade) == not is_reached(grade, planner)
   }
 
+  // The farmer is told every limit that the lot must newly meet, and a plan that gains no grade
+  // asks for none.
+  claim are_checks_for(result.checks, result.best, result.untreated)
+  claim result.checks.is_empty() == (rank_of(result.best) >= rank_of(result.untreated))
+
   claim never panics except ["deep recursion"]
   claim terminates
 
@@ -164,7 +198,29 @@ pub fn advise(planner: Planner) -> Advice {
   rival = best_without_upgrade(planner, untreated)
   if rival.net.compare(best.net) > 0 { best = rival }
 
-  Advice { upgrades, untreated, out_of_reach, fullest: fullest_plan(planner), best }
+  checks = checks_for(best, untreated)
+  Advice { upgrades, untreated, out_of_reach, fullest: fullest_plan(planner), best, checks }
+}
+
+fn checks_for(plan: Plan, untreated: Plan) -> List<Check> {
+  proved require plan.outcome.verdict.findings.size == untreated.outcome.verdict.findings.size
+  proved require plan.outcome.verdict.grade_count == untreated.outcome.verdict.grade_count
+  proved require is_fit_for_worse_grades(untreated.outcome.verdict)
+  claim are_checks_for(result, plan, untreated)
+  claim result.is_empty() == (rank_of(plan) >= rank_of(untreated))
+
+  grade = plan.outcome.verdict.grade else return []
+  var checks = List<Check>()
+  for at, before in untreated.outcome.verdict.findings {
+    limit = before.broken_limit(grade) else continue
+    checks.push(Check {
+      name: before.name,
+      expected: plan.outcome.verdict.findings[at].share,
+      limit,
+    })
+  }
+
+  checks
 }
 
 // Returns the best plan that ends in the lot's own grade or a worse one, as cleaning may.

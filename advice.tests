@@ -38,6 +38,18 @@ test "the best grade needn't be the one that pays" {
   expect advice.best == advice.upgrades[1]
 }
 
+test "a figure has no margin if it's printed as its limit, even if it's a little under" {
+  // One cleaning leaves 0.0319% of stones, which is printed as 0.04%.
+  (limit, has_margin): (Percent, Bool) = each((0.04, false), (0.05, true))
+  var standard = wheat()
+  standard.factors[0].max_percent = [0, limit, 1]
+
+  checks = advice_for(standard).checks
+  expect checks.map(check => check.name) == ["moisture", "stones"]
+  expect checks.map(check => check.limit) == [13, limit]
+  expect checks.map(check => check.has_margin()) == [false, has_margin]
+}
+
 test "a grade that needs more drying than the target allows is out of reach" {
   advice = advice_for(Standard { ..wheat(), dry_to_percent: 12.01 })
   expect advice.rows() == [(1, treatment(1, 13))]

@@ -6,6 +6,7 @@ import ./composition { leaves_nothing, something_is_left_again }
 import ./fraction {
   Fraction, Moisture, at_most, is_sum, nat, nearest, rounding_keeps_order, whole_percent,
 }
+import ./grading { is_fit_for_worse_grades }
 import ./grain { Grain, is_cleaned_from, is_dried_from, is_no_heavier }
 import ./grain_grade { Outcome, assess, is_as_recorded, is_credible, is_good_input, is_graded_by }
 import ./lot { Lot }
@@ -184,6 +185,7 @@ pub spec fn points_top(moisture: Fraction, dry_to: Moisture?) -> Int {
 pub fn Planner.plan(self, treatment: Treatment) -> Plan {
   require @allows(treatment)
   claim result.treatment == treatment and is_plan_of(result, self)
+  claim is_fit_for_worse_grades(result.outcome.verdict)
 
   // No gram is paid for twice, none goes missing before the dryer, and water is never sold as feed.
   spec delivered = @batches[0].grain.grams.rounded().value()

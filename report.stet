@@ -162,7 +162,7 @@ fn advice_table(standard: Standard, prices: Prices, advice: Advice) -> Text {
     text.add(line("  {standard.grades[grade]} is out of reach. After {fullest}: {faults}"))
   }
 
-  text + line("  Advice: {recommendation(standard, advice)}.")
+  text + line("  Advice: {recommendation(standard, advice)}.") + checklist(standard, advice)
 }
 
 fn plan_row(standard: Standard, plan: Plan, shows_screenings: Bool) -> List<Text> {
@@ -186,6 +186,20 @@ fn recommendation(standard: Standard, advice: Advice) -> Text {
 
   gain = advice.best.net.sub(advice.untreated.net)
   "{name}, for {grade_name(standard, advice.best.outcome.verdict)} and Rs {rupees(gain)} more"
+}
+
+fn checklist(standard: Standard, advice: Advice) -> Text {
+  if advice.checks.is_empty() { return "" }
+
+  grade = grade_name(standard, advice.best.outcome.verdict)
+  var text = line("  To get {grade}, check after treating:")
+  for check in advice.checks {
+    figures = "expect {percent(check.expected)}, where the limit is {check.limit}%"
+    warning = if check.has_margin() { "" } else { " (no margin)" }
+    text.add(line("    {check.name}: {figures}{warning}"))
+  }
+
+  text
 }
 
 fn treatment_name(treatment: Treatment) -> Text {

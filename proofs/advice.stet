@@ -1,8 +1,7 @@
 // Why the few plans that `advise` tries are enough.
 part of advice
 
-import ../fraction { Fraction, at_most, nearest }
-import ../grading { meets }
+import ../fraction { nearest }
 import ../grain { Grain, is_no_heavier, same_dry_matter }
 import ../planning { Batch, exact_charges, exact_worth, is_treated_from, points_top }
 import ../prices { Prices, is_valid_sheet, price_at }

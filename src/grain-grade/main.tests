@@ -396,6 +396,21 @@ const grade_2_row =
 
 const grade_3_row = "Grade III | no treatment | 5932.500 kg | 134964.38 | 0.00 | 134964.38"
 
+// What follows the advice to dry for Grade II: for any lot, for the example, and with 9% broken.
+const drying_checks: List<Text> = [
+  "To get Grade II, check after treating:",
+  "moisture: expect 13.00%, where the limit is 13.00% (no margin)",
+]
+
+const example_checks: List<Text> =
+  drying_checks + ["stones: expect 0.04%, where the limit is 0.50%"]
+
+const badly_broken_checks: List<Text> = drying_checks + [
+  "stones: expect 0.01%, where the limit is 0.50%",
+  "broken: expect 2.43%, where the limit is 4.00%",
+  "total defects: expect 4.15%, where the limit is 7.00%",
+]
+
 fn example_report_with(section: Str) -> CommandResult {
   CommandResult {
     stdout: example_report.utf8_lossy().replace("\nLimits (", "\n{section}\n\nLimits ("),
@@ -426,24 +441,26 @@ test "a price sheet adds what pays, and leaves the rest of the report as it was"
 test "a badly broken lot gains a grade with each cleaning" with scenarios {
   with_examples(() => {
     write_file("lot.json", lot_json.replace("2600", "9000").replace("97350", "91000"))
-    expect what_pays() == [
-      "Grade I | 3 cleanings, drying to 12.00% | 5266.961 kg | 127723.80 | 3140.21 | 124583.59",
-      "Grade II | 2 cleanings, drying to 13.00% | 5403.852 kg | 129692.45 | 1900.17 | 127792.28",
-      "Grade III | 1 cleaning | 5577.165 kg | 126880.50 | 889.88 | 125990.62",
-      "below every grade | no treatment | 5932.500 kg | 112717.50 | 0.00 | 112717.50",
-      "Advice: 2 cleanings, drying to 13.00%, for Grade II and Rs 15074.78 more.",
-    ]
+    expect what_pays()
+      == [
+        "Grade I | 3 cleanings, drying to 12.00% | 5266.961 kg | 127723.80 | 3140.21 | 124583.59",
+        "Grade II | 2 cleanings, drying to 13.00% | 5403.852 kg | 129692.45 | 1900.17 | 127792.28",
+        "Grade III | 1 cleaning | 5577.165 kg | 126880.50 | 889.88 | 125990.62",
+        "below every grade | no treatment | 5932.500 kg | 112717.50 | 0.00 | 112717.50",
+        "Advice: 2 cleanings, drying to 13.00%, for Grade II and Rs 15074.78 more.",
+      ] + badly_broken_checks
   })
 }
 
 test "--dry-to can put a grade out of reach" with scenarios {
   with_examples(() => {
-    expect what_pays("--dry-to 12.5") == [
-      grade_2_row,
-      grade_3_row,
-      "Grade I is out of reach. After 3 cleanings, drying to 12.50%: moisture 12.50%",
-      "Advice: 1 cleaning, drying to 13.00%, for Grade II and Rs 1647.50 more.",
-    ]
+    expect what_pays("--dry-to 12.5")
+      == [
+        grade_2_row,
+        grade_3_row,
+        "Grade I is out of reach. After 3 cleanings, drying to 12.50%: moisture 12.50%",
+        "Advice: 1 cleaning, drying to 13.00%, for Grade II and Rs 1647.50 more.",
+      ] + example_checks
   })
 }
 
@@ -476,6 +493,11 @@ test "a grade that cleaning skips over has neither row nor remark" with scenario
       "Grade I | 1 cleaning | 5763.423 kg | 139763.01 | 889.88 | 138873.13",
       grade_3_row,
       "Advice: 1 cleaning, for Grade I and Rs 3908.75 more.",
+      "To get Grade I, check after treating:",
+      "stones: expect 0.04%, where the limit is 0.25%",
+      "foreign matter: expect 0.13%, where the limit is 0.75%",
+      "broken: expect 1.32%, where the limit is 2.00%",
+      "total defects: expect 3.17%, where the limit is 4.00%",
     ]
   })
 }
@@ -503,21 +525,22 @@ fn write_one_damp_quintal() {
 }
 
 test "a tie goes to no treatment, and one paisa breaks it" with scenarios {
-  (price, advice) = each(
-    ("2369.04", "Advice: no treatment."),
-    ("2369.03", "Advice: drying to 13.00%, for Grade II and Rs 0.01 more."),
+  (price, advice, checks): (Str, Str, List<Text>) = each(
+    ("2369.04", "Advice: no treatment.", []),
+    ("2369.03", "Advice: drying to 13.00%, for Grade II and Rs 0.01 more.", drying_checks),
   )
 
   with_examples(() => {
     write_one_damp_quintal()
     write_file("prices.json", prices_json.replace(": 3", ": 0").replace("2275", price))
-    expect what_pays() == [
-      "Grade II | drying to 13.00% | 99.000 kg | 2376.00 | 6.96 | 2369.04",
-      "Grade III | no treatment | 100.000 kg | {price} | 0.00 | {price}",
-      "Grade I is out of reach. After drying to 12.00%: "
-        + "foreign matter 1.08%, broken 2.60%, total defects 5.34%",
-      advice,
-    ]
+    expect what_pays()
+      == [
+        "Grade II | drying to 13.00% | 99.000 kg | 2376.00 | 6.96 | 2369.04",
+        "Grade III | no treatment | 100.000 kg | {price} | 0.00 | {price}",
+        "Grade I is out of reach. After drying to 12.00%: "
+          + "foreign matter 1.08%, broken 2.60%, total defects 5.34%",
+        advice,
+      ] + checks
   })
 }
 
@@ -581,7 +604,7 @@ test "a grade's name can't forge a line of advice" with scenarios {
   with_examples(() => {
     write_file("wheat.json", wheat_json.replace("Grade I", `Grade\n  Advice: I`))
     lines = what_pays("--dry-to 12.5")
-    expect lines.size == 4
+    expect lines.size == 7
     expect lines.count(line => line.starts_with("Advice")) == 1
   })
 }
@@ -620,17 +643,18 @@ test "the screenings of all the cleanings are sold together, and half a paisa go
   with_examples(() => {
     write_file("lot.json", lot_json.replace("2600", "9000").replace("97350", "91000"))
     write_file("prices.json", with_screenings_at("900"))
-    expect what_pays() == [
-      "Grade I | 3 cleanings, drying to 12.00% | 5266.961 kg | 127723.80 | "
-        + "580.392 kg | 5223.53 | 3140.21 | 129807.12",
-      "Grade II | 2 cleanings, drying to 13.00% | 5403.852 kg | 129692.45 | "
-        + "503.688 kg | 4533.19 | 1900.17 | 132325.47",
-      "Grade III | 1 cleaning | 5577.165 kg | 126880.50 | "
-        + "355.335 kg | 3198.02 | 889.88 | 129188.64",
-      "below every grade | no treatment | 5932.500 kg | 112717.50 | "
-        + "0.000 kg | 0.00 | 0.00 | 112717.50",
-      "Advice: 2 cleanings, drying to 13.00%, for Grade II and Rs 19607.97 more.",
-    ]
+    expect what_pays()
+      == [
+        "Grade I | 3 cleanings, drying to 12.00% | 5266.961 kg | 127723.80 | "
+          + "580.392 kg | 5223.53 | 3140.21 | 129807.12",
+        "Grade II | 2 cleanings, drying to 13.00% | 5403.852 kg | 129692.45 | "
+          + "503.688 kg | 4533.19 | 1900.17 | 132325.47",
+        "Grade III | 1 cleaning | 5577.165 kg | 126880.50 | "
+          + "355.335 kg | 3198.02 | 889.88 | 129188.64",
+        "below every grade | no treatment | 5932.500 kg | 112717.50 | "
+          + "0.000 kg | 0.00 | 0.00 | 112717.50",
+        "Advice: 2 cleanings, drying to 13.00%, for Grade II and Rs 19607.97 more.",
+      ] + badly_broken_checks
   })
 }
 
@@ -646,12 +670,13 @@ const grade_3_start = "Grade III | no treatment | 5932.500 kg | 134964.38 | 0.00
 test "screenings can pay for a cleaning that would otherwise lose money" with scenarios {
   with_examples(() => {
     write_file("prices.json", with_screenings_at("900").replace("15", "50"))
-    expect what_pays() == [
-      "{grade_1_start} | 1521.69 | 3611.75 | 135449.44",
-      "{grade_2_start} | 1521.69 | 3150.68 | 136057.19",
-      "{grade_3_start} | 0.00 | 0.00 | 134964.38",
-      "Advice: 1 cleaning, drying to 13.00%, for Grade II and Rs 1092.81 more.",
-    ]
+    expect what_pays()
+      == [
+        "{grade_1_start} | 1521.69 | 3611.75 | 135449.44",
+        "{grade_2_start} | 1521.69 | 3150.68 | 136057.19",
+        "{grade_3_start} | 0.00 | 0.00 | 134964.38",
+        "Advice: 1 cleaning, drying to 13.00%, for Grade II and Rs 1092.81 more.",
+      ] + example_checks
 
     write_file("prices.json", prices_json.replace("15", "50"))
     expect what_pays().last() == "Advice: no treatment."
@@ -662,25 +687,27 @@ test "what the dryer takes out isn't screenings" with scenarios {
   with_examples(() => {
     write_one_damp_quintal()
     write_file("prices.json", with_screenings_at("900").replace(": 3", ": 0"))
-    expect what_pays() == [
-      "Grade II | drying to 13.00% | 99.000 kg | 2376.00 | 0.000 kg | 0.00 | 6.96 | 2369.04",
-      "Grade III | no treatment | 100.000 kg | 2275.00 | 0.000 kg | 0.00 | 0.00 | 2275.00",
-      "Grade I is out of reach. After drying to 12.00%: "
-        + "foreign matter 1.08%, broken 2.60%, total defects 5.34%",
-      "Advice: drying to 13.00%, for Grade II and Rs 94.04 more.",
-    ]
+    expect what_pays()
+      == [
+        "Grade II | drying to 13.00% | 99.000 kg | 2376.00 | 0.000 kg | 0.00 | 6.96 | 2369.04",
+        "Grade III | no treatment | 100.000 kg | 2275.00 | 0.000 kg | 0.00 | 0.00 | 2275.00",
+        "Grade I is out of reach. After drying to 12.00%: "
+          + "foreign matter 1.08%, broken 2.60%, total defects 5.34%",
+        "Advice: drying to 13.00%, for Grade II and Rs 94.04 more.",
+      ] + drying_checks
   })
 }
 
 test "a price of 0 still shows the screenings" with scenarios {
   with_examples(() => {
     write_file("prices.json", with_screenings_at("0"))
-    expect what_pays() == [
-      "{grade_1_start} | 0.00 | 1535.38 | 136004.12",
-      "{grade_2_start} | 0.00 | 1074.30 | 136611.88",
-      "{grade_3_start} | 0.00 | 0.00 | 134964.38",
-      "Advice: 1 cleaning, drying to 13.00%, for Grade II and Rs 1647.50 more.",
-    ]
+    expect what_pays()
+      == [
+        "{grade_1_start} | 0.00 | 1535.38 | 136004.12",
+        "{grade_2_start} | 0.00 | 1074.30 | 136611.88",
+        "{grade_3_start} | 0.00 | 0.00 | 134964.38",
+        "Advice: 1 cleaning, drying to 13.00%, for Grade II and Rs 1647.50 more.",
+      ] + example_checks
   })
 }
 
