@@ -91,13 +91,11 @@ test "an all-broken lot gets its report, and what was lost is no defect" with sc
 }
 
 test "a sample of 0 mg must follow a rest of 0 mg, and must add up" with scenarios {
-  third = `20000, "picked_mg": {"damaged": 260, "weevilled": 90}, "rest_mg": 19630`
   with_examples(() => {
-    expect grade_with(third, `0, "picked_mg": {"damaged": 0, "weevilled": 0}, "rest_mg": 0`)
-      == failure(
-        2,
-        `lot: the "whole kernels" sample weighs 0 mg, though there was grain to take it from`,
-      )
+    expect grade_with(last_sample, last_sample_of(0)) == failure(
+      2,
+      `lot: the "whole kernels" sample weighs 0 mg, though there was grain to take it from`,
+    )
     expect grade_with("500000", "0") == failure(
       2,
       `lot: the "whole lot" sample weighs 0 mg, though there was grain to take it from`,
@@ -122,6 +120,51 @@ test "a lot of the best grade is blamed for nothing" with scenarios {
     )
     expect run_command("wheat.json lot.json").stdout
       .contains("Result: Grade I\nIt meets every limit of the best grade.\n")
+  })
+}
+
+const last_sample = `20000, "picked_mg": {"damaged": 260, "weevilled": 90}, "rest_mg": 19630`
+
+// The last sample of a lot, from its weight on. Nothing is damaged, and nothing is lost.
+fn last_sample_of(weight_mg: Int, weevilled_mg: Int = 0) -> Text {
+  picked = "\{\"damaged\": 0, \"weevilled\": {weevilled_mg}}"
+  "{weight_mg}, \"picked_mg\": {picked}, \"rest_mg\": {weight_mg - weevilled_mg}"
+}
+
+fn overlooking_weevils() -> Standard {
+  var standard = wheat()
+  for edit factor in standard.factors { factor.defects.retain(defect => defect != "weevilled") }
+  standard
+}
+
+const weevil_remark = "Not graded, since no factor counts it: weevilled, 47.97% of the lot"
+
+test "a defect that's found but not graded is named with the result" with scenarios {
+  (weevilled_mg, remark) = each((10_000, "\n{weevil_remark}"), (0, ""))
+  paragraph = """
+    Result: Grade III
+    It missed Grade II because of:
+      moisture: 13.40% of wet weight, where the limit is 13.00%
+      stones: 0.62% of whole lot, where the limit is 0.50%
+    """
+
+  with_examples(() => {
+    write_file("wheat.json", json.encode(overlooking_weevils()))
+    write_file("lot.json", lot_json.replace(last_sample, last_sample_of(20_000, weevilled_mg)))
+    ended = each(run_command("wheat.json lot.json"), run_with_prices())
+    expect ended.stdout.split_text("\n\n")[1] == paragraph + remark
+  })
+}
+
+test "a lot of the best grade is told what wasn't graded too" with scenarios {
+  var lenient = overlooking_weevils()
+  lenient.max_moisture_percent = [14, 14, 14]
+  for edit factor in lenient.factors { factor.max_percent = [7, 7, 7] }
+
+  with_examples(() => {
+    write_file("wheat.json", json.encode(lenient))
+    expect grade_with(last_sample, last_sample_of(20_000, 10_000)).stdout.split_text("\n\n")[1]
+      == "Result: Grade I\nIt meets every limit of the best grade.\n{weevil_remark}"
   })
 }
 
