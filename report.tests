@@ -309,6 +309,19 @@ fn Scene.decision(self) -> List<Text> {
   lines
 }
 
+// Whatever was picked out of a sample is either in some factor, or named here.
+fn Scene.ungraded(self) -> List<Text> {
+  pile = @delivered()
+  var lines = List<Text>()
+  for d, mg in @picked() {
+    if mg == 0 or @rules.any(rule => rule.defects().has(d)) { continue }
+    of_lot = rounded_up(pile.defects[d], pile.total(0))
+    lines.push("Not graded, since no factor counts it: d{d}, {of_lot} of the lot")
+  }
+
+  lines
+}
+
 fn Scene.forecast(self, treatment: Str, pile: Pile) -> Text {
   start = @delivered()
   top = @grams() * pile.total(0) * (120 - start.water)
@@ -404,7 +417,7 @@ fn expect_agreement(scene: Scene) {
   sections = sections_of(report(standard, lot))
   expect sections.size == 6
   expect sections[0] == scene.heading()
-  expect sections[1] == scene.decision()
+  expect sections[1] == scene.decision() + scene.ungraded()
   expect sections[2] == scene.forecasts()
   expect sections[3] == scene.limits()
   expect sections[4] == scene.defects()
@@ -466,6 +479,14 @@ test "the report agrees with the model for each grade, decided by each factor" {
   }
 
   expect scene.judge(scene.delivered()).1 == Size.of(grades_missed - 1)
+  expect_agreement(scene)
+}
+
+test "the report agrees with the model when the factors leave out several defects" {
+  var scene = Scene { ..plain_scene(), lists_defects_backward: each(false, true) }
+  scene.rules[0].counts = [false; 5]
+  scene.rules[each(0..3)].counts[3] = each(false, true)
+  expect scene.ungraded().size >= 2
   expect_agreement(scene)
 }
 
