@@ -21,6 +21,7 @@
 15. With a sheet that has no price for screenings, they count for nothing: they change no net and no advice, and the report doesn't show them.
 16. No grade is issued under a standard whose better grade allows more than a worse one.
 17. I'm told of every limit that my lot must newly meet to get the advised grade.
+18. I'm told of every defect that was found and not graded.
 
 ## Other rules
 - The allowed loss is a percentage of each sample's own weight, rounded down to a whole milligram.
@@ -33,7 +34,7 @@
 - An unknown field or defect is an error.
 - Names must match exactly, including their case. No factor may be named "moisture".
 - A factor can't count a defect that's picked out before its basis.
-- A stage may pick out a defect that no factor counts. It's only reported.
+- A stage may pick out a defect that no factor counts. If more than 0 mg of it was picked, the "Result" paragraph ends with a line that names it, with its "Of lot" figure, whatever the grade. Several are named in the standard's order.
 - A factor whose basis is empty is 0%, as when cleaning leaves only stones and chaff.
 - A finding isn't rounded before it meets a limit. 2.001% breaks a limit of 2.00%, and is printed as 2.01%.
 - A standard is bad input if, for moisture or any factor, a grade's limit is stricter than that of the grade above it. Equal is allowed, and `null` is looser than any number. Any other mistake in the standard is named first, and then the first such pair, taking moisture and then the factors in order.

@@ -20,6 +20,10 @@ This is from the first report. [The rest](examples/report.txt) shows every limit
       cleaning          Grade III  moisture 13.40%  5763.423 kg  169.077 kg
       both              Grade I    nothing          5671.732 kg  260.768 kg
 
+If a defect was found that none of the standard's factors counts, the "Result" paragraph ends by saying so:
+
+    Not graded, since no factor counts it: weevilled, 47.97% of the lot
+
 With `--prices`, this section comes next:
 
     What pays, in rupees
@@ -92,7 +96,7 @@ Weight that's lost within the allowance counts as rest, and the lot is graded. S
 | `screenings_per_quintal` | What the screenings sell for. They weigh the delivery less the grain after its last cleaning, before any drying, with both taken to the nearest gram. Any price, even 0, adds their two columns. If it's left out or `null`, they aren't counted or shown. |
 
 ## The library
-The modules in this folder are the library, which does no input or output, and the command is in src/grain-grade. Add the library to your project with `stet add THIS_FOLDER depot/grain_grade`. Build a `Standard` and a `Lot`, or decode them from JSON, and call `assess`. `report`, in `depot/grain_grade/report`, takes the same two, and returns the answer in words.
+The modules in this folder are the library, which does no input or output, and the command is in src/grain-grade. Add the library to your project with `stet add THIS_FOLDER depot/grain_grade`. Build a `Standard` and a `Lot`, or decode them from JSON, and call `assess`. Show its answer's `ungraded` with any grade, since those defects were found but count for nothing. `report`, in `depot/grain_grade/report`, takes the same two, and returns the answer in words.
 
 For advice, make a `Planner` from those two and a `Prices`, and pass it to `advise`. The answer holds each `Plan` that the report shows, with its treatment, grade and weight, its `screenings_grams`, and its `worth`, `sold_for`, `charges` and `net` in paise. If the sheet has no price for screenings, they're still weighed, and `sold_for` is 0. The answer's `checks` are the limits that the lot must newly meet, each with its `name`, its `limit`, the `expected` figure and `has_margin()`. `planner.plan(treatment)` works out any other, and requires `planner.allows(treatment)`. `report_with_advice` takes the same three as a `Planner`, and returns the report with its section on what pays.
 
@@ -126,6 +130,7 @@ These are proved of the answers of `assess`, for every input:
 - In a complete record, each sample lists exactly its stage's defects, and weighs 0 mg only if the rest before it does.
 - To add up, each sample's portions must come to its weight, less at most the allowed loss, and it can't be heavier than what it came from: all the bags together for the first, and the rest before it for the others. So no sample outweighs the delivery. The figures given for each sample, or for a refusal, are true to the record.
 - Each defect is the same share of what reached its stage as it was of that stage's sample, or none of it if the sample weighed 0 mg. Each factor is the sum of all its defects over its basis, and carries that basis's name. The weight is that of the bags, and the moisture is the mean of the readings.
+- The defects listed as ungraded are exactly those that had more than 0 mg picked and are in no factor, each with its share of the whole lot.
 - The limiting factors are exactly those over the next better grade's limits, and a downgraded lot always has one. A percentage that's rounded for the report is over a limit just when the exact one is.
 - Drying never changes the amount of dry matter or the defects' shares, stops at its target, and never adds weight.
 - Cleaning takes out just the stated share of each defect and of the sound grain. It has no forecast just when it would take everything.
@@ -153,6 +158,6 @@ A library caller can bypass the checks in two ways. Using the steps of `assess` 
 These are only tested:
 - Reading the files and `--dry-to`. The range of each number, and that a name isn't blank and a lot has bags and readings, are checked at run time as the value is read or built.
 - Which mistake an error about the standard, the record or the sheet names, which one a refusal names if the samples have several, the wording of `--help` and of every error, and the exit codes.
-- The report's text. Every line is compared with an independent model, on generated lots and standards of up to four grades, with three stages, five defects, three factors and three readings. For "What pays", the model tries every allowed plan, and the rest of the report must be the same as without a sheet. Its spacing is compared on the example. So it's only tested that the columns for screenings are shown just when the sheet has their price, that the plan advised always has a row, that the checks come once each, in order, and with "(no margin)" where it's due, and that the "Loss" column and the advice's "Rs … more" are right.
+- The report's text. Every line is compared with an independent model, on generated lots and standards of up to four grades, with three stages, five defects, three factors and three readings. For "What pays", the model tries every allowed plan, and the rest of the report must be the same as without a sheet. Its spacing is compared on the example. So it's only tested that the columns for screenings are shown just when the sheet has their price, that the plan advised always has a row, that the checks and the ungraded defects come once each and in order, that "(no margin)" is where it's due, and that the "Loss" column and the advice's "Rs … more" are right.
 
 [NOTES.md](NOTES.md) has the rules that were settled where the spec is silent.

@@ -5,13 +5,14 @@ import ./composition { Composition, agrees_with, is_share, leaves_nothing }
 import ./fraction { Fraction, nat }
 import ./grading { Finding, Verdict, is_fit_for_worse_grades }
 import ./grain { Grain, is_cleaned_from, is_dried_from, is_no_heavier }
-import ./lot { Lot, delivered_mg }
+import ./lot { Lot, Sample, delivered_mg }
 import ./sampling {
   Balance, all_add_up, are_balances_of, is_complete_record, is_true_of_readings, is_true_of_samples,
   readings_agree,
 }
 import ./standard {
-  Factor, Name, Standard, StandardError, has_limits_in_order, is_valid, moisture_name, picks_out,
+  Factor, Name, Standard, StandardError, has_limits_in_order, is_in_a_factor, is_valid,
+  moisture_name, picks_out,
 }
 
 // Some grain, and its grade. The verdict's first finding is moisture, and the standard's factors
@@ -21,10 +22,14 @@ pub data Outcome { grain: Grain, verdict: Verdict }
 // Some grain as it is, and as it would be after drying.
 pub data Prospect { undried: Outcome, dried: Outcome }
 
+// A defect that was found but that no factor counts, and its share of the delivered lot.
+pub data Ungraded { defect: Name, of_lot: Fraction }
+
 pub data Assessment {
   balances: List<Balance>,
   delivered: Prospect,
-  cleaned: Prospect?,  // This is none if cleaning would leave nothing.
+  cleaned: Prospect?,        // This is none if cleaning would leave nothing.
+  ungraded: List<Ungraded>,  // These are in the standard's order.
 }
 
 // Fails with a `standard.StandardError` or a `sampling.RecordError` if the input itself is at
@@ -69,6 +74,14 @@ pub fn assess(standard: Standard, lot: Lot) -> Assessment
     }
   }
 
+  // Whatever was found is either graded or named.
+  claim if succeeds {
+    (every sample in lot.samples { is_covered(sample, standard, result.ungraded) })
+      and every entry in result.ungraded {
+        is_ungraded(entry, standard, lot, result.delivered.undried.grain.mix)
+      }
+  }
+
   // No lot is graded from more grain than was delivered, at any stage.
   claim if succeeds {
     every sample in lot.samples { sample.weight_mg <= delivered_mg(lot) }
@@ -102,6 +115,7 @@ pub fn assess(standard: Standard, lot: Lot) -> Assessment
     balances,
     delivered: prospect(standard, grain),
     cleaned: grain.cleaned(standard.cleaning).map(cleaned => prospect(standard, cleaned)),
+    ungraded: ungraded_defects(standard, lot, grain.mix),
   }
 }
 
@@ -149,6 +163,37 @@ proof fn no_defect_is_dropped(standard: Standard, lot: Lot, mix: Composition, fa
       }
     }
   }
+}
+
+// Each defect that had some weight picked from this sample is in a factor, or else is listed.
+spec fn is_covered(sample: Sample, standard: Standard, listed: [Ungraded]) -> Bool {
+  every defect, mg in sample.picked_mg {
+    mg == 0 or is_in_a_factor(defect, standard) or any entry in listed { entry.defect == defect }
+  }
+}
+
+spec fn is_ungraded(entry: Ungraded, standard: Standard, lot: Lot, mix: Composition) -> Bool {
+  not is_in_a_factor(entry.defect, standard)
+    and is_share(entry.of_lot, mix, [entry.defect], 0)
+    and any sample in lot.samples { sample.picked_mg.get(entry.defect) is some(mg) and mg > 0 }
+}
+
+fn ungraded_defects(standard: Standard, lot: Lot, mix: Composition) -> List<Ungraded> {
+  proved require is_complete_record(standard.stages, lot.samples)
+  claim every sample in lot.samples { is_covered(sample, standard, result) }
+  claim every entry in result { is_ungraded(entry, standard, lot, mix) }
+
+  var ungraded = List<Ungraded>()
+  for at, stage in standard.stages {
+    invariant every done in 0..at { is_covered(lot.samples[done], standard, ungraded) }
+    invariant every entry in ungraded { is_ungraded(entry, standard, lot, mix) }
+
+    picked = lot.samples[at].picked_mg
+    found = stage.defects.filter(defect => picked.get(defect) != 0 and not standard.counts(defect))
+    ungraded.append(found.map(defect => Ungraded { defect, of_lot: mix.share([defect], 0) }))
+  }
+
+  ungraded
 }
 
 spec fn is_prospect_under(both: Prospect, standard: Standard) -> Bool {

@@ -8,7 +8,7 @@ import ./advice { Advice, advise }
 import ./composition { Composition }
 import ./fraction { Fraction, nat, rounding_keeps_order }
 import ./grading { Finding, Verdict }
-import ./grain_grade { Assessment, Outcome, assess, is_credible, is_good_input }
+import ./grain_grade { Assessment, Outcome, Ungraded, assess, is_credible, is_good_input }
 import ./lot { Lot }
 import ./planning { Plan, Planner, Treatment, no_treatment }
 import ./prices { Prices, PricesError, is_valid_sheet }
@@ -50,7 +50,7 @@ fn report_around(standard: Standard, lot: Lot, inserted: [Text]) -> Text {
   delivered = assessment.delivered.undried
   results = [
     heading(standard, lot, delivered.grain.grams),
-    decision(standard, delivered.verdict),
+    decision(standard, delivered.verdict) + ungraded_remarks(assessment.ungraded),
     forecasts_table(standard, assessment),
   ]
 
@@ -88,6 +88,16 @@ fn decision(standard: Standard, verdict: Verdict) -> Text {
     limit = finding.broken_limit(better) else panic("a limiting finding breaks its limit")
     found = "{percent(finding.share)} of {finding.basis}"
     text.add(line("  {finding.name}: {found}, where the limit is {limit}%"))
+  }
+
+  text
+}
+
+fn ungraded_remarks(ungraded: [Ungraded]) -> Text {
+  var text = ""
+  for entry in ungraded {
+    found = "{entry.defect}, {percent(entry.of_lot)} of the lot"
+    text.add(line("Not graded, since no factor counts it: {found}"))
   }
 
   text

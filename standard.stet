@@ -75,6 +75,18 @@ pub fn Standard.find_stage(self, name: Str) -> Size? {
   @stages.find_where(stage => stage.name == name)
 }
 
+pub spec fn is_in_a_factor(defect: Str, standard: Standard) -> Bool {
+  any factor in standard.factors {
+    any name in factor.defects { name == defect }
+  }
+}
+
+pub fn Standard.counts(self, defect: Str) -> Bool {
+  claim result == is_in_a_factor(defect, self)
+
+  @factors.any(factor => factor.defects.any(name => name == defect))
+}
+
 spec fn are_distinct(names: [Name]) -> Bool {
   every later in 0..names.size {
     every earlier in 0..later { names[earlier] != names[later] }
