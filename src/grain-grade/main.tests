@@ -254,6 +254,36 @@ test "no grade is printed if the first sample outweighs the delivery" with scena
   })
 }
 
+fn too_light(weight_mg: Int, least_mg: Int) -> CommandResult {
+  failure(
+    1,
+    `no grade issued: the "whole kernels" sample `
+      + "weighed {weight_mg} mg, but must weigh at least {least_mg} mg",
+  )
+}
+
+test "no grade is printed from a sample that's below its least weight" with scenarios {
+  weight_mg = each(1, 9999)
+  with_examples(() => {
+    expect grade_with(last_sample, last_sample_of(10_000)).stdout.contains("\nResult: Grade III\n")
+
+    write_file("lot.json", lot_json.replace(last_sample, last_sample_of(weight_mg)))
+    expect each(run_command("wheat.json lot.json"), run_with_prices())
+      == too_light(weight_mg, 10_000)
+  })
+}
+
+test "a light sample is graded if it's all that was left" with scenarios {
+  mostly_broken = lot_json.replace("2600", "97000").replace("97350", "3000")
+  with_examples(() => {
+    write_file("lot.json", mostly_broken.replace(last_sample, last_sample_of(3000)))
+    expect run_command("wheat.json lot.json").stdout.contains("\nResult: below every grade\n")
+
+    write_file("lot.json", mostly_broken.replace(last_sample, last_sample_of(2999)))
+    expect run_command("wheat.json lot.json") == too_light(2999, 3000)
+  })
+}
+
 test "no grade is printed if a reading's decimal point has slipped" with scenarios {
   with_examples(() => {
     expect grade_with("13.2, 13.6, 13.4", "15.2, 15.6, 1.54") == failure(
