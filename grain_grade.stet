@@ -7,8 +7,8 @@ import ./grading { Finding, Verdict, is_fit_for_worse_grades }
 import ./grain { Grain, is_cleaned_from, is_dried_from, is_no_heavier }
 import ./lot { Lot, Sample, delivered_mg }
 import ./sampling {
-  Balance, all_add_up, are_balances_of, is_complete_record, is_true_of_readings, is_true_of_samples,
-  readings_agree,
+  Balance, all_add_up, are_balances_of, are_heavy_enough, is_complete_record, is_true_of_readings,
+  is_true_of_samples, readings_agree,
 }
 import ./standard {
   Factor, Name, Standard, StandardError, has_limits_in_order, is_in_a_factor, is_valid,
@@ -86,6 +86,9 @@ pub fn assess(standard: Standard, lot: Lot) -> Assessment
   claim if succeeds {
     every sample in lot.samples { sample.weight_mg <= delivered_mg(lot) }
   }
+
+  // Nor is one graded from too small a sample.
+  claim if succeeds { are_heavy_enough(standard.stages, lot) }
 
   // No forecast promises more grain than was delivered.
   claim if succeeds {

@@ -123,6 +123,18 @@ pub spec fn all_add_up(stages: [Stage], lot: Lot) -> Bool {
   }
 }
 
+// No sample is below its stage's least weight while there was more to take.
+pub spec fn are_heavy_enough(stages: [Stage], lot: Lot) -> Bool {
+  lot.samples.size == stages.size and every at, stage in stages { is_heavy_enough(stage, lot, at) }
+}
+
+spec fn is_heavy_enough(stage: Stage, lot: Lot, at: Int) -> Bool {
+  require 0 <= at < lot.samples.size
+
+  mg = lot.samples[at].weight_mg
+  if stage.min_sample_mg is some(least) { mg >= least or mg == source_mg(lot, at) }
+}
+
 // Where a sample's weight went, in milligrams.
 pub data Balance { stage: Text, sample: Int, picked: Int, rest: Int, lost: Int, allowed_loss: Int }
 

@@ -4,6 +4,7 @@ pub module
 
 import json { Json }
 import ./fraction { Moisture, Percent }
+import ./lot { Milligrams }
 
 pub type Name = Text where not it.is_blank(), "can't be blank"
 
@@ -12,7 +13,12 @@ pub type Limits = List<Percent?>
 
 // One division of the sample. These defects are picked out, and the next stage's sample is taken
 // from the rest.
-pub data Stage { name: Name, allowed_loss_percent: Percent, defects: List<Name> }
+pub data Stage {
+  name: Name,
+  allowed_loss_percent: Percent,
+  min_sample_mg: Milligrams? = none,  // The least that the sample may weigh, if there's that much.
+  defects: List<Name>,
+}
 
 // One defect, or several added together, as a share of the material that the stage named by
 // `basis` starts with.

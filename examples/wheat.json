@@ -2,9 +2,9 @@
   "name": "Example wheat standard",
   "grades": ["Grade I", "Grade II", "Grade III"],
   "stages": [
-    {"name": "whole lot", "allowed_loss_percent": 0.2, "defects": ["stones", "chaff"]},
-    {"name": "clean grain", "allowed_loss_percent": 0.2, "defects": ["broken"]},
-    {"name": "whole kernels", "allowed_loss_percent": 0.5, "defects": ["damaged", "weevilled"]}
+    {"name": "whole lot", "allowed_loss_percent": 0.2, "min_sample_mg": 250000, "defects": ["stones", "chaff"]},
+    {"name": "clean grain", "allowed_loss_percent": 0.2, "min_sample_mg": 50000, "defects": ["broken"]},
+    {"name": "whole kernels", "allowed_loss_percent": 0.5, "min_sample_mg": 10000, "defects": ["damaged", "weevilled"]}
   ],
   "max_moisture_percent": [12, 13, 14],
   "max_moisture_spread_percent": 2,
