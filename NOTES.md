@@ -11,9 +11,9 @@
 5. Drying never changes the amount of dry matter, and never adds weight.
 6. Cleaning takes out only what the cleaner is said to remove, and never adds weight. I'm told that it would leave nothing only when that's so.
 7. A defect that's missing from a sample's record is an error, and is never taken as 0.
-8. A consistent standard, a complete record and a price sheet that keeps its rules are never turned away as bad input. If the record adds up and its readings are close enough, it always gets a report, even when nothing is left for a later stage.
+8. A consistent standard, a complete record and a price sheet that keeps its rules are never turned away as bad input. If the record adds up, its samples are heavy enough and its readings are close enough, it always gets a report, even when nothing is left for a later stage.
 9. Every figure in a report belongs to the lot and the standard that it names, and to the price sheet that it was given.
-10. No grade is issued, by the command or the library, from readings further apart than the standard allows, or from a sample heavier than what it came from. A lot that gets no grade gets no advice.
+10. No grade is issued, by the command or the library, from readings further apart than the standard allows, from a sample heavier than what it came from, or from one below its least weight when more was there to take. A lot that gets no grade gets no advice.
 11. No allowed plan nets me more than the one advised, so the advice never leaves me worse off than no treatment.
 12. Each plan shown gets just the grade and weight shown, and a grade is called out of reach only if no allowed plan meets its limits.
 13. Prices never change a grade. A price sheet adds its section to the report, and changes nothing else in it.
@@ -28,9 +28,10 @@
 - Portions may not weigh more than their sample. Even 1 mg too much means no grade.
 - A loss within the allowance counts as part of the rest, never as a defect, and the lot is graded.
 - The first sample may be all of the delivery, and a later one all of the rest before it.
+- A sample may equal its stage's least weight. A lighter one means no grade, unless it's all of what it came from. The refusal gives the least weight, or all that there was if that's less.
 - A sample may weigh 0 mg just when the one before it has a rest of 0 mg. Any other sample of 0 mg is bad input. It still lists its defects, and its portions must add up, so all are 0.
 - The defects of a sample of 0 mg count as 0%, and so does a factor with that stage as its basis.
-- Bad input, a bad price sheet included, is reported before any refusal. Then come the samples in order, each compared with its source before its portions are added, and last the readings.
+- Bad input, a bad price sheet included, is reported before any refusal. Then come the samples in order, each compared with its source and then with its least weight, before its portions are added, and last the readings.
 - An unknown field or defect is an error.
 - Names must match exactly, including their case. No factor may be named "moisture".
 - A factor can't count a defect that's picked out before its basis.

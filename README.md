@@ -54,10 +54,10 @@ The screenings are all that the cleaner takes out, stones and sound grain includ
 
 Where screenings fetch more than the grain, cleaning can pay with no better grade, or even with a worse one. If such a plan nets more than every row, it gets a row too, just above the last, and is advised.
 
-It exits with 0 after a report, even for a lot below every grade. 1 means that no grade is issued, because the samples don't add up or the moisture readings are too far apart. 2 means that the input is wrong, and 3 that the report couldn't be written.
+It exits with 0 after a report, even for a lot below every grade. 1 means that no grade is issued, because a sample is too light or doesn't add up, or the moisture readings are too far apart. 2 means that the input is wrong, and 3 that the report couldn't be written.
 
 ## The input
-The files are JSON. Every field is required except `max_moisture_spread_percent` and `screenings_per_quintal`, and a percentage has at most two decimal places.
+The files are JSON. Every field is required except `min_sample_mg`, `max_moisture_spread_percent` and `screenings_per_quintal`, and a percentage has at most two decimal places.
 
 **The standard** ([example](examples/wheat.json), whose limits are made up):
 
@@ -65,6 +65,7 @@ The files are JSON. Every field is required except `max_moisture_spread_percent`
 |-|-|
 | `name`, `grades` | Its name, and those of its grades, best first. |
 | `stages` | Each division of the sample: its `name`, the `defects` that are picked out, and its `allowed_loss_percent`. The next sample is taken from the rest. |
+| `min_sample_mg`, in a stage | The least that its sample may weigh, as a whole number from 0. A lighter sample means no grade, unless it's all of what it came from: the delivery, or the rest before it. If it's left out or `null`, there's no least weight, and even 1 mg is graded. |
 | `max_moisture_percent` | One limit for each grade, or `null` where a grade sets none. No limit may be stricter than that of the grade above it, so only `null` can follow `null`. |
 | `max_moisture_spread_percent` | The most that a lot's highest reading may be above its lowest. If it's left out or `null`, there's no limit. It can't catch readings that are all wrong alike, or a wrong one that's the only reading. |
 | `factors` | Each has a `name`, one or more `defects` to add together, a `basis`, and `max_percent` for each grade, as above. The basis names a stage, and means all that's left once the earlier stages' defects are out. |
@@ -109,7 +110,8 @@ import depot/grain_grade/planning { Planner }
 import depot/grain_grade/prices { Prices }
 import depot/grain_grade/standard { Standard }
 
-// Fails with a `sampling.Refusal` if the samples don't add up or the readings don't agree.
+// Fails with a `sampling.Refusal` if a sample is too light or doesn't add up, or the readings
+// don't agree.
 pub fn grade_once_dried(standard: Standard, lot: Lot) -> Text? {
   grade = try assess(standard, lot).delivered.dried.verdict.grade
   standard.grades[grade]
@@ -126,9 +128,9 @@ pub fn paise_to_gain(standard: Standard, lot: Lot, prices: Prices) -> Integer {
 These are proved of the answers of `assess`, for every input:
 - A lot gets the best grade whose limits it meets in full, as delivered and in each forecast. Under the same limits, a lot that's no worse in any factor never gets a lower grade.
 - No lot is assessed under a standard whose better grade allows more than a worse one. Grain that gets a grade meets the limits of every worse grade too.
-- A lot is assessed just when its standard is consistent, its record is complete, the samples add up, and no two readings are further apart than the standard allows. Otherwise the failure blames one of those four that's really at fault, and the readings only if all else is in order.
+- A lot is assessed just when its standard is consistent, its record is complete, the samples add up and are heavy enough, and no two readings are further apart than the standard allows. Otherwise the failure blames one of those four that's really at fault, and the readings only if all else is in order.
 - In a complete record, each sample lists exactly its stage's defects, and weighs 0 mg only if the rest before it does.
-- To add up, each sample's portions must come to its weight, less at most the allowed loss, and it can't be heavier than what it came from: all the bags together for the first, and the rest before it for the others. So no sample outweighs the delivery. The figures given for each sample, or for a refusal, are true to the record.
+- To add up, each sample's portions must come to its weight, less at most the allowed loss, and it can't be heavier than what it came from: all the bags together for the first, and the rest before it for the others. So no sample outweighs the delivery. To be heavy enough, it must weigh at least its stage's least weight, if there is one, or be all of what it came from. The figures given for each sample, or for a refusal, are true to the record.
 - Each defect is the same share of what reached its stage as it was of that stage's sample, or none of it if the sample weighed 0 mg. Each factor is the sum of all its defects over its basis, and carries that basis's name. The weight is that of the bags, and the moisture is the mean of the readings.
 - The defects listed as ungraded are exactly those that had more than 0 mg picked and are in no factor, each with its share of the whole lot.
 - The limiting factors are exactly those over the next better grade's limits, and a downgraded lot always has one. A percentage that's rounded for the report is over a limit just when the exact one is.
@@ -153,7 +155,7 @@ It's also proved that `report` succeeds just when `assess` does, and `report_wit
 
 The proofs start from a `Standard`, a `Lot` and any `Prices` that have been read, and rely on the claims of Stet's own libraries. They're about the library's answers, and not the report's text.
 
-A library caller can bypass the checks in two ways. Using the steps of `assess` by themselves, such as `Verdict.of`, skips the checks that the samples add up and the readings agree. And `json.decode` ignores a misspelled optional field, which silently drops the limit on readings or the price of screenings. Use `json.decode_strict`, as the command does.
+A library caller can bypass the checks in two ways. Using the steps of `assess` by themselves, such as `Verdict.of`, skips the checks on the standard, the samples and the readings. And `json.decode` ignores a misspelled optional field, which silently drops a sample's least weight, the limit on readings or the price of screenings. Use `json.decode_strict`, as the command does.
 
 These are only tested:
 - Reading the files and `--dry-to`. The range of each number, and that a name isn't blank and a lot has bags and readings, are checked at run time as the value is read or built.

@@ -33,8 +33,8 @@ pub data Assessment {
 }
 
 // Fails with a `standard.StandardError` or a `sampling.RecordError` if the input itself is at
-// fault, and otherwise with a `sampling.Refusal` if the weights don't add up or the readings don't
-// agree.
+// fault, and otherwise with a `sampling.Refusal` if a sample is too light or doesn't add up, or the
+// readings don't agree.
 pub fn assess(standard: Standard, lot: Lot) -> Assessment
     fails StandardError | sampling.RecordError | sampling.Refusal {
   claim succeeds == (is_good_input(standard, lot) and is_credible(standard, lot))
@@ -126,15 +126,16 @@ pub spec fn is_good_input(standard: Standard, lot: Lot) -> Bool {
   is_valid(standard) and is_complete_record(standard.stages, lot.samples)
 }
 
-// The record could be true: its weights add up, and its readings agree.
+// The record can be trusted: its samples add up and are heavy enough, and its readings agree.
 pub spec fn is_credible(standard: Standard, lot: Lot) -> Bool {
   all_add_up(standard.stages, lot)
+    and are_heavy_enough(standard.stages, lot)
     and readings_agree(lot.moisture_percent, standard.max_moisture_spread_percent)
 }
 
-// The readings are blamed only if the weights add up.
+// The readings are blamed only if the samples are in order.
 spec fn is_true_refusal(refusal: sampling.Refusal, standard: Standard, lot: Lot) -> Bool {
-  if all_add_up(standard.stages, lot) {
+  if all_add_up(standard.stages, lot) and are_heavy_enough(standard.stages, lot) {
     is_true_of_readings(refusal, lot.moisture_percent, standard.max_moisture_spread_percent)
   } else {
     is_true_of_samples(refusal, standard.stages, lot)

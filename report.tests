@@ -22,6 +22,7 @@ data Scene {
   full_bags: Few,  // With none, there's only the part bag, and the first sample is about all of it.
   has_part_bag: Bool,
   extra_mg: [Step; 3],
+  least_extra_mg: [Step?; 3],  // None is a stage that sets no least weight.
   picked_mg: [Step; 5],
   lost_mg: [StageIndex; 3],
   emptied: StageIndex?,  // This stage's last defect takes all that would have been its rest.
@@ -48,12 +49,16 @@ fn Scene.grams(self) -> Int { 50_125 * @full_bags + 7 * @part_bags() }
 
 fn Scene.reaches(self, stage: Int) -> Bool { stage <= (@emptied else 2) }
 
-fn Scene.sample_mg(self, stage: Int) -> Int {
-  if not @reaches(stage) { return 0 }
-
-  least = if stage == 0 and @full_bags == 0 { 6975 } else { [200, 100, 40][stage] }
-  least + 5 * @extra_mg[stage]
+fn Scene.weight_at(self, stage: Int, extra: Step) -> Int {
+  base = if stage == 0 and @full_bags == 0 { 6975 } else { [200, 100, 40][stage] }
+  base + 5 * extra
 }
+
+fn Scene.sample_mg(self, stage: Int) -> Int {
+  if @reaches(stage) { @weight_at(stage, @extra_mg[stage]) } else { 0 }
+}
+
+fn Scene.least_mg(self, stage: Int) -> Milligrams? { @weight_at(stage, try @least_extra_mg[stage]) }
 
 fn Scene.lost(self, stage: Int) -> Int {
   if @reaches(stage) { @lost_mg[stage] } else { 0 }
@@ -94,6 +99,7 @@ fn Scene.standard(self) -> Standard {
     stages: List.filled_by(3, at => Stage {
       name: "s{at}",
       allowed_loss_percent: Percent.units(10_000 / loss_one_in[at]),
+      min_sample_mg: @least_mg(at),
       defects: [0, 1, 2, 3, 4].filter(d => stage_of[d] == at).map(d => Name("d{d}")),
     }),
     max_moisture_percent: @limits_of(@moisture_limits),
@@ -171,14 +177,17 @@ fn Scene.with_limits_in_order(self) -> Scene {
   scene
 }
 
-// Returns what's wrong with the first sample that doesn't add up, or else with the readings.
+// Returns what's wrong with the first sample that's at fault, or else with the readings.
 fn Scene.refusal(self) -> Refusal? {
   for stage in 0..3 {
     sample_mg = @sample_mg(stage)
-    reason: Reason = if stage == 0 and sample_mg > 1000 * @grams() {
-      :larger_than_delivery(1000 * @grams())
-    } else if stage > 0 and sample_mg > @sample(stage - 1).rest_mg {
-      :larger_than_source(@sample(stage - 1).rest_mg)
+    source_mg = if stage == 0 { 1000 * @grams() } else { @sample(stage - 1).rest_mg }
+    reason: Reason = if stage == 0 and sample_mg > source_mg {
+      :larger_than_delivery(source_mg)
+    } else if sample_mg > source_mg {
+      :larger_than_source(source_mg)
+    } else if @least_mg(stage) is some(least) and sample_mg < least and sample_mg != source_mg {
+      :too_light(min(least, source_mg))
     } else if loss_one_in[stage] * @lost(stage) > sample_mg {
       :too_much_lost(@lost(stage), sample_mg / loss_one_in[stage])
     } else {
@@ -436,9 +445,10 @@ test "the report agrees with a plain model" (drawn: Scene) {
   scene = drawn.with_limits_in_order()
   expect_agreement(scene)
 
-  // A scene that's refused only for its readings still has a report to compare.
-  if scene.refusal() is some(:scattered_readings(_, _, _)) {
-    expect_agreement(Scene { ..scene, max_spread: none })
+  // A scene that's refused only for a light sample or its readings still has a report to compare.
+  if scene.refusal() is some(:bad_sample(_, _, :too_light(_)) | :scattered_readings(_, _, _)) {
+    expect_agreement(Scene { ..scene, least_extra_mg: [none; 3] })
+    expect_agreement(Scene { ..scene, least_extra_mg: [none; 3], max_spread: none })
   }
 }
 
@@ -451,6 +461,7 @@ fn plain_scene() -> Scene {
     full_bags: 1,
     has_part_bag: false,
     extra_mg: [0; 3],
+    least_extra_mg: [0; 3],
     picked_mg: [5, 2, 0, 1, 2],
     lost_mg: [2, 1, 0],
     emptied: none,
@@ -497,7 +508,12 @@ test "the report agrees with the model when the cleaner leaves little or nothing
 }
 
 test "the report agrees with the model when the first sample is about all of the delivery" {
-  expect_agreement(Scene { ..plain_scene(), full_bags: 0, extra_mg: [each(4, 5, 6), 0, 0] })
+  expect_agreement(Scene {
+    ..plain_scene(),
+    full_bags: 0,
+    extra_mg: [each(4, 5, 6), 0, 0],
+    least_extra_mg: [each(none, 4, 5, 6), 0, 0],
+  })
 }
 
 test "the report agrees with the model when any stage leaves nothing for the next" {
@@ -721,9 +737,12 @@ test "the advice agrees with a model that tries every plan" (drawn: Scene, sheet
   scene = drawn.with_limits_in_order()
   expect_same_advice(scene, sheet)
 
-  // Many scenes are refused for their losses or their readings, and have advice without those.
+  // Many scenes are refused for their samples or their readings, and have advice without those.
   if scene.refusal() is not none {
-    expect_same_advice(Scene { ..scene, lost_mg: [0; 3], max_spread: none }, sheet)
+    expect_same_advice(
+      Scene { ..scene, least_extra_mg: [none; 3], lost_mg: [0; 3], max_spread: none },
+      sheet,
+    )
   }
 }
 

@@ -1,6 +1,6 @@
 // Decides whether a lot's record can be trusted: that each sample was sorted as the standard says,
-// that its portions account for its weight, that it's no heavier than what it came from, and
-// that the moisture readings agree.
+// that its portions account for its weight, that it's heavy enough but no heavier than what it came
+// from, and that the moisture readings agree.
 pub module
 
 import ./fraction { Moisture, Percent, nat, whole_percent }
@@ -28,7 +28,7 @@ pub RecordError is Shown {
   }
 }
 
-// The record can't be true, so no grade is issued.
+// The record can't be trusted, so no grade is issued.
 pub type Refusal =
   | bad_sample(stage: Text, sample_mg: Int, reason: Reason)
   | scattered_readings(lowest: Moisture, highest: Moisture, max_spread: Percent)
@@ -44,12 +44,14 @@ pub Refusal is Shown {
   }
 }
 
-// Why a sample's weight doesn't add up.
+// What's wrong with a sample's weight.
 pub type Reason =
   | too_much_lost(lost_mg: Int, allowed_mg: Int)
   | weight_gained(portions_mg: i128)
   | larger_than_delivery(delivery_mg: Int)
   | larger_than_source(source_mg: Int)
+  // That's the stage's least weight, or all that there was if it's less.
+  | too_light(least_mg: Int)
 
 pub Reason is Shown {
   fn text(self) -> Text {
@@ -59,6 +61,7 @@ pub Reason is Shown {
       :weight_gained(portions) => "its portions add up to {portions} mg"
       :larger_than_delivery(delivery) => "the whole delivery weighed only {delivery} mg"
       :larger_than_source(source) => "the sample before it left only {source} mg"
+      :too_light(least) => "must weigh at least {least} mg"
     }
   }
 }
@@ -173,6 +176,9 @@ spec fn is_true_of(refusal: Refusal, stage: Stage, lot: Lot, at: Int) -> Bool {
     :weight_gained(total) => total == portions and total > sample.weight_mg
     :larger_than_delivery(whole) => at == 0 and whole == source_mg(lot, at) and whole < mg
     :larger_than_source(left) => at > 0 and left == source_mg(lot, at) and left < mg
+    :too_light(needed) => stage.min_sample_mg is some(least)
+      and needed == min(least, source_mg(lot, at))
+      and mg < needed
   }
 }
 
@@ -181,10 +187,10 @@ pub spec fn is_true_of_samples(refusal: Refusal, stages: [Stage], lot: Lot) -> B
     and any at in 0..stages.size { is_true_of(refusal, stages[at], lot, at) }
 }
 
-// Returns each sample's balance, or fails with a Refusal for the first that doesn't add up.
+// Returns each sample's balance, or fails with a Refusal for the first that's at fault.
 pub fn balance_all(stages: [Stage], lot: Lot) -> List<Balance> fails Refusal {
   require lot.samples.size == stages.size
-  claim succeeds == all_add_up(stages, lot)
+  claim succeeds == (all_add_up(stages, lot) and are_heavy_enough(stages, lot))
   claim if succeeds { are_balances_of(result, stages, lot.samples) }
   claim if succeeds {
     every sample in lot.samples { sample.weight_mg <= delivered_mg(lot) }
@@ -194,27 +200,34 @@ pub fn balance_all(stages: [Stage], lot: Lot) -> List<Balance> fails Refusal {
 
   var balances = List<Balance>()
   for at, stage in stages {
-    check_source(stage, lot, at)
+    check_weight(stage, lot, at)
     balances.push(balance(stage, lot, at))
   }
 
   balances
 }
 
-fn check_source(stage: Stage, lot: Lot, at: Size) {
+fn check_weight(stage: Stage, lot: Lot, at: Size) {
   require at < lot.samples.size
-  claim succeeds == (lot.samples[at].weight_mg <= source_mg(lot, at))
+  claim succeeds
+    == (lot.samples[at].weight_mg <= source_mg(lot, at) and is_heavy_enough(stage, lot, at))
   claim if fails Refusal(refusal) { is_true_of(refusal, stage, lot, at) }
 
-  sample = lot.samples[at]
-  if at == 0 {
-    // A delivery that's too heavy for a u64 outweighs any sample.
-    whole = lot.grams().mul(nat(1000)).to_u64() else return
-    if u64(sample.weight_mg) > whole { refuse(stage, sample, :larger_than_delivery(Int(whole))) }
+  // This is none for a delivery that's too heavy for an Int, and so outweighs any sample.
+  source: Int? = if at == 0 {
+    lot.grams().mul(nat(1000)).to_integer().to_int()
   } else {
-    left = lot.samples[at - 1].rest_mg
-    if sample.weight_mg > left { refuse(stage, sample, :larger_than_source(left)) }
+    lot.samples[at - 1].rest_mg
   }
+
+  sample = lot.samples[at]
+  if source is some(mg) and sample.weight_mg > mg {
+    refuse(stage, sample, if at == 0 { :larger_than_delivery(mg) } else { :larger_than_source(mg) })
+  }
+
+  least = stage.min_sample_mg else return
+  needed = if source is some(mg) { min(least, mg) } else { least }
+  if sample.weight_mg < needed { refuse(stage, sample, :too_light(needed)) }
 }
 
 fn balance(stage: Stage, lot: Lot, at: Size) -> Balance {

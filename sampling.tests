@@ -68,6 +68,37 @@ test "a huge delivery outweighs its sample, and doesn't overflow" {
   expect balance_all(wheat().stages, Lot { ..example_lot(), bags }) succeeds
 }
 
+test "the first sample may be below its least weight only if it's all of the delivery" {
+  var stages = wheat().stages
+  stages[0].min_sample_mg = 600_000
+  bags: List<lot.Bags> = [lot.Bags { count: 1, net_kg: 0.5 }]
+  var small = Lot { ..example_lot(), bags }
+  expect balance_all(stages, small) succeeds
+
+  small.bags[0].net_kg = 0.501
+  expect balance_all(stages, small) fails :bad_sample("whole lot", 500_000, :too_light(501_000))
+}
+
+test "a huge delivery still needs a sample of the least weight" {
+  var stages = wheat().stages
+  stages[0].min_sample_mg = Int.max_value()
+  bags: List<lot.Bags> = [lot.Bags { count: each(10_000_000_000_000, Int.max_value()), net_kg: 1 }]
+  expect balance_all(stages, Lot { ..example_lot(), bags }) fails :bad_sample(
+    "whole lot",
+    _,
+    :too_light(least),
+  ) and least == Int.max_value()
+}
+
+test "a sample's least weight is checked after its source, and before its portions" {
+  expect check_changed(s => s[2].weight_mg = 9999) fails :bad_sample(_, 9999, :too_light(10_000))
+  expect check_changed(s => {
+    s[1].picked_mg["broken"] = 97_000
+    s[1].rest_mg = 3000
+    s[2].weight_mg = 3001
+  }) fails :bad_sample(_, 3001, :larger_than_source(3000))
+}
+
 fn empty(sample: Sample) -> Sample {
   picked_mg: Map<Text, lot.Milligrams> = Map.of(sample.picked_mg.keys(), defect => (defect, 0))
   Sample { weight_mg: 0, picked_mg, rest_mg: 0 }

@@ -273,6 +273,22 @@ test "no grade is printed from a sample that's below its least weight" with scen
   })
 }
 
+test "a stage with no least weight takes any sample" with scenarios {
+  field = each("", `"min_sample_mg": null,`, `"min_sample_mg": 0,`)
+  with_examples(() => {
+    write_file("wheat.json", wheat_json.replace(`"min_sample_mg": 10000,`, field))
+    expect grade_with(last_sample, last_sample_of(1)).stdout.contains("\nResult: Grade III\n")
+  })
+}
+
+test "a least weight is a whole number from 0" with scenarios {
+  (value, message) = each(("-1", "must be at least 0"), ("0.5", "must be a whole number"))
+  with_examples(() => {
+    expect grade_under("10000", value)
+      == failure(2, `standard: "stages[2].min_sample_mg": ` + message)
+  })
+}
+
 test "a light sample is graded if it's all that was left" with scenarios {
   mostly_broken = lot_json.replace("2600", "97000").replace("97350", "3000")
   with_examples(() => {
