@@ -811,7 +811,7 @@ test "a plan that's advised for its screenings alone has a row, above the last" 
       "{grade_3_start} | 0.00 | 0.00 | 134964.38",
       "Grade I is out of reach. After 3 cleanings: moisture 13.40%",
       "Grade II is out of reach. After 3 cleanings: moisture 13.40%",
-      "Advice: 1 cleaning, for Grade III and Rs 335.92 more.",
+      "Advice: 1 cleaning, for Rs 335.92 more from the screenings. The lot is still Grade III.",
     ]
   })
 }
@@ -840,6 +840,30 @@ test "the advice is followed by each limit that the lot must newly meet" with sc
       "stones: expect 0.01%, where the limit is 0.50%",
       "broken: expect 3.93%, where the limit is 4.00%",
       "total defects: expect 5.63%, where the limit is 7.00%",
+    ]
+  })
+}
+
+test "advice for the screenings says that the lot is still below every grade" with scenarios {
+  with_examples(() => {
+    write_broken(60_000)
+    write_file("prices.json", with_screenings_at("900").replace("1900", "800"))
+    expect what_pays().last()
+      == "Advice: 2 cleanings, for Rs 1223.32 more from the screenings. "
+        + "The lot is still below every grade."
+  })
+}
+
+test "advice for the screenings says when the lot loses its grade" with scenarios {
+  lot = lot_json
+    .replace(`2600}, "rest_mg": 97350`, `5000}, "rest_mg": 95000`)
+    .replace(`260, "weevilled": 90}, "rest_mg": 19630`, `1150, "weevilled": 90}, "rest_mg": 18760`)
+
+  with_examples(() => {
+    write_file("lot.json", lot)
+    expect advice_selling_at("15000") == [
+      "Advice: 3 cleanings, for Rs 24393.73 more from the screenings. "
+        + "The lot falls from Grade III to below every grade.",
     ]
   })
 }
