@@ -669,6 +669,21 @@ fn Scene.plan_row(self, trial: Trial, sheet: Sheet) -> Text {
   "{@grade_of(trial)} {@plan_name(trial)} {kg(trial.grams)} {figures}"
 }
 
+// The advice says whether the grade rises, stays or falls.
+fn Scene.advice(self, advised: Trial, untreated: Trial) -> Text {
+  if advised == untreated { return "Advice: no treatment." }
+
+  (before, after) = (@grade_of(untreated), @grade_of(advised))
+  gain = "Rs {money(advised.net() - untreated.net())} more"
+  reason = match (advised.rank - untreated.rank).sign() {
+    -1 => "{after} and {gain}"
+    0 => "{gain} from the screenings. The lot is still {before}"
+    else => "{gain} from the screenings. The lot falls from {before} to {after}"
+  }
+
+  "Advice: {@plan_name(advised)}, for {reason}."
+}
+
 // Whatever grade the advised plan ends in, the farmer is told each of its limits that the lot
 // doesn't meet yet.
 fn Scene.checks(self, advised: Trial) -> List<Text> {
@@ -717,8 +732,7 @@ fn Scene.what_pays(self, sheet: Sheet) -> List<Text> {
 
   best = first_best(trials.filter(trial => rows.has(trial))) else panic("there's always a row")
   if sheet.screenings_steps is none { expect best == richest }
-  gain = ", for {@grade_of(best)} and Rs {money(best.net() - untreated.net())} more"
-  lines + ["Advice: {@plan_name(best)}{if best == untreated { "" } else { gain }}."] + @checks(best)
+  lines + [@advice(best, untreated)] + @checks(best)
 }
 
 fn expect_same_advice(scene: Scene, sheet: Sheet) {
