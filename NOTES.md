@@ -56,6 +56,7 @@
 - The best plan has the highest net. A tie goes to fewer cleanings, and then to less drying.
 - "What pays" has a row for each better grade that some plan ends in, best first, with the best plan that ends in just that grade, even if it loses money. The lot as delivered is the last row.
 - The advice is the row with the best plan. If a plan that ends in the lot's own grade, or a worse one, nets more than all of those rows, the best such plan gets a row too, just above the last, and is advised. One that only ties with the best row gets none, even if it has fewer cleanings.
+- Advice that gains no grade says that its gain is from the screenings, and that the lot is still in its grade or falls from it.
 - When the advised plan gains a grade, the advice is followed by each limit of that grade that the delivered lot is over, with moisture first and then in the standard's order. Each has its figure after the plan, and "(no margin)" if that's printed the same as the limit. A limit that the delivered lot already meets isn't listed, even if cleaning brings it close.
 - A better grade whose limits no plan meets gets a remark. It names the fullest plan, which has all the cleanings and drying that are possible, and each of that grade's limits that it still breaks. If nothing is possible, that plan is "no treatment".
 - A grade that plans meet only by getting a better one has neither row nor remark.

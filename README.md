@@ -52,7 +52,10 @@ The screenings are all that the cleaner takes out, stones and sound grain includ
         moisture: expect 13.00%, where the limit is 13.00% (no margin)
         stones: expect 0.04%, where the limit is 0.50%
 
-Where screenings fetch more than the grain, cleaning can pay with no better grade, or even with a worse one. If such a plan nets more than every row, it gets a row too, just above the last, and is advised.
+Where screenings fetch more than the grain, cleaning can pay with no better grade, or even with a worse one. If such a plan nets more than every row, it gets a row too, just above the last, and is advised. The advice then says what becomes of the grade:
+
+    Advice: 1 cleaning, for Rs 335.92 more from the screenings. The lot is still Grade III.
+    Advice: 3 cleanings, for Rs 24393.73 more from the screenings. The lot falls from Grade III to below every grade.
 
 It exits with 0 after a report, even for a lot below every grade. 1 means that no grade is issued, because a sample is too light or doesn't add up, or the moisture readings are too far apart. 2 means that the input is wrong, and 3 that the report couldn't be written.
 
@@ -160,6 +163,6 @@ A library caller can bypass the checks in two ways. Using the steps of `assess` 
 These are only tested:
 - Reading the files and `--dry-to`. The range of each number, and that a name isn't blank and a lot has bags and readings, are checked at run time as the value is read or built.
 - Which mistake an error about the standard, the record or the sheet names, which one a refusal names if the samples have several, the wording of `--help` and of every error, and the exit codes.
-- The report's text. Every line is compared with an independent model, on generated lots and standards of up to four grades, with three stages, five defects, three factors and three readings. For "What pays", the model tries every allowed plan, and the rest of the report must be the same as without a sheet. Its spacing is compared on the example. So it's only tested that the columns for screenings are shown just when the sheet has their price, that the plan advised always has a row, that the checks and the ungraded defects come once each and in order, that "(no margin)" is where it's due, and that the "Loss" column and the advice's "Rs … more" are right.
+- The report's text. Every line is compared with an independent model, on generated lots and standards of up to four grades, with three stages, five defects, three factors and three readings. For "What pays", the model tries every allowed plan, and the rest of the report must be the same as without a sheet. Its spacing is compared on the example. So it's only tested that the columns for screenings are shown just when the sheet has their price, that the plan advised always has a row, that the checks and the ungraded defects come once each and in order, that "(no margin)" is where it's due, and that the "Loss" column and the advice's "Rs … more" and its words on the grade are right.
 
 [NOTES.md](NOTES.md) has the rules that were settled where the spec is silent.

@@ -191,11 +191,22 @@ fn plan_row(standard: Standard, plan: Plan, shows_screenings: Bool) -> List<Text
 }
 
 fn recommendation(standard: Standard, advice: Advice) -> Text {
-  name = treatment_name(advice.best.treatment)
-  if advice.best.treatment == no_treatment { return name }
+  (best, untreated) = (advice.best, advice.untreated)
+  name = treatment_name(best.treatment)
+  if best.treatment == no_treatment { return name }
 
-  gain = advice.best.net.sub(advice.untreated.net)
-  "{name}, for {grade_name(standard, advice.best.outcome.verdict)} and Rs {rupees(gain)} more"
+  gain = "Rs {rupees(best.net.sub(untreated.net))} more"
+  after = grade_name(standard, best.outcome.verdict)
+  if best.rank() < untreated.rank() { return "{name}, for {after} and {gain}" }
+
+  before = grade_name(standard, untreated.outcome.verdict)
+  change = if best.rank() == untreated.rank() {
+    "is still {before}"
+  } else {
+    "falls from {before} to {after}"
+  }
+
+  "{name}, for {gain} from the screenings. The lot {change}"
 }
 
 fn checklist(standard: Standard, advice: Advice) -> Text {
