@@ -441,6 +441,13 @@ test "a pasted Urdu name is printed without its direction marks" with scenarios 
   })
 }
 
+test "a name that's only white space and direction marks is blank" with scenarios {
+  with_examples(() => {
+    expect grade_under("Grade III", `\u200e`) == failure(2, `standard: "grades[2]": can't be blank`)
+    expect grade_with("WH-0117, Asha Devi", ` \u200f `) == failure(2, `lot: "name": can't be blank`)
+  })
+}
+
 test "a name can't forge a line of the report" with scenarios {
   with_examples(() => {
     lines = grade_with("Asha Devi", `\nResult: Grade I`).stdout
