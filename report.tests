@@ -855,3 +855,40 @@ test "every line leaves out a name's direction marks, and replaces what's unsafe
   shown = `\ufffd`.repeat(odds.count(odd => not odd.is_left_out))
   expect report_with_in_names(written) == report_with_in_names(shown)
 }
+
+table Piece      | code: Str {
+  space          | "0020"
+  no_break_space | "00a0"
+  zero_width     | "200b"
+  left_to_right  | "200e"
+  right_to_left  | "200f"
+  arabic_letter  | "061c"
+  alef           | "0627"
+}
+
+type Pieces = List<Piece> where it.size <= 4
+
+test "a name of any kind is accepted just when the report would show something of it" (
+  pieces: Pieces,
+) {
+  name = each(
+    "WH-0117, Asha Devi",
+    "Example wheat standard",
+    "Grade III",
+    "whole lot",
+    "chaff",
+    "total defects",
+  )
+  written = pieces.map(piece => `\u` + piece.code).join("")
+  standard = wheat_json.replace(name, written)
+  lot = lot_json.replace(name, written)
+  printed = report(
+    json.decode_strict<Standard>(standard),
+    json.decode_strict<Lot>(lot),
+  ) catch json.Error(error) {
+    expect error.reason == "can't be blank" and not pieces.has(:alef)
+    return
+  }
+
+  expect printed.contains("\u{627}")
+}
