@@ -61,4 +61,4 @@
 - A better grade whose limits no plan meets gets a remark. It names the fullest plan, which has all the cleanings and drying that are possible, and each of that grade's limits that it still breaks. If nothing is possible, that plan is "no treatment".
 - A grade that plans meet only by getting a better one has neither row nor remark.
 - Money is printed with two decimals and no separators.
-- The direction marks U+200E, U+200F and U+061C, as a pasted Urdu name may have, are left out of every line of the report. They still count when names are matched. A control character, a line or paragraph separator, or a direction override, embedding or isolate is printed as �.
+- The direction marks U+200E, U+200F and U+061C, as a pasted Urdu name may have, are left out of every line of the report. They still count when names are matched, but a name that's nothing but white space and those marks is blank, and so is bad input. A control character, a line or paragraph separator, or a direction override, embedding or isolate is printed as �.

@@ -13,7 +13,7 @@ import ./lot { Lot }
 import ./planning { Plan, Planner, Treatment, no_treatment }
 import ./prices { Prices, PricesError, is_valid_sheet }
 import ./sampling { Balance, RecordError, Refusal }
-import ./standard { Standard, StandardError }
+import ./standard { Standard, StandardError, without_marks }
 
 // Assesses the lot and words the answer, or fails as `assess` does. It doesn't take an Assessment,
 // since one that was made for another lot or standard would be printed under the wrong names.
@@ -292,11 +292,8 @@ fn grade_name(standard: Standard, verdict: Verdict) -> Text {
 }
 
 // Names come from the input, so one with a line break could otherwise forge a line of the report.
-// The invisible direction marks of a pasted Urdu name are left out, as `format_table` does.
-fn line(text: Str) -> Text {
-  unmarked = text.replace("\u{200e}", "").replace("\u{200f}", "").replace("\u{61c}", "")
-  printf.replace_control_chars(unmarked) + "\n"
-}
+// Direction marks are left out, as `format_table` does.
+fn line(text: Str) -> Text { printf.replace_control_chars(without_marks(text)) + "\n" }
 
 fn percent(share: Fraction) -> Text { "{with_point(share.shown_percent(), 2)}%" }
 

@@ -6,7 +6,13 @@ import json { Json }
 import ./fraction { Moisture, Percent }
 import ./lot { Milligrams }
 
-pub type Name = Text where not it.is_blank(), "can't be blank"
+pub type Name = Text where not without_marks(it).is_blank(), "can't be blank"
+
+// Leaves out the invisible direction marks that a pasted Urdu name may have. The report never
+// prints them, so they can't be all there is to a name.
+internal fn without_marks(text: Str) -> Text {
+  text.replace("\u{200e}", "").replace("\u{200f}", "").replace("\u{61c}", "")
+}
 
 // The most that each grade allows, in the order of the grades. None means that it sets no limit.
 pub type Limits = List<Percent?>
