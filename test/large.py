@@ -13,8 +13,8 @@ WEIGHT = 2**63 - 1  # The largest that a sample can have.
 stages, samples, factors = [], [], []
 for at in range(STAGES):
     names = [f"defect {at}.{n}" for n in range(DEFECTS)]
-    weight = WEIGHT - at * DEFECTS
-    stages.append({"name": f"stage {at}", "allowed_loss_percent": 0, "defects": names})
+    weight = WEIGHT - at * DEFECTS  # After the first, it's under its least weight, but all that was left.
+    stages.append({"name": f"stage {at}", "allowed_loss_percent": 0, "min_sample_mg": WEIGHT, "defects": names})
     samples.append({"weight_mg": weight, "picked_mg": dict.fromkeys(names, 1), "rest_mg": weight - DEFECTS})
     factors.append({"name": f"factor {at}", "defects": names, "basis": "stage 0", "max_percent": [0, 0.01]})
 
@@ -83,6 +83,7 @@ words = report("--prices", "prices.json", standard=standard, lot=lot, prices=pri
 sound = Fraction(WEIGHT - STAGES * DEFECTS, WEIGHT)
 grams = math.floor(bags * 50_000 * sound * Fraction(80, 90) + Fraction(1, 2))
 assert f"Advice: 1 cleaning, drying to 10.00%, for grade 10 and Rs {grams * 10}.00 more." in words
+assert words.count("where the limit is 0.00% (no margin)") == STAGES
 
 # The lot is of the best grade, so every worse one is searched. Only the screenings have a price.
 standard["max_moisture_percent"] = list(range(21, 21 + GRADES))
@@ -94,4 +95,9 @@ prices.update(per_quintal=[0] * GRADES, screenings_per_quintal=1_000_000)
 words = report("--prices", "prices.json", standard=standard, lot=lot, prices=prices)
 screenings = bags * 50_000 - math.floor(bags * 50_000 * sound / 32 + Fraction(1, 2))
 assert f"{screenings // 1000}.{screenings % 1000:03} kg {screenings * 10}.00 0.00 " in words
-assert f"Advice: 5 cleanings, for grade 0 and Rs {screenings * 10}.00 more." in words
+assert f"Advice: 5 cleanings, for Rs {screenings * 10}.00 more from the screenings. The lot is still grade 0." in words
+
+# With no factors, every defect is named as not graded.
+standard["factors"] = []
+words = report(standard=standard, lot=lot)
+assert words.count("Not graded, since no factor counts it: defect ") == STAGES * DEFECTS

@@ -43,6 +43,18 @@ test "another project gets each plan's screenings, and what they sell for" {
   best = advise(Planner(standard, lot, prices)).best
   expect "{best.screenings_grams} {best.sold_for} {best.net}" == "169077 152169 13813357"
 }
+
+test "another project gets the limits to check, and the defects that weren't graded" {
+  var standard = json.decode_strict<Standard>(wheat_json)
+  for edit factor in standard.factors { factor.defects.retain(defect => defect != "weevilled") }
+  lot = json.decode_strict<Lot>(lot_json)
+  expect assess(standard, lot).ungraded.map(entry => "{entry.defect} {entry.of_lot.shown_percent()}")
+    == ["weevilled 44"]
+
+  checks = advise(Planner(standard, lot, json.decode_strict<Prices>(prices_json))).checks
+  expect checks.map(check => "{check.name} {check.limit} {check.has_margin()}")
+    == ["moisture 13.00 false", "stones 0.50 true"]
+}
 END
 
 stet test src/example.tests
