@@ -1,7 +1,7 @@
 # Notes
 
 ## Open questions
-- Should a plan that gains no grade be advised when its screenings make it pay best? The ticket on screenings says that the advice is the row with the highest net, and the rows were only for better grades and the lot as delivered. But cleaning can now pay by itself, as when screenings fetch more than grain that's below every grade, and then the best of those rows would break rule 11. Rule 11 is kept: on just those inputs, that plan gets a row and is advised. If the depot doesn't want to advise cleaning for feed alone, rule 11 has to change.
+None.
 
 ## Rules that must always hold
 1. My lot gets the best grade whose limits it meets in full, and never one with a limit that it breaks.
@@ -13,7 +13,7 @@
 7. A defect that's missing from a sample's record is an error, and is never taken as 0.
 8. A consistent standard, a complete record and a price sheet that keeps its rules are never turned away as bad input. If the record adds up, its samples are heavy enough and its readings are close enough, it always gets a report, even when nothing is left for a later stage.
 9. Every figure in a report belongs to the lot and the standard that it names, and to the price sheet that it was given.
-10. No grade is issued, by the command or the library, from readings further apart than the standard allows, from a sample heavier than what it came from, or from one below its least weight when more was there to take. A lot that gets no grade gets no advice.
+10. No grade is issued, by the command or in the library's reports, assessments and advice, from readings further apart than the standard allows, from a sample heavier than what it came from, or from one below its least weight when more was there to take. A lot that gets no grade gets no advice. This doesn't cover the two bypasses that README.md gives.
 11. No allowed plan nets me more than the one advised, so the advice never leaves me worse off than no treatment.
 12. Each plan shown gets just the grade and weight shown, and a grade is called out of reach only if no allowed plan meets its limits.
 13. Prices never change a grade. A price sheet adds its section to the report, and changes nothing else in it.
@@ -32,6 +32,7 @@
 - A sample may weigh 0 mg just when the one before it has a rest of 0 mg. Any other sample of 0 mg is bad input. It still lists its defects, and its portions must add up, so all are 0.
 - The defects of a sample of 0 mg count as 0%, and so does a factor with that stage as its basis.
 - Bad input, a bad price sheet included, is reported before any refusal. Then come the samples in order, each compared with its source and then with its least weight, before its portions are added, and last the readings.
+- A slip in a lone moisture reading, or under a standard with no limit on the spread, isn't caught.
 - An unknown field or defect is an error.
 - Names must match exactly, including their case. No factor may be named "moisture".
 - A factor can't count a defect that's picked out before its basis.

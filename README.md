@@ -60,7 +60,7 @@ Where screenings fetch more than the grain, cleaning can pay with no better grad
 It exits with 0 after a report, even for a lot below every grade. 1 means that no grade is issued, because a sample is too light or doesn't add up, or the moisture readings are too far apart. 2 means that the input is wrong, and 3 that the report couldn't be written.
 
 ## The input
-The files are JSON. Every field is required except `min_sample_mg`, `max_moisture_spread_percent` and `screenings_per_quintal`, and a percentage has at most two decimal places.
+The files are JSON. A name can't be blank, or only white space and direction marks. Every field is required except `min_sample_mg`, `max_moisture_spread_percent` and `screenings_per_quintal`, and a percentage has at most two decimal places.
 
 **The standard** ([example](examples/wheat.json), whose limits are made up):
 

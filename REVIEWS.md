@@ -1,5 +1,7 @@
 # Reviews
 
+The owner has since decided all eight of the cases below. NOTES.md has the rules that came of them.
+
 ## 2027-01-09, at 631cad3: no bug found
 
 ### What was tried
