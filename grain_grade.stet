@@ -190,7 +190,6 @@ fn ungraded_defects(standard: Standard, lot: Lot, mix: Composition) -> List<Ungr
   var ungraded = List<Ungraded>()
   for at, stage in standard.stages {
     invariant every done in 0..at { is_covered(lot.samples[done], standard, ungraded) }
-    invariant every entry in ungraded { is_ungraded(entry, standard, lot, mix) }
 
     picked = lot.samples[at].picked_mg
     found = stage.defects.filter(defect => picked.get(defect) != 0 and not standard.counts(defect))

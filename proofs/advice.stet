@@ -86,8 +86,6 @@ proof fn aim_is_wettest(planner: Planner, tried: Plan, other: Plan, grade: Int) 
   require meets(other.outcome.verdict.findings[0], grade)
   claim meets(tried.outcome.verdict.findings[0], grade)
   claim wetness(tried.treatment.dry_to) >= wetness(other.treatment.dry_to)
-
-  moisture_is_as_planned(planner, other)
 }
 
 proof fn only_moisture_differs(planner: Planner, a: Plan, b: Plan, grade: Int) {
