@@ -19,7 +19,7 @@ None.
 13. Prices never change a grade. A price sheet adds its section to the report, and changes nothing else in it.
 14. I'm paid once for what the cleaner takes out, and never for what the dryer does. Before any drying, the screenings and the cleaned grain add up to my delivery, to the gram.
 15. With a sheet that has no price for screenings, they count for nothing: they change no net and no advice, and the report doesn't show them.
-16. No grade is issued under a standard whose better grade allows more than a worse one.
+16. No grade is issued under a standard whose better grade allows more than a worse one. This has the same reach as rule 10.
 17. I'm told of every limit that my lot must newly meet to get the advised grade.
 18. I'm told of every defect that was found and not graded.
 
