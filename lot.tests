@@ -1,4 +1,4 @@
-import ./examples { decode_without, example_lot, lot_json }
+import ./examples { example_lot, lot_file, renamed }
 
 test "a lot weighs what its bags hold" { expect example_lot().grams() == nat(5_932_500) }
 
@@ -15,46 +15,50 @@ test "the mean moisture isn't rounded" {
 }
 
 test "an impossible record is refused as it's read" {
-  (good, bad) = each(
-    (`"count": 118`, `"count": 0`),
-    (`"net_kg": 50`, `"net_kg": 0`),
-    (`{"count": 118, "net_kg": 50}, {"count": 1, "net_kg": 32.5}`, ""),
-    ("13.2, 13.6, 13.4", ""),
-    ("13.2", "100"),
-    ("500000", "-1"),
-    ("3100", "-1"),
-    ("3100", "3100.5"),
-    (`"chaff"`, `"stones"`),
+  (field, bad) = each(
+    ("bags[0].count", "0"),
+    ("bags[0].net_kg", "0"),
+    ("bags", "[]"),
+    ("moisture_percent", "[]"),
+    ("moisture_percent[0]", "100"),
+    ("samples[0].weight_mg", "-1"),
+    ("samples[0].picked_mg.stones", "-1"),
+    ("samples[0].picked_mg.stones", "3100.5"),
   )
 
-  expect json.decode_strict<Lot>(lot_json.replace(good, bad)) fails json.Error { .. }
+  expect lot_file.set(field, bad).decode<Lot>() fails json.Error { .. }
+}
+
+test "a sample that lists a defect twice is refused as it's read" {
+  (_, stones_twice) = renamed(["chaff"], _ => "stones")
+  expect stones_twice.decode<Lot>() fails json.Error { .. }
 }
 
 test "the extremes of a possible record are read" {
-  (usual, extreme) = each(
-    (`"net_kg": 50`, `"net_kg": 0.001`),
-    ("13.2, 13.6, 13.4", "0"),
-    ("13.2", "99.99"),
-    ("500000", "1"),
-    ("3100", "0"),
-    ("492200", "0"),
+  (field, extreme) = each(
+    ("bags[0].net_kg", "0.001"),
+    ("moisture_percent", "[0]"),
+    ("moisture_percent[0]", "99.99"),
+    ("samples[0].weight_mg", "1"),
+    ("samples[0].picked_mg.stones", "0"),
+    ("samples[0].rest_mg", "0"),
   )
 
-  expect json.decode_strict<Lot>(lot_json.replace(usual, extreme)) != example_lot()
+  expect lot_file.set(field, extreme).decode<Lot>() != example_lot()
 }
 
 test "every field of a record is required" {
   field: Str = each(
     "name",
     "bags",
-    "count",
-    "net_kg",
+    "bags[0].count",
+    "bags[0].net_kg",
     "moisture_percent",
     "samples",
-    "weight_mg",
-    "picked_mg",
-    "rest_mg",
+    "samples[0].weight_mg",
+    "samples[0].picked_mg",
+    "samples[0].rest_mg",
   )
 
-  expect decode_without<Lot>(lot_json, field) fails json.Error { reason: "is needed", .. }
+  expect lot_file.remove(field).decode<Lot>() fails json.Error { reason: "is needed", .. }
 }

@@ -1,4 +1,4 @@
-import ./examples { decode_without, example_prices, prices_json, with_screenings_at }
+import ./examples { example_prices, prices_file }
 
 fn validate_with(per_quintal: [Rupees], below: Rupees = 1900) {
   Prices { ..example_prices(), per_quintal, below_grade_per_quintal: below }.validate(3)
@@ -19,18 +19,17 @@ test "prices may be equal, but may not rise" {
 }
 
 test "money is from 0 to a million rupees, with at most two places" {
-  (given, field) = each(
-    ("2425", "per_quintal[0]"),
-    ("1900", "below_grade_per_quintal"),
-    ("15", "cleaning_per_quintal"),
-    ("8", "drying_per_quintal_point"),
+  field: Str = each(
+    "per_quintal[0]",
+    "below_grade_per_quintal",
+    "cleaning_per_quintal",
+    "drying_per_quintal_point",
   )
 
-  good = prices_json.replace(given, each("0", "8.12", "1000000"))
-  expect json.decode_strict<Prices>(good) succeeds
+  expect prices_file.set(field, each("0", "8.12", "1000000")).decode<Prices>() succeeds
 
-  bad = prices_json.replace(given, each("-0.01", "8.125", "1000000.01", "null"))
-  expect json.decode_strict<Prices>(bad) fails json.Error(e) and e.path == field
+  bad = prices_file.set(field, each("-0.01", "8.125", "1000000.01", "null"))
+  expect bad.decode<Prices>() fails json.Error(e) and e.path == field
 }
 
 test "the price of screenings is any amount that a charge may be, or is left out" {
@@ -38,16 +37,16 @@ test "the price of screenings is any amount that a charge may be, or is left out
 
   (given, screenings_per_quintal): (Str, Rupees?) =
     each(("null", none), ("0", 0), ("900.12", 900.12), ("1000000", 1_000_000))
-  prices = json.decode_strict<Prices>(with_screenings_at(given))
+  prices = prices_file.add("screenings_per_quintal", given).decode<Prices>()
   expect prices == Prices { ..example_prices(), screenings_per_quintal }
   expect prices.validate(3) succeeds
 }
 
 test "a sheet allows from 0 to 5 cleanings" {
-  expect json.decode_strict<Prices>(prices_json.replace(": 3", each(": 0", ": 5"))) succeeds
+  expect prices_file.set("max_cleanings", each("0", "5")).decode<Prices>() succeeds
 
-  bad = prices_json.replace(": 3", each(": -1", ": 6", ": 1.5"))
-  expect json.decode_strict<Prices>(bad) fails json.Error { path: "max_cleanings", .. }
+  bad = prices_file.set("max_cleanings", each("-1", "6", "1.5"))
+  expect bad.decode<Prices>() fails json.Error { path: "max_cleanings", .. }
 }
 
 test "every field of the example sheet is required" {
@@ -59,5 +58,5 @@ test "every field of the example sheet is required" {
     "max_cleanings",
   )
 
-  expect decode_without<Prices>(prices_json, field) fails json.Error { reason: "is needed", .. }
+  expect prices_file.remove(field).decode<Prices>() fails json.Error { reason: "is needed", .. }
 }

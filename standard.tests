@@ -1,4 +1,4 @@
-import ./examples { decode_without, wheat, wheat_json }
+import ./examples { wheat, wheat_file }
 
 fn validate_changed(change: fn(edit Standard)) {
   var changed = wheat()
@@ -87,20 +87,15 @@ test "any other mistake in a standard is named before its limits' order" {
 }
 
 test "a limit is a percentage with at most two places" {
-  text = wheat_json.replace("[0.25,", each("[0.255,", "[-1,", "[100.01,"))
-  expect json.decode_strict<Standard>(text) fails json.Error {
-    path: "factors[0].max_percent[0]",
-    ..,
-  }
+  field = "factors[0].max_percent[0]"
+  bad = wheat_file.set(field, each("0.255", "-1", "100.01"))
+  expect bad.decode<Standard>() fails json.Error(e) and e.path == field
 }
 
 test "the spread is a percentage too" {
-  text =
-    wheat_json.replace(`spread_percent": 2`, `spread_percent": ` + each("2.005", "-1", "100.01"))
-  expect json.decode_strict<Standard>(text) fails json.Error {
-    path: "max_moisture_spread_percent",
-    ..,
-  }
+  field = "max_moisture_spread_percent"
+  bad = wheat_file.set(field, each("2.005", "-1", "100.01"))
+  expect bad.decode<Standard>() fails json.Error(e) and e.path == field
 }
 
 test "every other field of a standard is required" {
@@ -108,17 +103,20 @@ test "every other field of a standard is required" {
     "name",
     "grades",
     "stages",
-    "allowed_loss_percent",
-    "defects",
+    "stages[0].name",
+    "stages[0].allowed_loss_percent",
+    "stages[0].defects",
     "max_moisture_percent",
     "factors",
-    "basis",
-    "max_percent",
+    "factors[0].name",
+    "factors[0].defects",
+    "factors[0].basis",
+    "factors[0].max_percent",
     "dry_to_percent",
     "cleaning",
-    "removes_percent",
-    "sound_loss_percent",
+    "cleaning.removes_percent",
+    "cleaning.sound_loss_percent",
   )
 
-  expect decode_without<Standard>(wheat_json, field) fails json.Error { reason: "is needed", .. }
+  expect wheat_file.remove(field).decode<Standard>() fails json.Error { reason: "is needed", .. }
 }
