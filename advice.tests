@@ -1,4 +1,4 @@
-import ./examples { example_lot, example_prices, wheat }
+import ./examples { example_lot, example_prices, selling_at, wheat }
 import ./lot { Lot }
 import ./prices { Cleanings, Prices, Rupees }
 import ./standard { Standard }
@@ -107,10 +107,6 @@ test "a tie goes to fewer cleanings, and then to less drying" {
   order = [treatment(0), treatment(0, 13), treatment(0, 12), treatment(1), treatment(1, 13)]
   (a, b) = (each(0..5), each(0..5))
   expect beats(planner.plan(order[a]), planner.plan(order[b])) == (a < b)
-}
-
-fn selling_at(price: Rupees) -> Prices {
-  Prices { ..example_prices(), screenings_per_quintal: price }
 }
 
 test "screenings can make another cleaning pay, on the way to the same grade" {

@@ -1,7 +1,8 @@
 // The files in examples/, for the other tests to start from, and ways to change them.
 import json { Json, Tree }
+import ./fraction { Percent }
 import ./lot { Lot }
-import ./prices { Prices }
+import ./prices { Prices, Rupees }
 import ./standard { Standard }
 
 // The text of an input file. A change names its field by a path such as `samples[1].rest_mg`, as
@@ -20,6 +21,22 @@ pub const prices_file: JsonFile = JsonFile { text: prices_json.utf8_lossy() }
 pub fn wheat() -> Standard { wheat_file.decode<Standard>() }
 pub fn example_lot() -> Lot { lot_file.decode<Lot>() }
 pub fn example_prices() -> Prices { prices_file.decode<Prices>() }
+
+// The example sheet, with this price for screenings.
+pub fn selling_at(price: Rupees?) -> Prices {
+  Prices { ..example_prices(), screenings_per_quintal: price }
+}
+
+// The example standard, with a cleaner that takes this much of each defect and of the sound grain.
+pub fn with_cleaner_taking(percent: Percent) -> Standard {
+  var standard = wheat()
+  standard.cleaning.sound_loss_percent = percent
+  for defect in standard.stages.flat_map(stage => stage.defects) {
+    standard.cleaning.removes_percent[Text(defect)] = percent
+  }
+
+  standard
+}
 
 // The example sheet, with this JSON text as its price for screenings.
 pub fn with_screenings_at(price: Str) -> List<u8> {

@@ -1,4 +1,4 @@
-import ./examples { example_lot, example_prices, wheat }
+import ./examples { example_lot, example_prices, selling_at, wheat, with_cleaner_taking }
 import ./lot { Bags }
 
 fn planner_for(lot: Lot, prices: Prices = example_prices()) -> Planner {
@@ -67,13 +67,7 @@ test "a plan cleans no more often than the sheet allows" {
 }
 
 test "no plan cleans if cleaning would leave nothing" {
-  var ruinous = wheat()
-  ruinous.cleaning.sound_loss_percent = 100
-  for defect in ruinous.stages.flat_map(stage => stage.defects) {
-    ruinous.cleaning.removes_percent[Text(defect)] = 100
-  }
-
-  planner = Planner(ruinous, example_lot(), example_prices())
+  planner = Planner(with_cleaner_taking(100), example_lot(), example_prices())
   expect planner.allows(no_treatment)
   expect not planner.allows(Treatment { cleanings: 1, dry_to: none })
 }
@@ -83,10 +77,6 @@ test "a bad sheet is reported after a bad standard, and before a refusal" {
   expect planner_for(scattered) fails :scattered_readings(12, 14.01, 2)
   expect planner_for(scattered, bad) fails :wrong_price_count(0, 3)
   expect Planner(Standard { ..wheat(), grades: [] }, scattered, example_prices()) fails :no_grades
-}
-
-fn selling_at(price: Rupees?) -> Prices {
-  Prices { ..example_prices(), screenings_per_quintal: price }
 }
 
 // The grams of screenings, and then what they sell for and the net in paise.
@@ -117,12 +107,7 @@ test "the screenings and the cleaned grain add up to the delivery, however far i
 
 test "half a gram that's rounded up for the grain isn't counted in the screenings too" {
   // The cleaner takes 2.85% of 1 kg, which is 28.5 g, and leaves 971.5 g.
-  var standard = wheat()
-  standard.cleaning.sound_loss_percent = 2.85
-  for defect in standard.stages.flat_map(stage => stage.defects) {
-    standard.cleaning.removes_percent[Text(defect)] = 2.85
-  }
-
+  standard = with_cleaner_taking(2.85)
   lot = Lot { ..example_lot(), bags: [Bags { count: 1, net_kg: 1 }] }
   plan = Planner(standard, lot, selling_at(1000)).plan(Treatment { cleanings: 1, dry_to: none })
   expect plan.outcome.grain.grams.rounded() == nat(972)

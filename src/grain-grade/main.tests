@@ -1,6 +1,8 @@
 // These tests run the real main on a simulated machine.
 import server/scenarios { CommandResult, run_command, start_command, write_file }
-import ../../examples { lot_json, prices_json, wheat, wheat_json, with_screenings_at }
+import ../../examples {
+  lot_json, prices_json, wheat, wheat_json, with_cleaner_taking, with_screenings_at,
+}
 
 const example_report: [u8] = embed "../../examples/report.txt"
 
@@ -40,15 +42,8 @@ fn grade_all_broken(broken_mg: Int, damaged_mg: Int = 0) -> CommandResult {
   run_command("wheat.json changed.json")
 }
 
-// Gives the standard a cleaner that takes all of every defect, and all of the sound grain.
 fn write_ruinous_cleaner() {
-  var ruinous = wheat()
-  ruinous.cleaning.sound_loss_percent = 100
-  for defect in ruinous.stages.flat_map(stage => stage.defects) {
-    ruinous.cleaning.removes_percent[Text(defect)] = 100
-  }
-
-  write_file("wheat.json", json.encode(ruinous))
+  write_file("wheat.json", json.encode(with_cleaner_taking(100)))
 }
 
 fn failure(exit_code: u8, message: Str) -> CommandResult {
