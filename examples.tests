@@ -43,6 +43,8 @@ pub fn with_screenings_at(price: Str) -> List<u8> {
   prices_file.add("screenings_per_quintal", price).text.into_bytes()
 }
 
+pub fn JsonFile.of<T: Json>(value: T) -> JsonFile { JsonFile { text: json.encode(value) } }
+
 pub fn JsonFile.decode<T: Json + Owned>(self) -> T { json.decode_strict<T>(@text) }
 
 // Changes a value that the file has.

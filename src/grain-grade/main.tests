@@ -1,10 +1,73 @@
-// These tests run the real main on a simulated machine.
+// Runs the real main on a simulated machine. This file has the helpers that the command's tests
+// share, and the tests of its command line. Each other subject has a file beside it.
 import server/scenarios { CommandResult, run_command, start_command, write_file }
 import ../../examples {
-  lot_json, prices_json, wheat, wheat_json, with_cleaner_taking, with_screenings_at,
+  JsonFile, lot_file, lot_json, prices_file, prices_json, wheat, wheat_file, wheat_json,
+  with_cleaner_taking, with_screenings_at,
 }
 
-const example_report: [u8] = embed "../../examples/report.txt"
+pub const example_report: [u8] = embed "../../examples/report.txt"
+
+// Runs the command on a machine that has these as wheat.json, lot.json and prices.json.
+pub fn command(
+  arguments: Str,
+  standard: JsonFile = wheat_file,
+  lot: JsonFile = lot_file,
+  prices: JsonFile = prices_file,
+  input: Str = "",
+) -> CommandResult {
+  var ended = CommandResult {}
+  scenarios.run(main, autostart: false, () => {
+    write_file("wheat.json", standard.text)
+    write_file("lot.json", lot.text)
+    write_file("prices.json", prices.text)
+    ended = run_command(arguments, input)
+  })
+
+  ended
+}
+
+pub fn grade(
+  standard: JsonFile = wheat_file,
+  lot: JsonFile = lot_file,
+  options: Str = "",
+) -> CommandResult {
+  command("wheat.json lot.json {options}", standard, lot)
+}
+
+pub fn advise(
+  standard: JsonFile = wheat_file,
+  lot: JsonFile = lot_file,
+  prices: JsonFile = prices_file,
+  options: Str = "",
+) -> CommandResult {
+  command("wheat.json lot.json --prices prices.json {options}", standard, lot, prices)
+}
+
+// The example lot, changed in ways that several subjects need
+
+pub fn with_readings(readings: Str) -> JsonFile { lot_file.set("moisture_percent", readings) }
+
+// This much of the second sample's 100,000 mg is broken, and nothing is lost.
+pub fn with_broken(broken_mg: Int, lot: JsonFile = lot_file) -> JsonFile {
+  lot
+    .set("samples[1].picked_mg.broken", "{broken_mg}")
+    .set("samples[1].rest_mg", "{100_000 - broken_mg}")
+}
+
+// Nothing in the last sample is damaged, and nothing is lost.
+pub fn with_last_sample(weight_mg: Int, weevilled_mg: Int = 0) -> JsonFile {
+  lot_file
+    .set("samples[2].weight_mg", "{weight_mg}")
+    .set("samples[2].picked_mg.damaged", "0")
+    .set("samples[2].picked_mg.weevilled", "{weevilled_mg}")
+    .set("samples[2].rest_mg", "{weight_mg - weevilled_mg}")
+}
+
+// The second sample has no rest, so whatever isn't broken was lost, and the last one is empty.
+pub fn all_broken(broken_mg: Int) -> JsonFile {
+  with_broken(broken_mg, with_last_sample(0)).set("samples[1].rest_mg", "0")
+}
 
 fn with_examples(scene: fn()) {
   scenarios.run(main, autostart: false, () => {
@@ -58,33 +121,6 @@ test "the example's report, from a file or standard input" with scenarios {
   })
 }
 
-test "a lot below every grade still gets its report" with scenarios {
-  with_examples(() => {
-    ended = grade_with("13.2, 13.6, 13.4", "14, 14, 14.01")
-    expect ended.exit_code == 0
-    expect ended.stdout.contains("Result: below every grade\nIt missed Grade III because of:\n")
-    expect ended.stdout.contains("  moisture: 14.01% of wet weight, where the limit is 14.00%\n")
-  })
-}
-
-test "an all-broken lot gets its report, and what was lost is no defect" with scenarios {
-  (broken_mg, found, cleaned) =
-    each((100_000, "100.00%", "2928.816 kg"), (99_950, "99.95%", "2930.271 kg"))
-  with_examples(() => {
-    ended = grade_all_broken(broken_mg)
-    expect ended.stderr == "" and ended.exit_code == 0
-    expect ended.stdout.contains(
-      "Result: below every grade\nIt missed Grade III because of:\n"
-        + "  broken: {found} of clean grain, where the limit is 6.00%\n\n"
-    )
-
-    rows = ended.stdout.lines().map(row => row.words().list().join(" "))
-    expect rows.has("damaged clean grain 0.00% 2.00% 4.00% 6.00%")
-    expect rows.has("damaged whole kernels 0 0.00% 0.00%")
-    expect rows.any(row => row.starts_with("cleaning ") and row.contains("% {cleaned} "))
-  })
-}
-
 test "a sample of 0 mg must follow a rest of 0 mg, and must add up" with scenarios {
   with_examples(() => {
     expect grade_with(last_sample, last_sample_of(0)) == failure(
@@ -102,77 +138,12 @@ test "a sample of 0 mg must follow a rest of 0 mg, and must add up" with scenari
   })
 }
 
-test "a lot of the best grade is blamed for nothing" with scenarios {
-  with_examples(() => {
-    write_file(
-      "wheat.json",
-      wheat_json
-        .replace("[12, 13,", "[14, 14,")
-        .replace("[0.25, 0.5,", "[1, 1,")
-        .replace("[0.75, 1.5,", "[2, 2,")
-        .replace("[2, 4,", "[4, 4,")
-        .replace("[4, 7,", "[7, 7,"),
-    )
-    expect run_command("wheat.json lot.json").stdout
-      .contains("Result: Grade I\nIt meets every limit of the best grade.\n")
-  })
-}
-
 const last_sample = `20000, "picked_mg": {"damaged": 260, "weevilled": 90}, "rest_mg": 19630`
 
 // The last sample of a lot, from its weight on. Nothing is damaged, and nothing is lost.
 fn last_sample_of(weight_mg: Int, weevilled_mg: Int = 0) -> Text {
   picked = "\{\"damaged\": 0, \"weevilled\": {weevilled_mg}}"
   "{weight_mg}, \"picked_mg\": {picked}, \"rest_mg\": {weight_mg - weevilled_mg}"
-}
-
-fn overlooking_weevils() -> Standard {
-  var standard = wheat()
-  for edit factor in standard.factors { factor.defects.retain(defect => defect != "weevilled") }
-  standard
-}
-
-const weevil_remark = "Not graded, since no factor counts it: weevilled, 47.97% of the lot"
-
-test "a defect that's found but not graded is named with the result" with scenarios {
-  (weevilled_mg, remark) = each((10_000, "\n{weevil_remark}"), (0, ""))
-  paragraph = """
-    Result: Grade III
-    It missed Grade II because of:
-      moisture: 13.40% of wet weight, where the limit is 13.00%
-      stones: 0.62% of whole lot, where the limit is 0.50%
-    """
-
-  with_examples(() => {
-    write_file("wheat.json", json.encode(overlooking_weevils()))
-    write_file("lot.json", lot_json.replace(last_sample, last_sample_of(20_000, weevilled_mg)))
-    ended = each(run_command("wheat.json lot.json"), run_with_prices())
-    expect ended.stdout.split_text("\n\n")[1] == paragraph + remark
-  })
-}
-
-test "a lot of the best grade is told what wasn't graded too" with scenarios {
-  var lenient = overlooking_weevils()
-  lenient.max_moisture_percent = [14, 14, 14]
-  for edit factor in lenient.factors { factor.max_percent = [7, 7, 7] }
-
-  with_examples(() => {
-    write_file("wheat.json", json.encode(lenient))
-    expect grade_with(last_sample, last_sample_of(20_000, 10_000)).stdout.split_text("\n\n")[1]
-      == "Result: Grade I\nIt meets every limit of the best grade.\n{weevil_remark}"
-  })
-}
-
-test "--dry-to chooses how far to dry" with scenarios {
-  with_examples(() => {
-    expect run_command("wheat.json lot.json --dry-to 13").stdout
-      .contains("drying to 13.00%  Grade III  stones 0.62%     5905.224 kg")
-    expect run_command("wheat.json lot.json --dry-to 0").stdout
-      .contains("drying to 0.00%  Grade III  stones 0.62%     5137.545 kg")
-    expect run_command("wheat.json lot.json --dry-to 13.4").stdout
-      .contains("Drying to 13.40% would change nothing, since the lot is at 13.40%.")
-    expect run_command("wheat.json lot.json --dry-to 100").exit_code == 2
-  })
 }
 
 test "--help gives the true range of --dry-to" with scenarios {
@@ -199,25 +170,6 @@ test "a moisture that's out of range is told a bound that's true, wherever it's 
 
     expect ended.exit_code == 2
     expect ended.stderr.contains(bound)
-  })
-}
-
-test "a lot that's downgraded for moisture isn't called dry enough" with scenarios {
-  with_examples(() => {
-    printed = run_command("wheat.json lot.json --dry-to 14").stdout
-    expect printed.contains("  moisture: 13.40% of wet weight, where the limit is 13.00%\n")
-    expect printed.contains(
-      "169.077 kg\n  Drying to 14.00% would change nothing, since the lot is at 13.40%.\n\n"
-    )
-  })
-}
-
-test "a lot that cleans to nothing gets no forecast of a grade" with scenarios {
-  with_examples(() => {
-    write_ruinous_cleaner()
-    printed = run_command("wheat.json lot.json").stdout
-    expect printed.contains("  Cleaning would leave nothing.\n")
-    expect not printed.contains("  cleaning  ")
   })
 }
 
@@ -314,15 +266,6 @@ test "a standard that sets no spread takes any readings" with scenarios {
     expect ended.stdout.contains(
       "\nMoisture:  3 readings, from 1.54% to 15.60%\n\nResult: Grade III\n"
     )
-  })
-}
-
-test "one reading is shown alone, and equal ones as a range" with scenarios {
-  with_examples(() => {
-    expect grade_with("13.2, 13.6, 13.4", "13.4").stdout
-      .contains("\nMoisture:  1 reading, 13.40%\n\nResult: Grade III\n")
-    expect grade_with("13.2, 13.6, 13.4", "13.4, 13.4").stdout
-      .contains("\nMoisture:  2 readings, from 13.40% to 13.40%\n")
   })
 }
 
