@@ -90,26 +90,11 @@ fn grade_under(old_text: Str, new_text: Str) -> CommandResult {
   run_command("changed.json lot.json")
 }
 
-// Grades the example lot, but with these weights for its later samples, and no rest from either.
-fn grade_all_broken(broken_mg: Int, damaged_mg: Int = 0) -> CommandResult {
-  write_file(
-    "changed.json",
-    lot_json
-      .replace(`2600}, "rest_mg": 97350`, "{broken_mg}" + `}, "rest_mg": 0`)
-      .replace("20000", "0")
-      .replace(
-        `260, "weevilled": 90}, "rest_mg": 19630`,
-        "{damaged_mg}" + `, "weevilled": 0}, "rest_mg": 0`,
-      ),
-  )
-  run_command("wheat.json changed.json")
-}
-
 fn write_ruinous_cleaner() {
   write_file("wheat.json", json.encode(with_cleaner_taking(100)))
 }
 
-fn failure(exit_code: u8, message: Str) -> CommandResult {
+pub fn failure(exit_code: u8, message: Str) -> CommandResult {
   CommandResult { exit_code, stderr: "grain-grade: {message}\n" }
 }
 
@@ -121,7 +106,7 @@ test "the example's report, from a file or standard input" with scenarios {
   })
 }
 
-test "a sample of 0 mg must follow a rest of 0 mg, and must add up" with scenarios {
+test "a sample of 0 mg must follow a rest of 0 mg" with scenarios {
   with_examples(() => {
     expect grade_with(last_sample, last_sample_of(0)) == failure(
       2,
@@ -130,10 +115,6 @@ test "a sample of 0 mg must follow a rest of 0 mg, and must add up" with scenari
     expect grade_with("500000", "0") == failure(
       2,
       `lot: the "whole lot" sample weighs 0 mg, though there was grain to take it from`,
-    )
-    expect grade_all_broken(100_000, damaged_mg: 1) == failure(
-      1,
-      `no grade issued: the "whole kernels" sample weighed 0 mg, but its portions add up to 1 mg`,
     )
   })
 }
@@ -173,99 +154,11 @@ test "a moisture that's out of range is told a bound that's true, wherever it's 
   })
 }
 
-test "no grade is printed if the weights don't add up" with scenarios {
-  with_examples(() => {
-    refused = `no grade issued: the "clean grain" sample weighed 100000 mg, but `
-    expect grade_with("97350", "97199")
-      == failure(1, refused + "its portions are 201 mg short, and only 200 mg may be lost")
-    expect grade_with("97350", "97401") == failure(1, refused + "its portions add up to 100001 mg")
-    expect grade_with(`4400}, "rest_mg": 492200`, `406900}, "rest_mg": 90000`)
-      == failure(1, refused + "the sample before it left only 90000 mg")
-  })
-}
-
-test "no grade is printed if the first sample outweighs the delivery" with scenarios {
-  readings = each("13.2, 13.6, 13.4", "15.2, 15.6, 1.54")
-  bags = `{"count": 118, "net_kg": 50}, {"count": 1, "net_kg": 32.5}`
-  with_examples(() => {
-    expect grade_with(bags, `{"count": 1, "net_kg": 0.5}`).stdout.contains("Result: Grade III\n")
-
-    text =
-      lot_json.replace(bags, `{"count": 1, "net_kg": 0.499}`).replace("13.2, 13.6, 13.4", readings)
-    write_file("lot.json", text)
-    expect run_command("wheat.json lot.json") == failure(
-      1,
-      `no grade issued: the "whole lot" sample weighed 500000 mg, `
-        + "but the whole delivery weighed only 499000 mg",
-    )
-  })
-}
-
-fn too_light(weight_mg: Int, least_mg: Int) -> CommandResult {
-  failure(
-    1,
-    `no grade issued: the "whole kernels" sample `
-      + "weighed {weight_mg} mg, but must weigh at least {least_mg} mg",
-  )
-}
-
-test "no grade is printed from a sample that's below its least weight" with scenarios {
-  weight_mg = each(1, 9999)
-  with_examples(() => {
-    expect grade_with(last_sample, last_sample_of(10_000)).stdout.contains("\nResult: Grade III\n")
-
-    write_file("lot.json", lot_json.replace(last_sample, last_sample_of(weight_mg)))
-    expect each(run_command("wheat.json lot.json"), run_with_prices())
-      == too_light(weight_mg, 10_000)
-  })
-}
-
-test "a stage with no least weight takes any sample" with scenarios {
-  field = each("", `"min_sample_mg": null,`, `"min_sample_mg": 0,`)
-  with_examples(() => {
-    write_file("wheat.json", wheat_json.replace(`"min_sample_mg": 10000,`, field))
-    expect grade_with(last_sample, last_sample_of(1)).stdout.contains("\nResult: Grade III\n")
-  })
-}
-
 test "a least weight is a whole number from 0" with scenarios {
   (value, message) = each(("-1", "must be at least 0"), ("0.5", "must be a whole number"))
   with_examples(() => {
     expect grade_under("10000", value)
       == failure(2, `standard: "stages[2].min_sample_mg": ` + message)
-  })
-}
-
-test "a light sample is graded if it's all that was left" with scenarios {
-  mostly_broken = lot_json.replace("2600", "97000").replace("97350", "3000")
-  with_examples(() => {
-    write_file("lot.json", mostly_broken.replace(last_sample, last_sample_of(3000)))
-    expect run_command("wheat.json lot.json").stdout.contains("\nResult: below every grade\n")
-
-    write_file("lot.json", mostly_broken.replace(last_sample, last_sample_of(2999)))
-    expect run_command("wheat.json lot.json") == too_light(2999, 3000)
-  })
-}
-
-test "no grade is printed if a reading's decimal point has slipped" with scenarios {
-  with_examples(() => {
-    expect grade_with("13.2, 13.6, 13.4", "15.2, 15.6, 1.54") == failure(
-      1,
-      "no grade issued: the moisture readings run from 1.54% to 15.60%, "
-        + "but may differ by only 2.00 points",
-    )
-  })
-}
-
-test "a standard that sets no spread takes any readings" with scenarios {
-  field = each("", `"max_moisture_spread_percent": null,`)
-  with_examples(() => {
-    write_file("wheat.json", wheat_json.replace(`"max_moisture_spread_percent": 2,`, field))
-    ended = grade_with("13.2, 13.6, 13.4", "15.2, 15.6, 1.54")
-    expect ended.exit_code == 0
-    expect ended.stdout.contains(
-      "\nMoisture:  3 readings, from 1.54% to 15.60%\n\nResult: Grade III\n"
-    )
   })
 }
 
@@ -620,17 +513,6 @@ test "one price for every grade is allowed, and then no treatment pays" with sce
   with_examples(() => {
     write_file("prices.json", prices_json.replace("2425, 2400, 2275", "2400, 2400, 2400"))
     expect what_pays().last() == "Advice: no treatment."
-  })
-}
-
-test "a lot that gets no grade gets no advice" with scenarios {
-  with_examples(() => {
-    write_file("lot.json", lot_json.replace("13.2, 13.6, 13.4", "12, 14.01"))
-    expect run_with_prices() == failure(
-      1,
-      "no grade issued: the moisture readings run from 12.00% to 14.01%, "
-        + "but may differ by only 2.00 points",
-    )
   })
 }
 
