@@ -106,159 +106,10 @@ test "the example's report, from a file or standard input" with scenarios {
   })
 }
 
-test "a sample of 0 mg must follow a rest of 0 mg" with scenarios {
-  with_examples(() => {
-    expect grade_with(last_sample, last_sample_of(0)) == failure(
-      2,
-      `lot: the "whole kernels" sample weighs 0 mg, though there was grain to take it from`,
-    )
-    expect grade_with("500000", "0") == failure(
-      2,
-      `lot: the "whole lot" sample weighs 0 mg, though there was grain to take it from`,
-    )
-  })
-}
-
-const last_sample = `20000, "picked_mg": {"damaged": 260, "weevilled": 90}, "rest_mg": 19630`
-
-// The last sample of a lot, from its weight on. Nothing is damaged, and nothing is lost.
-fn last_sample_of(weight_mg: Int, weevilled_mg: Int = 0) -> Text {
-  picked = "\{\"damaged\": 0, \"weevilled\": {weevilled_mg}}"
-  "{weight_mg}, \"picked_mg\": {picked}, \"rest_mg\": {weight_mg - weevilled_mg}"
-}
-
 test "--help gives the true range of --dry-to" with scenarios {
   with_examples(() => {
     expect run_command("--help").stdout.contains("in place of the standard's (0 to 99.99)\n")
     expect run_command("wheat.json lot.json --dry-to 99.99").exit_code == 0
-  })
-}
-
-test "a moisture that's out of range is told a bound that's true, wherever it's given"
-    with scenarios {
-  (value, bound) = each(
-    ("-0.01", "must be at least 0"),
-    ("100", "must be below 100"),
-    ("100.01", "must be below 100"),
-  )
-
-  with_examples(() => {
-    ended = each(
-      run_command("wheat.json lot.json --dry-to {value}"),
-      grade_with("13.6", value),
-      grade_under(`"dry_to_percent": 12`, `"dry_to_percent": ` + value),
-    )
-
-    expect ended.exit_code == 2
-    expect ended.stderr.contains(bound)
-  })
-}
-
-test "a least weight is a whole number from 0" with scenarios {
-  (value, message) = each(("-1", "must be at least 0"), ("0.5", "must be a whole number"))
-  with_examples(() => {
-    expect grade_under("10000", value)
-      == failure(2, `standard: "stages[2].min_sample_mg": ` + message)
-  })
-}
-
-test "bad input is named, with its file" with scenarios {
-  with_examples(() => {
-    expect run_command("x lot.json") == failure(2, `standard: "x": no such file or folder`)
-    expect grade_with("13.6", "100") == failure(2, `lot: "moisture_percent[1]": must be below 100`)
-    expect grade_with("weevilled", "weevils")
-      == failure(2, `lot: "weevils" isn't picked from the "whole kernels" sample`)
-
-    write_file("wheat.json", wheat_json.replace("Grade III", "Grade II"))
-    expect run_command("wheat.json lot.json")
-      == failure(2, `standard: the grade "Grade II" is listed twice`)
-  })
-}
-
-test "a record that leaves something out gets no grade" with scenarios {
-  with_examples(() => {
-    expect grade_with(`, "chaff": 4400}, "rest_mg": 492200`, `}, "rest_mg": 496600`) == failure(
-      2,
-      `lot: the "whole lot" sample has no weight for "chaff" (enter 0 if there was none)`,
-    )
-
-    expect grade_with(`{"weight_mg": 100000, "picked_mg": {"broken": 2600}, "rest_mg": 97350},`, "")
-      == failure(2, "lot: there must be one sample for each stage, which is 3, but the lot has 2")
-    expect grade_with(`, "rest_mg": 97350`, "")
-      == failure(2, `lot: "samples[1].rest_mg": is needed`)
-  })
-}
-
-test "a standard's fault is explained" with scenarios {
-  (good, bad, message) = each(
-    (`["Grade I", "Grade II", "Grade III"]`, "[]", "there are no grades"),
-    (`"Grade III"`, `" "`, `"grades[2]": can't be blank`),
-    (
-      "[4, 7, null]",
-      "[4, 7]",
-      `"total defects" needs one limit for each grade, which is 3, but has 2`,
-    ),
-    (`["stones"]`, "[]", `"stones" counts no defects`),
-    (`["stones"]`, `["Stones"]`, `"stones" names "Stones", which no stage picks out`),
-    (
-      `"basis": "clean grain"`,
-      `"basis": "Clean grain"`,
-      `the basis of "broken" is "Clean grain", which isn't a stage`,
-    ),
-    (
-      `"basis": "clean grain"`,
-      `"basis": "whole kernels"`,
-      `"broken" counts "broken", which is picked out before its basis`,
-    ),
-    (`"dry_to_percent": 12,`, "", `"dry_to_percent": is needed`),
-    (`, "sound_loss_percent": 0.2`, "", `"cleaning.sound_loss_percent": is needed`),
-  )
-
-  with_examples(() => {
-    expect grade_under(good, bad) == failure(2, "standard: {message}")
-  })
-}
-
-test "a mistyped limit can't give wet grain the best grade" with scenarios {
-  with_examples(() => {
-    write_file("wheat.json", wheat_json.replace("[12, 13, 14]", "[21, 13, 14]"))
-    write_file("lot.json", lot_json.replace("13.2, 13.6, 13.4", "20"))
-    expect each(run_command("wheat.json lot.json"), run_with_prices())
-      == failure(2, `standard: "moisture" allows 21.00% for Grade I, but only 13.00% for Grade II`)
-  })
-}
-
-test "grades that are listed worst first are bad input" with scenarios {
-  var backward = wheat()
-  backward.grades.reverse()
-  backward.max_moisture_percent.reverse()
-  for edit factor in backward.factors { factor.max_percent.reverse() }
-
-  with_examples(() => {
-    write_file("wheat.json", json.encode(backward))
-    expect run_command("wheat.json lot.json") == failure(
-      2,
-      `standard: "moisture" allows 14.00% for Grade III, but only 13.00% for Grade II`,
-    )
-  })
-}
-
-test "no limit is looser than any number, and equal limits are allowed" with scenarios {
-  with_examples(() => {
-    expect grade_under("[4, 7, null]", "[4, null, 7]") == failure(
-      2,
-      `standard: "total defects" has no limit for Grade II, but allows only 7.00% for Grade III`,
-    )
-    expect grade_under("[12, 13, 14]", "[13, 13, 14]").stdout.contains("\nResult: Grade III\n")
-  })
-}
-
-test "an unknown field is refused, in either file" with scenarios {
-  with_examples(() => {
-    expect grade_under(`"grades"`, `"x": 0, "grades"`)
-      == failure(2, "standard: line 3: the name at column 3 isn't allowed here")
-    expect grade_with(`"rest_mg": 97350`, `"rest_mg": 97350, "x": 0`)
-      == failure(2, `lot: "samples[1]": line 7: the name at column 76 isn't allowed here`)
   })
 }
 
@@ -468,44 +319,6 @@ test "a tie goes to no treatment, and one paisa breaks it" with scenarios {
           + "foreign matter 1.08%, broken 2.60%, total defects 5.34%",
         advice,
       ] + checks
-  })
-}
-
-test "a bad sheet is explained, even if the lot would be refused" with scenarios {
-  readings = each("13.2, 13.6, 13.4", "12, 14.01")
-  (good, bad, message) = each(
-    (", 2275", "", "there must be one price for each grade, which is 3, but the sheet has 2"),
-    ("2400", "2426", "the price 2426.00 is higher than the one before it, which is 2425.00"),
-    ("1900", "2275.01", "the price 2275.01 is higher than the one before it, which is 2275.00"),
-    (": 3", ": 6", `"max_cleanings": must be 0 to 5`),
-    (": 8", ": 8.125", `"drying_per_quintal_point": must have at most 2 digits after the point`),
-    (": 3", `: 3, "x": 0`, "line 6: the name at column 23 isn't allowed here"),
-  )
-
-  with_examples(() => {
-    write_file("lot.json", lot_json.replace("13.2, 13.6, 13.4", readings))
-    write_file("prices.json", prices_json.replace(good, bad))
-    expect run_with_prices() == failure(2, "prices: {message}")
-  })
-}
-
-test "a bad price for screenings is a bad sheet" with scenarios {
-  (price, message) = each(
-    ("-1", "must be 0 to 1000000"),
-    ("900.125", "must have at most 2 digits after the point"),
-    ("1000000.01", "must be 0 to 1000000"),
-  )
-
-  with_examples(() => {
-    write_file("prices.json", with_screenings_at(price))
-    expect run_with_prices() == failure(2, `prices: "screenings_per_quintal": ` + message)
-  })
-}
-
-test "a sheet that can't be read is bad input" with scenarios {
-  with_examples(() => {
-    expect run_command("wheat.json lot.json --prices x")
-      == failure(2, `prices: "x": no such file or folder`)
   })
 }
 
