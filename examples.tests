@@ -38,11 +38,6 @@ pub fn with_cleaner_taking(percent: Percent) -> Standard {
   standard
 }
 
-// The example sheet, with this JSON text as its price for screenings.
-pub fn with_screenings_at(price: Str) -> List<u8> {
-  prices_file.add("screenings_per_quintal", price).text.into_bytes()
-}
-
 pub fn JsonFile.of<T: Json>(value: T) -> JsonFile { JsonFile { text: json.encode(value) } }
 
 pub fn JsonFile.decode<T: Json + Owned>(self) -> T { json.decode_strict<T>(@text) }
