@@ -131,7 +131,23 @@ test "the advice is followed by each limit that the lot must newly meet" with sc
   ]
 }
 
+test "a limit that the lot already meets isn't listed, even if cleaning brings it close"
+    with scenarios {
+  // The lot is 1.71% damaged, and 1.74% once it's cleaned.
+  expect what_pays(advise(wheat_file.set("factors[3].max_percent", "[1.74, 1.74, 6]")))
+    == what_pays(advise())
+}
+
 // Grades that are out of reach
+
+test "a grade is out of reach if the cleaning that it needs breaks another limit" with scenarios {
+  expect what_pays(advise(wheat_file.set("factors[3].max_percent", "[1.73, 1.73, 6]"))) == [
+    "{grade_3} | 0.00 | 134964.38",
+    "Grade I is out of reach. After 3 cleanings, drying to 12.00%: damaged 1.76%",
+    "Grade II is out of reach. After 3 cleanings, drying to 12.00%: damaged 1.76%",
+    "Advice: no treatment.",
+  ]
+}
 
 test "--dry-to can put a grade out of reach" with scenarios {
   expect what_pays(advise(options: "--dry-to 12.5"))
@@ -241,6 +257,21 @@ test "a plan that's advised for its screenings alone has a row, above the last" 
     "Grade II is out of reach. After 3 cleanings: moisture 13.40%",
     "Advice: 1 cleaning, for Rs 335.92 more from the screenings. The lot is still Grade III.",
   ]
+}
+
+test "that row comes after the upgrades, and no checklist follows its advice" with scenarios {
+  section = """
+    What pays, in rupees
+      Grade      After                              Weight      Worth  Screenings  Sold for   Charges        Net
+      Grade I    1 cleaning, drying to 12.00%  5671.732 kg  137539.50  169.077 kg   5072.31  41233.83  101377.98
+      Grade II   1 cleaning, drying to 13.00%  5736.924 kg  137686.18  169.077 kg   5072.31  12416.72  130341.77
+      Grade III  1 cleaning                    5763.423 kg  131117.87  169.077 kg   5072.31    889.88  135300.30
+      Grade III  no treatment                  5932.500 kg  134964.38    0.000 kg      0.00      0.00  134964.38
+      Advice: 1 cleaning, for Rs 335.92 more from the screenings. The lot is still Grade III.
+    """
+
+  prices = screenings_at("3000").set("drying_per_quintal_point", "500")
+  expect advise(prices: prices) == example_report_with(section)
 }
 
 test "advice for the screenings says that the lot is still below every grade" with scenarios {

@@ -114,6 +114,14 @@ test "no limit is looser than any number, and equal limits are allowed" with sce
     .contains("\nResult: Grade III\n")
 }
 
+test "a misspelled least weight is refused, and the right spelling is offered" with scenarios {
+  ended =
+    grade(wheat_file.remove("stages[2].min_sample_mg").add("stages[2].min_sample_mgs", "10000"))
+  expect ended.exit_code == 2 and ended.stdout == ""
+  expect ended.stderr.starts_with("grain-grade: standard: ")
+  expect ended.stderr.ends_with("min_sample_mgs isn't allowed here. Did you mean min_sample_mg?\n")
+}
+
 // The lot
 
 test "a record that leaves something out gets no grade" with scenarios {
@@ -183,4 +191,15 @@ test "a bad price for screenings is a bad sheet" with scenarios {
 
 test "a sheet that can't be read is bad input" with scenarios {
   expect grade(options: "--prices x") == bad_input("prices", `"x": no such file or folder`)
+}
+
+// Several files
+
+test "a bad standard is named before a bad sheet, and that before a bad record" with scenarios {
+  lot = lot_file.remove("samples[0].picked_mg.chaff")
+  prices = prices_file.set("per_quintal[1]", "2426")
+  expect advise(lot: lot, prices: prices)
+    == bad_input("prices", "the price 2426.00 is higher than the one before it, which is 2425.00")
+  expect advise(wheat_file.set("max_moisture_percent", "[21, 13, 14]"), lot, prices)
+    == bad_input("standard", `"moisture" allows 21.00% for Grade I, but only 13.00% for Grade II`)
 }

@@ -79,6 +79,21 @@ test "a lot of the best grade is told what wasn't graded too" with scenarios {
     == "Result: Grade I\nIt meets every limit of the best grade.\n{weevil_remark}"
 }
 
+test "with no factors, moisture alone decides, and every defect is named" with scenarios {
+  ended = advise(wheat_file.set("factors", "[]"))
+  expect ended.stdout.contains("\n  Advice: drying to 13.00%, for Grade II and Rs 6571.16 more.\n")
+  expect ended.stdout.split_text("\n\n")[1] == """
+    Result: Grade III
+    It missed Grade II because of:
+      moisture: 13.40% of wet weight, where the limit is 13.00%
+    Not graded, since no factor counts it: stones, 0.62% of the lot
+    Not graded, since no factor counts it: chaff, 0.88% of the lot
+    Not graded, since no factor counts it: broken, 2.57% of the lot
+    Not graded, since no factor counts it: damaged, 1.25% of the lot
+    Not graded, since no factor counts it: weevilled, 0.44% of the lot
+    """
+}
+
 // Forecasts
 
 test "--dry-to chooses how far to dry" with scenarios {

@@ -1,6 +1,6 @@
 // When the command issues no grade, since the record can't be trusted.
 import server/scenarios { CommandResult }
-import ../../examples { lot_file, wheat_file }
+import ../../examples { lot_file, wheat, wheat_file }
 import ./main { advise, all_broken, failure, grade, with_broken, with_last_sample, with_readings }
 
 fn refusal(reason: Str) -> CommandResult { failure(1, "no grade issued: {reason}") }
@@ -65,6 +65,22 @@ test "a light sample is graded if it's all that was left" with scenarios {
   expect grade(lot: with_broken(97_000, with_last_sample(2999))) == too_light(2999, 3000)
 }
 
+test "a tiny first sample excuses the later ones, if its stage sets no least weight"
+    with scenarios {
+  var tiny = lot_file
+  for at, stage in wheat().stages {
+    tiny = tiny.set("samples[{at}].weight_mg", "1").set("samples[{at}].rest_mg", "1")
+    for defect in stage.defects { tiny = tiny.set("samples[{at}].picked_mg.{defect}", "0") }
+  }
+
+  expect grade(lot: tiny)
+    == refusal(`the "whole lot" sample weighed 1 mg, but must weigh at least 250000 mg`)
+  expect grade(wheat_file.remove("stages[0].min_sample_mg"), tiny).stdout.contains(
+    "\nResult: Grade III\nIt missed Grade II because of:\n"
+      + "  moisture: 13.40% of wet weight, where the limit is 13.00%\n\n"
+  )
+}
+
 // Readings that don't agree
 
 test "no grade is printed if a reading's decimal point has slipped" with scenarios {
@@ -85,5 +101,18 @@ test "a standard that sets no spread takes any readings" with scenarios {
 test "a lot that gets no grade gets no advice" with scenarios {
   expect advise(lot: with_readings("[12, 14.01]")) == refusal(
     "the moisture readings run from 12.00% to 14.01%, but may differ by only 2.00 points"
+  )
+}
+
+// Several faults
+
+test "the first sample that's at fault is named, before the readings" with scenarios {
+  light = with_last_sample(9999).set("moisture_percent", "[12, 14.01]")
+  expect each(grade(lot: light), advise(lot: light)) == too_light(9999, 10_000)
+
+  short = light.set("samples[0].rest_mg", "490000")
+  expect each(grade(lot: short), advise(lot: short)) == refusal(
+    `the "whole lot" sample weighed 500000 mg, `
+      + "but its portions are 2500 mg short, and only 1000 mg may be lost"
   )
 }
