@@ -91,20 +91,21 @@ pub fn assess(standard: Standard, lot: Lot) -> Assessment
   claim if succeeds { are_heavy_enough(standard.stages, lot) }
 
   // No forecast promises more grain than was delivered.
-  claim if succeeds {
-    delivered = result.delivered.undried.grain
-    is_no_heavier(result.delivered.dried.grain, delivered)
-      and if result.cleaned is some(cleaned) {
-        is_no_heavier(cleaned.undried.grain, delivered)
-          and is_no_heavier(cleaned.dried.grain, delivered)
-      }
-  }
+  claim if succeeds { has_no_heavier_forecast(result) }
 
   // Big numbers are multiplied by halving them recursively, which a proof can't show has the stack.
   claim never panics except ["deep recursion"]
   claim terminates
 
   standard.validate()
+  assess_under_valid(standard, lot)
+}
+
+// The rest of `assess`, for a caller that has already validated the standard.
+internal fn assess_under_valid(standard: Standard, lot: Lot) -> Assessment {
+  proved require is_valid(standard)
+  claim if succeeds { is_assessment_of(result, standard, lot) }
+
   sampling.check_record(standard.stages, lot.samples)
   balances = sampling.balance_all(standard.stages, lot)
   sampling.check_readings(lot, standard.max_moisture_spread_percent)
@@ -131,6 +132,24 @@ pub spec fn is_credible(standard: Standard, lot: Lot) -> Bool {
   all_add_up(standard.stages, lot)
     and are_heavy_enough(standard.stages, lot)
     and readings_agree(lot.moisture_percent, standard.max_moisture_spread_percent)
+}
+
+// The assessment is of this lot under this standard, as far as a plan or a report relies on that.
+internal spec fn is_assessment_of(assessment: Assessment, standard: Standard, lot: Lot) -> Bool {
+  is_complete_record(standard.stages, lot.samples)
+    and is_as_recorded(assessment.delivered.undried.grain, lot)
+    and is_prospect_under(assessment.delivered, standard)
+    and (if assessment.cleaned is some(cleaned) { is_prospect_under(cleaned, standard) })
+    and has_no_heavier_forecast(assessment)
+}
+
+spec fn has_no_heavier_forecast(assessment: Assessment) -> Bool {
+  delivered = assessment.delivered.undried.grain
+  is_no_heavier(assessment.delivered.dried.grain, delivered)
+    and if assessment.cleaned is some(cleaned) {
+      is_no_heavier(cleaned.undried.grain, delivered)
+        and is_no_heavier(cleaned.dried.grain, delivered)
+    }
 }
 
 // The readings are blamed only if the samples are in order.

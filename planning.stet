@@ -8,7 +8,10 @@ import ./fraction {
 }
 import ./grading { is_fit_for_worse_grades }
 import ./grain { Grain, is_cleaned_from, is_dried_from, is_no_heavier }
-import ./grain_grade { Outcome, assess, is_as_recorded, is_credible, is_good_input, is_graded_by }
+import ./grain_grade {
+  Assessment, Outcome, assess_under_valid, is_as_recorded, is_assessment_of, is_credible,
+  is_good_input, is_graded_by,
+}
 import ./lot { Lot }
 import ./prices {
   Cleanings, Prices, PricesError, Rupees, is_valid_sheet, price_at, screenings_price,
@@ -63,6 +66,7 @@ pub type Planner {
   pub readonly standard: Standard,
   pub readonly prices: Prices,
   pub readonly batches: List<Batch>,  // The lot as delivered, and after each possible cleaning.
+  internal readonly assessment: Assessment,  // It's kept so that a report needn't assess again.
 }
   claim is_valid(@standard) and is_valid_sheet(@prices, @standard.grades.size)
   claim are_all_batches(@batches, @standard.cleaning, @prices.max_cleanings)
@@ -85,13 +89,16 @@ pub fn Planner.new(standard: Standard, lot: Lot, prices: Prices) -> Planner
       and is_as_recorded(result.batches[0].grain, lot)
   }
 
+  claim if succeeds { is_assessment_of(result.assessment, standard, lot) }
+
   // The sheet isn't blamed for the number of grades in a standard that's itself at fault.
   standard.validate()
   prices.validate(standard.grades.size)
 
-  delivered = assess(standard, lot).delivered.undried.grain
+  assessment = assess_under_valid(standard, lot)
+  delivered = assessment.delivered.undried.grain
   batches = clean_repeatedly(delivered, standard.cleaning, prices.max_cleanings)
-  Planner { standard, prices, batches }
+  Planner { standard, prices, batches, assessment }
 }
 
 fn clean_repeatedly(delivered: Grain, cleaning: Cleaning, times: Cleanings) -> List<Batch> {

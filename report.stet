@@ -8,7 +8,9 @@ import ./advice { Advice, advise }
 import ./composition { Composition }
 import ./fraction { Fraction, nat, rounding_keeps_order }
 import ./grading { Finding, Verdict }
-import ./grain_grade { Assessment, Outcome, Ungraded, assess, is_credible, is_good_input }
+import ./grain_grade {
+  Assessment, Outcome, Ungraded, assess, is_assessment_of, is_credible, is_good_input,
+}
 import ./lot { Lot }
 import ./planning { Plan, Planner, Treatment, no_treatment }
 import ./prices { Prices, PricesError, is_valid_sheet }
@@ -23,7 +25,8 @@ pub fn report(standard: Standard, lot: Lot) -> Text fails StandardError | Record
   claim never panics except ["deep recursion"]
   claim terminates
 
-  report_around(standard, lot, [])
+  assessment = assess(standard, lot)
+  [results(standard, lot, assessment), evidence(standard, lot, assessment)].join("\n")
 }
 
 // The same report, with a section on which treatment pays. It fails as `Planner.new` does.
@@ -36,31 +39,38 @@ pub fn report_with_advice(standard: Standard, lot: Lot, prices: Prices) -> Text
   claim never panics except ["deep recursion"]
   claim terminates
 
-  advice = advise(Planner(standard, lot, prices))
-  report_around(standard, lot, [advice_table(standard, prices, advice)])
+  planner = Planner(standard, lot, prices)
+  [
+    results(standard, lot, planner.assessment),
+    advice_table(standard, prices, advise(planner)),
+    evidence(standard, lot, planner.assessment),
+  ].join("\n")
 }
 
-// The inserted sections follow the forecasts. Nothing else here has seen a price.
-fn report_around(standard: Standard, lot: Lot, inserted: [Text]) -> Text {
-  claim succeeds == (is_good_input(standard, lot) and is_credible(standard, lot))
+// The sections that give the grade and the forecasts. Neither they nor the evidence see a price.
+fn results(standard: Standard, lot: Lot, assessment: Assessment) -> Text {
+  proved require is_assessment_of(assessment, standard, lot)
   claim never panics except ["deep recursion"]
-  claim terminates
 
-  assessment = assess(standard, lot)
   delivered = assessment.delivered.undried
-  results = [
+  [
     heading(standard, lot, delivered.grain.grams),
     decision(standard, delivered.verdict) + ungraded_remarks(assessment.ungraded),
     forecasts_table(standard, assessment),
-  ]
+  ].join("\n")
+}
 
-  evidence = [
+// The sections that show how the grade was worked out.
+fn evidence(standard: Standard, lot: Lot, assessment: Assessment) -> Text {
+  proved require is_assessment_of(assessment, standard, lot)
+  claim never panics except ["deep recursion"]
+
+  delivered = assessment.delivered.undried
+  [
     limits_table(standard, delivered.verdict),
     defects_table(standard, lot, delivered.grain.mix),
     balances_table(assessment.balances),
-  ]
-
-  (results + inserted + evidence).join("\n")
+  ].join("\n")
 }
 
 fn heading(standard: Standard, lot: Lot, grams: Fraction) -> Text {
@@ -129,8 +139,8 @@ fn forecasts_table(standard: Standard, assessment: Assessment) -> Text {
   section("What to expect", rows, text_columns: 3) + remarks
 }
 
-// This and `defects_table` are inline so that the proof of `report` can rule out their panics from
-// what `assess` claims.
+// This and `defects_table` are inline so that their callers' proofs can rule out their panics from
+// what's known of the assessment.
 inline fn forecast_row(
   treatment: Str,
   after: Outcome,
