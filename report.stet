@@ -1,10 +1,12 @@
 // Words an assessment for the farmer.
 pub module
 
-import big { Integer, Nat }
+part what_pays
+
+import big { Nat }
 import printf
 import unicode
-import ./advice { Advice, advise }
+import ./advice { advise }
 import ./composition { Composition }
 import ./fraction { Fraction, nat, rounding_keeps_order }
 import ./grading { Finding, Verdict }
@@ -12,7 +14,7 @@ import ./grain_grade {
   Assessment, Outcome, Ungraded, assess, is_assessment_of, is_credible, is_good_input,
 }
 import ./lot { Lot }
-import ./planning { Plan, Planner, Treatment, no_treatment }
+import ./planning { Planner }
 import ./prices { Prices, PricesError, is_valid_sheet }
 import ./sampling { Balance, RecordError, Refusal }
 import ./standard { Standard, StandardError, without_marks }
@@ -42,7 +44,7 @@ pub fn report_with_advice(standard: Standard, lot: Lot, prices: Prices) -> Text
   planner = Planner(standard, lot, prices)
   [
     results(standard, lot, planner.assessment),
-    advice_table(standard, prices, advise(planner)),
+    what_pays(standard, prices, advise(planner)),
     evidence(standard, lot, planner.assessment),
   ].join("\n")
 }
@@ -159,90 +161,6 @@ fn findings_list(findings: [Finding]) -> Text {
   findings.map(finding => "{finding.name} {percent(finding.share)}").join(", ")
 }
 
-fn advice_table(standard: Standard, prices: Prices, advice: Advice) -> Text {
-  shows_screenings = prices.screenings_per_quintal is not none
-  var titles: List<Text> = ["Grade", "After", "Weight", "Worth"]
-  if shows_screenings { titles.append(["Screenings", "Sold for"]) }
-  titles.append(["Charges", "Net"])
-
-  var rows: List<List<Text>> = [titles]
-  for plan in advice.upgrades { rows.push(plan_row(standard, plan, shows_screenings)) }
-
-  // A treatment that's advised for its screenings alone isn't among the upgrades.
-  if advice.best.treatment != no_treatment and advice.best.rank() >= advice.untreated.rank() {
-    rows.push(plan_row(standard, advice.best, shows_screenings))
-  }
-
-  rows.push(plan_row(standard, advice.untreated, shows_screenings))
-
-  var text = section("What pays, in rupees", rows, text_columns: 2)
-  fullest = treatment_name(advice.fullest.treatment)
-  for grade in advice.out_of_reach {
-    faults = findings_list(advice.fullest.outcome.verdict.faults(grade))
-    text.add(line("  {standard.grades[grade]} is out of reach. After {fullest}: {faults}"))
-  }
-
-  text + line("  Advice: {recommendation(standard, advice)}.") + checklist(standard, advice)
-}
-
-fn plan_row(standard: Standard, plan: Plan, shows_screenings: Bool) -> List<Text> {
-  var row: List<Text> = [
-    grade_name(standard, plan.outcome.verdict),
-    treatment_name(plan.treatment),
-    kilograms(plan.outcome.grain.grams.rounded()),
-    rupees(plan.worth.to_integer()),
-  ]
-
-  if shows_screenings {
-    row.append([kilograms(plan.screenings_grams), rupees(plan.sold_for.to_integer())])
-  }
-
-  row + [rupees(plan.charges.to_integer()), rupees(plan.net)]
-}
-
-fn recommendation(standard: Standard, advice: Advice) -> Text {
-  (best, untreated) = (advice.best, advice.untreated)
-  name = treatment_name(best.treatment)
-  if best.treatment == no_treatment { return name }
-
-  gain = "Rs {rupees(best.net.sub(untreated.net))} more"
-  after = grade_name(standard, best.outcome.verdict)
-  if best.rank() < untreated.rank() { return "{name}, for {after} and {gain}" }
-
-  before = grade_name(standard, untreated.outcome.verdict)
-  change = if best.rank() == untreated.rank() {
-    "is still {before}"
-  } else {
-    "falls from {before} to {after}"
-  }
-
-  "{name}, for {gain} from the screenings. The lot {change}"
-}
-
-fn checklist(standard: Standard, advice: Advice) -> Text {
-  if advice.checks.is_empty() { return "" }
-
-  grade = grade_name(standard, advice.best.outcome.verdict)
-  var text = line("  To get {grade}, check after treating:")
-  for check in advice.checks {
-    figures = "expect {percent(check.expected)}, where the limit is {check.limit}%"
-    warning = if check.has_margin() { "" } else { " (no margin)" }
-    text.add(line("    {check.name}: {figures}{warning}"))
-  }
-
-  text
-}
-
-fn treatment_name(treatment: Treatment) -> Text {
-  var steps = List<Text>()
-  if treatment.cleanings > 0 {
-    steps.push(treatment.cleanings.with_noun("cleaning", "cleanings"))
-  }
-
-  if treatment.dry_to is some(stop) { steps.push("drying to {stop}%") }
-  if steps.is_empty() { "no treatment" } else { steps.join(", ") }
-}
-
 fn limits_table(standard: Standard, verdict: Verdict) -> Text {
   var rows: List<List<Text>> = [["Factor", "Basis", "Found"]]
   for grade in standard.grades { rows[0].push(grade) }
@@ -308,11 +226,6 @@ fn line(text: Str) -> Text { printf.replace_control_chars(without_marks(text)) +
 fn percent(share: Fraction) -> Text { "{with_point(share.shown_percent(), 2)}%" }
 
 fn kilograms(grams: Nat) -> Text { "{with_point(grams, 3)} kg" }
-
-fn rupees(paise: Integer) -> Text {
-  sign = if paise.negative { "-" } else { "" }
-  "{sign}{with_point(paise.magnitude, 2)}"
-}
 
 fn with_point(units: Nat, places: Size) -> Text {
   digits = units.decimal().pad_start(places + 1, '0')
