@@ -10,9 +10,9 @@ import ./standard { Standard }
 // A change that doesn't fit the file panics.
 pub data JsonFile { text: Text }
 
-pub const wheat_json: [u8] = embed "examples/wheat.json"
-pub const lot_json: [u8] = embed "examples/lot.json"
-pub const prices_json: [u8] = embed "examples/prices.json"
+const wheat_json: [u8] = embed "examples/wheat.json"
+const lot_json: [u8] = embed "examples/lot.json"
+const prices_json: [u8] = embed "examples/prices.json"
 
 pub const wheat_file: JsonFile = JsonFile { text: wheat_json.utf8_lossy() }
 pub const lot_file: JsonFile = JsonFile { text: lot_json.utf8_lossy() }

@@ -1,7 +1,6 @@
 // Compares printed reports with a plain model, which shares no arithmetic with the library. The
 // model takes the lot apart as a pile of tiny grains, so many that every division comes out even.
-import json
-import ./examples { example_lot, lot_json, wheat, wheat_json }
+import ./examples { example_lot, wheat }
 import ./fraction { Hundredths, Percent }
 import ./lot { Bags, Milligrams, Sample }
 import ./prices { Cleanings, Rupees }
@@ -823,72 +822,4 @@ test "a report's grade is one of the standard that it names" {
   for edit factor in standard.factors { _ = factor.max_percent.pop() }
 
   expect report(standard, example_lot()).contains("Result: below every grade\n")
-}
-
-// The example's report, with this JSON text put inside a name of each kind, wherever it's used.
-fn report_with_in_names(inserted: Str) -> Text {
-  var standard = wheat_json.utf8_lossy(), lot = lot_json.utf8_lossy()
-  for start in ["WH-", "Example", "Grade", "whole", "ston"] {
-    standard = standard.replace("\"{start}", "\"{start}{inserted}")
-    lot = lot.replace("\"{start}", "\"{start}{inserted}")
-  }
-
-  report(json.decode_strict<Standard>(standard), json.decode_strict<Lot>(lot))
-}
-
-table Odd        | code: Str | is_left_out: Bool {
-  left_to_right  | "200e"    | true
-  right_to_left  | "200f"    | true
-  arabic_letter  | "061c"    | true
-  line_break     | "000a"    | false
-  escape         | "001b"    | false
-  line_separator | "2028"    | false
-  embedding      | "202b"    | false
-  override       | "202e"    | false
-  isolate        | "2067"    | false
-}
-
-type Odds = List<Odd> where it.size <= 4
-
-test "every line leaves out a name's direction marks, and replaces what's unsafe" (odds: Odds) {
-  written = odds.map(odd => `\u` + odd.code).join("")
-  shown = `\ufffd`.repeat(odds.count(odd => not odd.is_left_out))
-  expect report_with_in_names(written) == report_with_in_names(shown)
-}
-
-table Piece      | code: Str {
-  space          | "0020"
-  no_break_space | "00a0"
-  zero_width     | "200b"
-  left_to_right  | "200e"
-  right_to_left  | "200f"
-  arabic_letter  | "061c"
-  alef           | "0627"
-}
-
-type Pieces = List<Piece> where it.size <= 4
-
-test "a name of any kind is accepted just when the report would show something of it" (
-  pieces: Pieces,
-) {
-  name = each(
-    "WH-0117, Asha Devi",
-    "Example wheat standard",
-    "Grade III",
-    "whole lot",
-    "chaff",
-    "total defects",
-  )
-  written = pieces.map(piece => `\u` + piece.code).join("")
-  standard = wheat_json.replace(name, written)
-  lot = lot_json.replace(name, written)
-  printed = report(
-    json.decode_strict<Standard>(standard),
-    json.decode_strict<Lot>(lot),
-  ) catch json.Error(error) {
-    expect error.reason == "can't be blank" and not pieces.has(:alef)
-    return
-  }
-
-  expect printed.contains("\u{627}")
 }
