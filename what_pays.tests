@@ -1,0 +1,284 @@
+// Compares "What pays" with a model that tries every allowed plan, on the scenes of model.tests.
+import ./fraction { Hundredths, Percent }
+import ./model { GradeCount, Measure, Pile, Scene, Step, kg, plain_scene }
+import ./prices { Cleanings, Rupees }
+
+type FeedSteps = Int where 0 <= it <= 100  // Screenings may fetch far more than any grade.
+
+// Each price is some steps above the next. With steps of a paisa, plans often tie.
+data Sheet {
+  is_in_paise: Bool,
+  price_steps: [Step; 5],
+  cleaning_steps: Step,
+  drying_steps: Step,
+  max_cleanings: Cleanings,
+  screenings_steps: FeedSteps?,
+}
+
+fn Sheet.price(self, rank: Int) -> Int {
+  @price_steps[rank..].sum() * if @is_in_paise { 1 } else { 10_001 }
+}
+
+fn Sheet.screenings_price(self) -> Int? {
+  @screenings_steps.map(steps => steps * if @is_in_paise { 1 } else { 10_001 })
+}
+
+fn Sheet.charge(self, steps: Step) -> Int {
+  steps * if @is_in_paise { 1 } else { 103 }
+}
+
+fn Sheet.prices(self, grade_count: GradeCount) -> Prices {
+  Prices {
+    per_quintal: List.filled_by(grade_count, grade => Rupees.units(@price(grade))),
+    below_grade_per_quintal: Rupees.units(@price(grade_count)),
+    cleaning_per_quintal: Rupees.units(@charge(@cleaning_steps)),
+    drying_per_quintal_point: Rupees.units(@charge(@drying_steps)),
+    max_cleanings: @max_cleanings,
+    screenings_per_quintal: @screenings_price().map(paise => Rupees.units(paise)),
+  }
+}
+
+// One plan, worked out. Here moisture is in 300ths of a percent, so that every stop is whole.
+data Trial {
+  cleanings: Int,
+  moisture: Int,
+  rank: Int,
+  grams: Int,
+  worth: Int,
+  screenings: Int,
+  sold_for: Int,
+  charges: Int,
+}
+
+fn Trial.net(self) -> Int { @worth + @sold_for - @charges }
+
+fn nearest(top: i128, bottom: i128) -> Int { Int((2 * top + bottom) / (2 * bottom)) }
+
+fn money(paise: Int) -> Text { "{Hundredths.units(paise)}" }
+
+// The lot after each number of cleanings, in grains so tiny that five cleanings come out even.
+fn Scene.piles(self, max_cleanings: Int) -> List<Pile> {
+  (start, finer) = (@delivered(), 40.pow(4))
+  var piles: List<Pile> = [
+    Pile { ..start, defects: start.defects.map(n => n * finer), sound: start.sound * finer },
+  ]
+  if @clean(start).total(0) == 0 { return piles }
+
+  for done in 0..max_cleanings { piles.push(@clean(piles[done])) }
+  piles
+}
+
+// Tries every plan that's allowed, in the order that wins ties, and says which grades any meets.
+fn Scene.trials(self, sheet: Sheet) -> (List<Trial>, [Bool; 4]) {
+  piles = @piles(sheet.max_cleanings)
+  (whole, wet) = (piles[0].total(0), 250 * piles[0].water)
+  var moistures: List<Int> = [wet]
+  for stop in reverse (250 * @dry_to)..10_000 {
+    if 3 * stop < wet { moistures.push(3 * stop) }
+  }
+
+  var trials = List<Trial>(), is_met = [false; 4], fed: i128 = 0
+  for cleanings, pile in piles {
+    left = @grams() * pile.total(0)
+    screenings = @grams() - nearest(left, whole)
+    is_clean_enough =
+      List.filled_by(@grade_count, grade => @faults(Pile { ..pile, water: 0 }, grade).is_empty())
+    for moisture in moistures {
+      var rank = Int(@grade_count)
+      for grade in reverse 0..@grade_count {
+        is_too_wet = @moisture_limits[grade] is some(limit) and moisture > 750 * limit
+        if is_too_wet or not is_clean_enough[grade] { continue }
+        is_met[grade] = true
+        rank = grade
+      }
+
+      grams = nearest(left * (30_000 - wet), whole * (30_000 - moisture))
+      cleaning = 300 * fed * sheet.charge(sheet.cleaning_steps)
+      drying = left * (wet - moisture) * sheet.charge(sheet.drying_steps)
+      trials.push(Trial {
+        cleanings,
+        moisture,
+        rank,
+        grams,
+        worth: nearest(grams * sheet.price(rank), 100_000),
+        screenings,
+        sold_for: nearest(screenings * (sheet.screenings_price() else 0), 100_000),
+        charges: nearest(cleaning + drying, 300 * whole * 100_000),
+      })
+    }
+
+    fed += left
+  }
+
+  (trials, is_met)
+}
+
+fn first_best(trials: [Trial]) -> Trial? {
+  highest = try trials.map(trial => trial.net()).max()
+  trials.first_where(trial => trial.net() == highest)
+}
+
+fn Scene.plan_name(self, trial: Trial) -> Text {
+  cleaning = if trial.cleanings == 1 { "1 cleaning" } else { "{trial.cleanings} cleanings" }
+  drying = "drying to {Percent.units(trial.moisture / 3)}%"
+  match (trial.cleanings > 0, trial.moisture < 250 * @readings.sum()) {
+    (true, true) => "{cleaning}, {drying}"
+    (true, false) => cleaning
+    (false, true) => drying
+    (false, false) => "no treatment"
+  }
+}
+
+fn Scene.grade_of(self, trial: Trial) -> Text {
+  if trial.rank < @grade_count { "G{trial.rank}" } else { "below every grade" }
+}
+
+fn Scene.plan_row(self, trial: Trial, sheet: Sheet) -> Text {
+  sale = if sheet.screenings_steps is none {
+    ""
+  } else {
+    " {kg(trial.screenings)} {money(trial.sold_for)}"
+  }
+
+  figures = "{money(trial.worth)}{sale} {money(trial.charges)} {money(trial.net())}"
+  "{@grade_of(trial)} {@plan_name(trial)} {kg(trial.grams)} {figures}"
+}
+
+// The advice says whether the grade rises, stays or falls.
+fn Scene.advice(self, advised: Trial, untreated: Trial) -> Text {
+  if advised == untreated { return "Advice: no treatment." }
+
+  (before, after) = (@grade_of(untreated), @grade_of(advised))
+  gain = "Rs {money(advised.net() - untreated.net())} more"
+  reason = match (advised.rank - untreated.rank).sign() {
+    -1 => "{after} and {gain}"
+    0 => "{gain} from the screenings. The lot is still {before}"
+    else => "{gain} from the screenings. The lot falls from {before} to {after}"
+  }
+
+  "Advice: {@plan_name(advised)}, for {reason}."
+}
+
+// Whatever grade the advised plan ends in, the farmer is told each of its limits that the lot
+// doesn't meet yet.
+fn Scene.checks(self, advised: Trial) -> List<Text> {
+  if advised.rank == @grade_count { return [] }
+
+  var after = @measures(@piles(advised.cleanings)[advised.cleanings])
+  after[0] = Measure { ..after[0], part: advised.moisture, whole: 30_000 }
+
+  var lines = List<Text>()
+  for at, before in @measures(@delivered()) {
+    if not before.is_over(advised.rank) { continue }
+    (found, limit) = (after[at].found(), before.limit(advised.rank))
+    warning = if found == limit { " (no margin)" } else { "" }
+    lines.push("{before.name}: expect {found}, where the limit is {limit}{warning}")
+  }
+
+  if not lines.is_empty() {
+    lines.insert(0, "To get G{advised.rank}, check after treating:")
+  }
+
+  lines
+}
+
+fn Scene.what_pays(self, sheet: Sheet) -> List<Text> {
+  (trials, is_met) = @trials(sheet)
+  (untreated, fullest) = (trials[0], trials[trials.size - 1])
+
+  var rows = List<Trial>()
+  for grade in 0..untreated.rank {
+    if first_best(trials.filter(trial => trial.rank == grade)) is some(trial) { rows.push(trial) }
+  }
+
+  rows.push(untreated)
+  richest = first_best(trials) else panic("no treatment is a plan")
+  if rows.all(row => row.net() < richest.net()) { rows.insert(rows.size - 1, richest) }
+
+  sale = if sheet.screenings_steps is none { "" } else { " Screenings Sold for" }
+  var lines: List<Text> = ["What pays, in rupees", "Grade After Weight Worth{sale} Charges Net"]
+  for row in rows { lines.push(@plan_row(row, sheet)) }
+  for grade in 0..untreated.rank {
+    if is_met[grade] { continue }
+    faults = @faults(@dry(@piles(sheet.max_cleanings)[fullest.cleanings]), grade)
+    listed = faults.map(fault => "{fault.name} {fault.found()}").join(", ")
+    lines.push("G{grade} is out of reach. After {@plan_name(fullest)}: {listed}")
+  }
+
+  best = first_best(trials.filter(trial => rows.has(trial))) else panic("there's always a row")
+  if sheet.screenings_steps is none { expect best == richest }
+  lines + [@advice(best, untreated)] + @checks(best)
+}
+
+fn expect_same_advice(scene: Scene, sheet: Sheet) {
+  (standard, lot, prices) = (scene.standard(), scene.lot(), sheet.prices(scene.grade_count))
+  if scene.refusal() is some(expected) {
+    expect report_with_advice(standard, lot, prices) fails Refusal(refusal) and refusal == expected
+    return
+  }
+
+  var sections = sections_of(report_with_advice(standard, lot, prices))
+  expect sections.remove(3) == scene.what_pays(sheet)
+  expect sections == sections_of(report(standard, lot))
+}
+
+test "the advice agrees with a model that tries every plan" (drawn: Scene, sheet: Sheet) {
+  scene = drawn.with_limits_in_order()
+  expect_same_advice(scene, sheet)
+
+  // Many scenes are refused for their samples or their readings, and have advice without those.
+  if scene.refusal() is not none {
+    expect_same_advice(
+      Scene { ..scene, least_extra_mg: [none; 3], lost_mg: [0; 3], max_spread: none },
+      sheet,
+    )
+  }
+}
+
+test "the advice agrees with the model when each grade takes more treatment than the next" {
+  var scene = Scene {
+    ..plain_scene(),
+    picked_mg: [10, 2, 5, 1, 10],
+    readings: [5, 5, 6],
+    moisture_limits: each([3, 4, 5, 5], [3, 4, 5, none]),
+    dry_to: each(3, 4),
+    removed: [5, none, 0, 5, each(3, 5)],
+    spilled: each(0, 16),
+  }
+
+  for edit rule in scene.rules { rule.limits = [1, 3, 5, 8] }
+  sheet = Sheet {
+    is_in_paise: each(false, true),
+    price_steps: [1, 2, 4, 1, 10],
+    cleaning_steps: each(0, 10),
+    drying_steps: 5,
+    max_cleanings: each(2, 5),
+    screenings_steps: each(none, 5, 30),
+  }
+
+  expect scene.refusal() is none
+  expect_same_advice(scene, sheet)
+}
+
+test "the advice agrees with the model when cleaning for screenings costs the lot its grade" {
+  // The cleaner leaves the defect that's counted.
+  var scene = Scene {
+    ..plain_scene(),
+    moisture_limits: [5, 5, 5, 5],
+    removed: [none; 5],
+    spilled: 16,
+  }
+
+  for edit rule in scene.rules { rule.limits = [3, 5, 7, 10] }
+  sheet = Sheet {
+    is_in_paise: each(false, true),
+    price_steps: [1, 1, 1, 1, 10],
+    cleaning_steps: each(0, 10),
+    drying_steps: each(0, 5),
+    max_cleanings: each(1..=3),
+    screenings_steps: each(13, 14, 15, 20),
+  }
+
+  expect scene.judge(scene.delivered()).0 == "G0"
+  expect_same_advice(scene, sheet)
+}
