@@ -2,7 +2,7 @@
 // library. It takes the lot apart as a pile of tiny grains, so many that every division comes out
 // even. report.tests and what_pays.tests compare the report's text with it.
 import ./fraction { Percent }
-import ./lot { Bags, Lot, Milligrams, Sample }
+import ./lot { Bags, Kilograms, Lot, Milligrams, Sample }
 import ./sampling { Reason, Refusal }
 import ./standard { Cleaning, Factor, Limits, Name, Stage, Standard, StandardError }
 
@@ -39,17 +39,28 @@ pub const stage_of = [0, 0, 1, 2, 2]
 // Each stage may lose one milligram in this many.
 pub const loss_one_in = [100, 50, 40]
 
+// A full bag has an odd few grams, so that weights need rounding. The part bag is small enough for
+// a sample to be all of it.
+const full_bag_grams = 50_125
+const part_bag_grams = 7
+
+// Each stage's sample weighs its base and some steps more.
+const base_mg = [200, 100, 40]
+const step_mg = 5
+
 pub fn Scene.part_bags(self) -> Int {
   if @has_part_bag or @full_bags == 0 { 1 } else { 0 }
 }
 
-pub fn Scene.grams(self) -> Int { 50_125 * @full_bags + 7 * @part_bags() }
+pub fn Scene.grams(self) -> Int { full_bag_grams * @full_bags + part_bag_grams * @part_bags() }
 
 fn Scene.reaches(self, stage: Int) -> Bool { stage <= (@emptied else 2) }
 
 fn Scene.weight_at(self, stage: Int, extra: Step) -> Int {
-  base = if stage == 0 and @full_bags == 0 { 6975 } else { [200, 100, 40][stage] }
-  base + 5 * extra
+  // A lone part bag's sample is all of it at the middle step, and a little less or more at the
+  // rest.
+  if stage == 0 and @full_bags == 0 { return 1000 * part_bag_grams + step_mg * (extra - 5) }
+  base_mg[stage] + step_mg * extra
 }
 
 pub fn Scene.sample_mg(self, stage: Int) -> Int {
@@ -126,8 +137,13 @@ pub fn Scene.sample(self, stage: Int) -> Sample {
 
 pub fn Scene.lot(self) -> Lot {
   var bags = List<Bags>()
-  if @full_bags > 0 { bags.push(Bags { count: @full_bags, net_kg: 50.125 }) }
-  if @part_bags() > 0 { bags.push(Bags { count: 1, net_kg: 0.007 }) }
+  if @full_bags > 0 {
+    bags.push(Bags { count: @full_bags, net_kg: Kilograms.units(full_bag_grams) })
+  }
+
+  if @part_bags() > 0 {
+    bags.push(Bags { count: 1, net_kg: Kilograms.units(part_bag_grams) })
+  }
 
   Lot {
     name: "the lot",
@@ -228,7 +244,16 @@ pub fn Scene.refusal(self) -> Refusal? {
   :scattered_readings(step_percent(sorted[0]), step_percent(sorted[2]), step_percent(spread))
 }
 
-// `water` is how many of every 120 parts of the weight are water: a reading's step is 3 such parts.
+// Moisture is always in parts of water to this many of the weight. A part is a third of 0.01%, so
+// the mean of three readings is whole, and so is every stop of the dryer.
+pub const all_parts = 30_000
+
+pub fn water_at(percent: Percent) -> Int { 3 * percent.units }
+
+pub fn Scene.water(self) -> Int { @readings.sum(step => water_at(step_percent(step))) / 3 }
+
+pub fn Scene.target_water(self) -> Int { water_at(step_percent(@dry_to)) }
+
 pub data Pile { defects: List<i128>, sound: i128, water: Int }
 
 pub fn Pile.total(self, from_stage: Int) -> i128 {
@@ -240,11 +265,12 @@ pub fn Pile.total(self, from_stage: Int) -> i128 {
   total
 }
 
+// There are grains enough for each sample to divide them, and for a cleaning to spill a 40th.
 pub fn Scene.delivered(self) -> Pile {
   var pile = Pile {
     defects: [],
     sound: i128(40 * @sample_mg(0) * max(@sample_mg(1), 1) * max(@sample_mg(2), 1)),
-    water: @readings.sum(),
+    water: @water(),
   }
 
   for stage in 0..3 {
@@ -267,7 +293,9 @@ pub fn Scene.clean(self, pile: Pile) -> Pile {
   }
 }
 
-pub fn Scene.dry(self, pile: Pile) -> Pile { Pile { ..pile, water: min(pile.water, 3 * @dry_to) } }
+pub fn Scene.dry(self, pile: Pile) -> Pile {
+  Pile { ..pile, water: min(pile.water, @target_water()) }
+}
 
 // A factor of some pile: `part` in every `whole` of its basis.
 pub data Measure { name: Text, basis: Text, part: i128, whole: i128, limits: [Step?; 4] }
@@ -287,7 +315,7 @@ pub fn Scene.measures(self, pile: Pile) -> List<Measure> {
     name: "moisture",
     basis: "wet weight",
     part: pile.water,
-    whole: 120,
+    whole: all_parts,
     limits: @moisture_limits,
   }
 

@@ -1,6 +1,8 @@
 // Compares printed reports, line by line, with those that the model in model.tests leads to.
 import ./examples { example_lot, wheat }
-import ./model { Pile, Scene, kg, loss_one_in, plain_scene, rounded_up, stage_of, step_percent }
+import ./model {
+  Pile, Scene, all_parts, kg, loss_one_in, plain_scene, rounded_up, stage_of, step_percent,
+}
 
 fn Scene.heading(self) -> List<Text> {
   bags = @full_bags + @part_bags()
@@ -41,8 +43,8 @@ fn Scene.ungraded(self) -> List<Text> {
 
 fn Scene.forecast(self, treatment: Str, pile: Pile) -> Text {
   start = @delivered()
-  top = @grams() * pile.total(0) * (120 - start.water)
-  bottom = start.total(0) * (120 - pile.water)
+  top = @grams() * pile.total(0) * (all_parts - start.water)
+  bottom = start.total(0) * (all_parts - pile.water)
   grams = Int((2 * top + bottom) / (2 * bottom))
 
   (grade, above) = @judge(pile)
@@ -65,7 +67,7 @@ fn Scene.forecasts(self) -> List<Text> {
   if is_any_left { lines.push(@forecast("cleaning", cleaned)) }
   if is_wet and is_any_left { lines.push(@forecast("both", @dry(cleaned))) }
   if not is_wet {
-    (target, found) = (step_percent(@dry_to), rounded_up(pile.water, 120))
+    (target, found) = (step_percent(@dry_to), rounded_up(pile.water, all_parts))
     lines.push("Drying to {target}% would change nothing, since the lot is at {found}.")
   }
 

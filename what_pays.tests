@@ -1,6 +1,8 @@
 // Compares "What pays" with a model that tries every allowed plan, on the scenes of model.tests.
 import ./fraction { Hundredths, Percent }
-import ./model { GradeCount, Measure, Pile, Scene, Step, kg, plain_scene }
+import ./model {
+  GradeCount, Measure, Pile, Scene, Step, all_parts, kg, plain_scene, step_percent, water_at,
+}
 import ./prices { Cleanings, Rupees }
 
 type FeedSteps = Int where 0 <= it <= 100  // Screenings may fetch far more than any grade.
@@ -15,17 +17,22 @@ data Sheet {
   screenings_steps: FeedSteps?,
 }
 
-fn Sheet.price(self, rank: Int) -> Int {
-  @price_steps[rank..].sum() * if @is_in_paise { 1 } else { 10_001 }
+// Otherwise a step of a price is Rs 100.01 and one of a charge is Rs 1.03. Those are about a
+// depot's size, and aren't round, so that worth and charges need rounding to the paisa.
+const price_step_paise = 10_001
+const charge_step_paise = 103
+
+fn Sheet.paise(self, steps: Int, step_paise: Int) -> Int {
+  if @is_in_paise { steps } else { steps * step_paise }
 }
+
+fn Sheet.price(self, rank: Int) -> Int { @paise(@price_steps[rank..].sum(), price_step_paise) }
 
 fn Sheet.screenings_price(self) -> Int? {
-  @screenings_steps.map(steps => steps * if @is_in_paise { 1 } else { 10_001 })
+  @screenings_steps.map(steps => @paise(steps, price_step_paise))
 }
 
-fn Sheet.charge(self, steps: Step) -> Int {
-  steps * if @is_in_paise { 1 } else { 103 }
-}
+fn Sheet.charge(self, steps: Step) -> Int { @paise(steps, charge_step_paise) }
 
 fn Sheet.prices(self, grade_count: GradeCount) -> Prices {
   Prices {
@@ -38,10 +45,10 @@ fn Sheet.prices(self, grade_count: GradeCount) -> Prices {
   }
 }
 
-// One plan, worked out. Here moisture is in 300ths of a percent, so that every stop is whole.
+// One plan, worked out.
 data Trial {
   cleanings: Int,
-  moisture: Int,
+  water: Int,
   rank: Int,
   grams: Int,
   worth: Int,
@@ -71,9 +78,9 @@ fn Scene.piles(self, max_cleanings: Int) -> List<Pile> {
 // Tries every plan that's allowed, in the order that wins ties, and says which grades any meets.
 fn Scene.trials(self, sheet: Sheet) -> (List<Trial>, [Bool; 4]) {
   piles = @piles(sheet.max_cleanings)
-  (whole, wet) = (piles[0].total(0), 250 * piles[0].water)
+  (whole, wet) = (piles[0].total(0), @water())
   var moistures: List<Int> = [wet]
-  for stop in reverse (250 * @dry_to)..10_000 {
+  for stop in reverse (@target_water() / 3)..10_000 {
     if 3 * stop < wet { moistures.push(3 * stop) }
   }
 
@@ -86,18 +93,19 @@ fn Scene.trials(self, sheet: Sheet) -> (List<Trial>, [Bool; 4]) {
     for moisture in moistures {
       var rank = Int(@grade_count)
       for grade in reverse 0..@grade_count {
-        is_too_wet = @moisture_limits[grade] is some(limit) and moisture > 750 * limit
+        is_too_wet =
+          @moisture_limits[grade] is some(limit) and moisture > water_at(step_percent(limit))
         if is_too_wet or not is_clean_enough[grade] { continue }
         is_met[grade] = true
         rank = grade
       }
 
-      grams = nearest(left * (30_000 - wet), whole * (30_000 - moisture))
+      grams = nearest(left * (all_parts - wet), whole * (all_parts - moisture))
       cleaning = 300 * fed * sheet.charge(sheet.cleaning_steps)
       drying = left * (wet - moisture) * sheet.charge(sheet.drying_steps)
       trials.push(Trial {
         cleanings,
-        moisture,
+        water: moisture,
         rank,
         grams,
         worth: nearest(grams * sheet.price(rank), 100_000),
@@ -120,8 +128,8 @@ fn first_best(trials: [Trial]) -> Trial? {
 
 fn Scene.plan_name(self, trial: Trial) -> Text {
   cleaning = if trial.cleanings == 1 { "1 cleaning" } else { "{trial.cleanings} cleanings" }
-  drying = "drying to {Percent.units(trial.moisture / 3)}%"
-  match (trial.cleanings > 0, trial.moisture < 250 * @readings.sum()) {
+  drying = "drying to {Percent.units(trial.water / 3)}%"
+  match (trial.cleanings > 0, trial.water < @water()) {
     (true, true) => "{cleaning}, {drying}"
     (true, false) => cleaning
     (false, true) => drying
@@ -165,7 +173,7 @@ fn Scene.checks(self, advised: Trial) -> List<Text> {
   if advised.rank == @grade_count { return [] }
 
   var after = @measures(@piles(advised.cleanings)[advised.cleanings])
-  after[0] = Measure { ..after[0], part: advised.moisture, whole: 30_000 }
+  after[0] = Measure { ..after[0], part: advised.water }
 
   var lines = List<Text>()
   for at, before in @measures(@delivered()) {
