@@ -45,25 +45,16 @@ fn Sheet.prices(self, grade_count: GradeCount) -> Prices {
   }
 }
 
-// One plan, worked out.
-data Trial {
-  cleanings: Int,
-  water: Int,
-  rank: Int,
-  grams: Int,
-  worth: Int,
-  screenings: Int,
-  sold_for: Int,
-  charges: Int,
-}
-
-fn Trial.net(self) -> Int { @worth + @sold_for - @charges }
-
 fn nearest(top: i128, bottom: i128) -> Int { Int((2 * top + bottom) / (2 * bottom)) }
 
 fn money(paise: Int) -> Text { "{Hundredths.units(paise)}" }
 
-// The lot after each number of cleanings, in grains so tiny that five cleanings come out even.
+const quintal_grams = 100_000
+
+// Trying every plan
+
+// The lot after each number of cleanings. Each divides by 40, and the delivered pile has grains
+// enough for only one, so they're made fine enough for four more.
 fn Scene.piles(self, max_cleanings: Int) -> List<Pile> {
   (start, finer) = (@delivered(), 40.pow(4))
   var piles: List<Pile> = [
@@ -75,56 +66,110 @@ fn Scene.piles(self, max_cleanings: Int) -> List<Pile> {
   piles
 }
 
-// Tries every plan that's allowed, in the order that wins ties, and says which grades any meets.
-fn Scene.trials(self, sheet: Sheet) -> (List<Trial>, [Bool; 4]) {
-  piles = @piles(sheet.max_cleanings)
-  (whole, wet) = (piles[0].total(0), @water())
-  var moistures: List<Int> = [wet]
-  for stop in reverse (@target_water() / 3)..10_000 {
-    if 3 * stop < wet { moistures.push(3 * stop) }
+// The lot once it's cleaned, and before any drying. Its weights are in grams times `scale`.
+data Cleaned {
+  cleanings: Int,
+  scale: i128,
+  left: i128,
+  fed: i128,                    // This adds up what went into each cleaning.
+  is_clean_enough: List<Bool>,  // Whether it meets each grade's limits, apart from moisture.
+}
+
+fn Scene.cleaned(self, piles: [Pile], cleanings: Int) -> Cleaned {
+  bone_dry = Pile { ..piles[cleanings], water: 0 }
+  Cleaned {
+    cleanings,
+    scale: piles[0].total(0),
+    left: @grams() * piles[cleanings].total(0),
+    fed: piles[..cleanings].sum(pile => @grams() * pile.total(0)),
+    is_clean_enough: List.filled_by(@grade_count, grade => @faults(bone_dry, grade).is_empty()),
+  }
+}
+
+// The lot's own moisture, and then each that the dryer may stop at, wettest first.
+fn Scene.moistures(self) -> List<Int> {
+  var moistures: List<Int> = [@water()]
+  for hundredths in reverse 0..10_000 {
+    stop = water_at(Percent.units(hundredths))
+    if @target_water() <= stop < moistures[0] { moistures.push(stop) }
   }
 
-  var trials = List<Trial>(), is_met = [false; 4], fed: i128 = 0
-  for cleanings, pile in piles {
-    left = @grams() * pile.total(0)
-    screenings = @grams() - nearest(left, whole)
-    is_clean_enough =
-      List.filled_by(@grade_count, grade => @faults(Pile { ..pile, water: 0 }, grade).is_empty())
-    for moisture in moistures {
-      var rank = Int(@grade_count)
-      for grade in reverse 0..@grade_count {
-        is_too_wet =
-          @moisture_limits[grade] is some(limit) and moisture > water_at(step_percent(limit))
-        if is_too_wet or not is_clean_enough[grade] { continue }
-        is_met[grade] = true
-        rank = grade
-      }
+  moistures
+}
 
-      grams = nearest(left * (all_parts - wet), whole * (all_parts - moisture))
-      cleaning = 300 * fed * sheet.charge(sheet.cleaning_steps)
-      drying = left * (wet - moisture) * sheet.charge(sheet.drying_steps)
-      trials.push(Trial {
-        cleanings,
-        water: moisture,
-        rank,
-        grams,
-        worth: nearest(grams * sheet.price(rank), 100_000),
-        screenings,
-        sold_for: nearest(screenings * (sheet.screenings_price() else 0), 100_000),
-        charges: nearest(cleaning + drying, 300 * whole * 100_000),
-      })
-    }
-
-    fed += left
+// Returns the grades whose limits the lot meets at this moisture, best first.
+fn Scene.grades_met(self, cleaned: Cleaned, water: Int) -> List<Int> {
+  var grades = List<Int>()
+  for grade in 0..@grade_count {
+    is_too_wet = @moisture_limits[grade] is some(limit) and water > water_at(step_percent(limit))
+    if cleaned.is_clean_enough[grade] and not is_too_wet { grades.push(grade) }
   }
 
-  (trials, is_met)
+  grades
+}
+
+fn Scene.grams_at(self, cleaned: Cleaned, water: Int) -> Int {
+  nearest(cleaned.left * (all_parts - @water()), cleaned.scale * (all_parts - water))
+}
+
+fn Scene.charges(self, cleaned: Cleaned, water: Int, sheet: Sheet) -> Int {
+  parts_per_point = water_at(1)
+  cleaning = parts_per_point * cleaned.fed * sheet.charge(sheet.cleaning_steps)
+  drying = cleaned.left * (@water() - water) * sheet.charge(sheet.drying_steps)
+  nearest(cleaning + drying, parts_per_point * cleaned.scale * quintal_grams)
+}
+
+// One plan, worked out.
+data Trial {
+  cleanings: Int,
+  water: Int,
+  grades_met: List<Int>,
+  rank: Int,
+  grams: Int,
+  worth: Int,
+  screenings: Int,
+  sold_for: Int,
+  charges: Int,
+}
+
+fn Trial.net(self) -> Int { @worth + @sold_for - @charges }
+
+fn Scene.trial(self, cleaned: Cleaned, water: Int, sheet: Sheet) -> Trial {
+  grades_met = @grades_met(cleaned, water)
+  rank = grades_met.first() else Int(@grade_count)
+  grams = @grams_at(cleaned, water)
+  screenings = @grams() - nearest(cleaned.left, cleaned.scale)
+  Trial {
+    cleanings: cleaned.cleanings,
+    water,
+    grades_met,
+    rank,
+    grams,
+    worth: nearest(grams * sheet.price(rank), quintal_grams),
+    screenings,
+    sold_for: nearest(screenings * (sheet.screenings_price() else 0), quintal_grams),
+    charges: @charges(cleaned, water, sheet),
+  }
+}
+
+// Returns every plan that's allowed, in the order that wins ties.
+fn Scene.trials(self, sheet: Sheet) -> List<Trial> {
+  (piles, moistures) = (@piles(sheet.max_cleanings), @moistures())
+  var trials = List<Trial>()
+  for cleanings in 0..piles.size {
+    cleaned = @cleaned(piles, cleanings)
+    for water in moistures { trials.push(@trial(cleaned, water, sheet)) }
+  }
+
+  trials
 }
 
 fn first_best(trials: [Trial]) -> Trial? {
   highest = try trials.map(trial => trial.net()).max()
   trials.first_where(trial => trial.net() == highest)
 }
+
+// Wording the section
 
 fn Scene.plan_name(self, trial: Trial) -> Text {
   cleaning = if trial.cleanings == 1 { "1 cleaning" } else { "{trial.cleanings} cleanings" }
@@ -191,7 +236,7 @@ fn Scene.checks(self, advised: Trial) -> List<Text> {
 }
 
 fn Scene.what_pays(self, sheet: Sheet) -> List<Text> {
-  (trials, is_met) = @trials(sheet)
+  trials = @trials(sheet)
   (untreated, fullest) = (trials[0], trials[trials.size - 1])
 
   var rows = List<Trial>()
@@ -207,7 +252,7 @@ fn Scene.what_pays(self, sheet: Sheet) -> List<Text> {
   var lines: List<Text> = ["What pays, in rupees", "Grade After Weight Worth{sale} Charges Net"]
   for row in rows { lines.push(@plan_row(row, sheet)) }
   for grade in 0..untreated.rank {
-    if is_met[grade] { continue }
+    if trials.any(trial => trial.grades_met.has(grade)) { continue }
     faults = @faults(@dry(@piles(sheet.max_cleanings)[fullest.cleanings]), grade)
     listed = faults.map(fault => "{fault.name} {fault.found()}").join(", ")
     lines.push("G{grade} is out of reach. After {@plan_name(fullest)}: {listed}")
@@ -217,6 +262,8 @@ fn Scene.what_pays(self, sheet: Sheet) -> List<Text> {
   if sheet.screenings_steps is none { expect best == richest }
   lines + [@advice(best, untreated)] + @checks(best)
 }
+
+// Comparing it with the report
 
 fn expect_same_advice(scene: Scene, sheet: Sheet) {
   (standard, lot, prices) = (scene.standard(), scene.lot(), sheet.prices(scene.grade_count))
