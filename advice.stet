@@ -8,8 +8,8 @@ pub module
 part proofs/advice
 
 import ./fraction { Fraction, Moisture, Percent, at_most, nat }
-import ./grading { Finding, is_fit_for_worse_grades, meets, meets_in_full }
-import ./planning { Plan, Planner, Treatment, is_allowed, is_plan_of, no_treatment }
+import ./grading { Finding, Rank, is_fit_for_worse_grades, meets, meets_in_full }
+import ./planning { Plan, Planner, Treatment, is_allowed, is_plan_of, no_treatment, rank_of }
 import ./prices { screenings_price }
 
 pub data Advice {
@@ -26,10 +26,6 @@ pub data Check { name: Text, expected: Fraction, limit: Percent }
 
 // There's no margin if the figure is printed the same as its limit.
 pub fn Check.has_margin(self) -> Bool { @expected.shown_percent().compare(nat(@limit.units)) < 0 }
-
-spec fn rank_of(plan: Plan) -> Int {
-  plan.outcome.verdict.grade else plan.outcome.verdict.grade_count
-}
 
 spec fn meets_limits(plan: Plan, grade: Int) -> Bool {
   meets_in_full(plan.outcome.verdict.findings, grade)
@@ -49,8 +45,8 @@ spec fn is_better(a: Plan, b: Plan) -> Bool {
   wetness(a.treatment.dry_to) > wetness(b.treatment.dry_to)
 }
 
-// It's an allowed plan, and no other that ends in the same grade is better.
-spec fn is_best_of_its_grade(plan: Plan, planner: Planner) -> Bool {
+// It's an allowed plan, and no other that ends at the same rank is better.
+spec fn is_best_of_its_rank(plan: Plan, planner: Planner) -> Bool {
   is_plan_of(plan, planner) and every other: Plan {
     if is_plan_of(other, planner) and rank_of(other) == rank_of(plan) { not is_better(other, plan) }
   }
@@ -122,7 +118,7 @@ pub fn advise(planner: Planner) -> Advice {
 
   // Each better grade that some plan ends in has its best plan, once and in order.
   claim every plan in result.upgrades {
-    rank_of(plan) < rank_of(result.untreated) and is_best_of_its_grade(plan, planner)
+    rank_of(plan) < rank_of(result.untreated) and is_best_of_its_rank(plan, planner)
   }
 
   claim every at in 1..result.upgrades.size {
@@ -154,7 +150,7 @@ pub fn advise(planner: Planner) -> Advice {
   for grade in 0..untreated.rank() {
     invariant best == untreated or (best.net.value() > untreated.net.value() and upgrades.has(best))
     invariant every plan in upgrades {
-      rank_of(plan) < grade and is_best_of_its_grade(plan, planner) and not is_better(plan, best)
+      rank_of(plan) < grade and is_best_of_its_rank(plan, planner) and not is_better(plan, best)
     }
 
     invariant every other: Plan {
@@ -181,7 +177,7 @@ pub fn advise(planner: Planner) -> Advice {
     if plans.all(plan => not plan.outcome.verdict.faults(grade).is_empty()) {
       prove every plan in plans { not meets_limits(plan, grade) }
       out_of_reach.push(grade)
-    } else if best_ending_in(plans, grade) is some(plan) {
+    } else if best_ending_at(plans, grade) is some(plan) {
       proof best_tried_is_best(planner, plans, plan)
       if beats(plan, best) { best = plan }
       upgrades.push(plan)
@@ -255,7 +251,7 @@ fn best_without_upgrade(planner: Planner, untreated: Plan) -> Plan {
     }
 
     plans = plans_aimed_at(planner, rank)
-    plan = best_ending_in(plans, rank) else continue
+    plan = best_ending_at(plans, rank) else continue
     proof best_tried_is_best(planner, plans, plan)
     if beats(plan, best) { best = plan }
   }
@@ -264,51 +260,49 @@ fn best_without_upgrade(planner: Planner, untreated: Plan) -> Plan {
 }
 
 // Every number of cleanings is tried, since cleaning can make a factor worse as well as better.
-fn plans_aimed_at(planner: Planner, grade: Size) -> List<Plan> {
-  require grade <= planner.standard.grades.size
+fn plans_aimed_at(planner: Planner, rank: Rank) -> List<Plan> {
+  require rank <= planner.standard.grades.size
   claim result.size == planner.batches.size and every plan in result { is_plan_of(plan, planner) }
   claim every other: Plan {
     if is_plan_of(other, planner) {
-      stands_in_for(result[other.treatment.cleanings], other, grade)
+      stands_in_for(result[other.treatment.cleanings], other, rank)
     }
   }
 
-  dry_to = stop_for(planner, grade)
+  dry_to = stop_for(planner, rank)
   plans =
     List.filled_by(planner.batches.size, cleanings => planner.plan(Treatment { cleanings, dry_to }))
   prove every other: Plan {
-    if is_plan_of(other, planner) {
-      stands_in_for(plans[other.treatment.cleanings], other, grade)
-    }
+    if is_plan_of(other, planner) { stands_in_for(plans[other.treatment.cleanings], other, rank) }
   } by {
-    least_drying_is_enough(planner, plans[other.treatment.cleanings], other, grade)
+    least_drying_is_enough(planner, plans[other.treatment.cleanings], other, rank)
   }
 
   plans
 }
 
-// Returns the grade's moisture limit, or none if drying to it isn't needed or isn't allowed.
-fn stop_for(planner: Planner, grade: Size) -> Moisture? {
-  require grade <= planner.standard.grades.size
-  claim is_aimed_at(result, grade, planner)
+// Returns the rank's moisture limit, or none if drying to it isn't needed or isn't allowed.
+fn stop_for(planner: Planner, rank: Rank) -> Moisture? {
+  require rank <= planner.standard.grades.size
+  claim is_aimed_at(result, rank, planner)
 
-  if grade == planner.standard.grades.size { return none }  // Below every grade there's no limit.
-  limit = try planner.standard.max_moisture_percent[grade]
+  if rank == planner.standard.grades.size { return none }  // Below every grade there's no limit.
+  limit = try planner.standard.max_moisture_percent[rank]
   stop = try Moisture.of(limit)  // Every lot is within a limit of 100%.
   if planner.can_dry_to(stop) { stop } else { none }
 }
 
-fn best_ending_in(plans: [Plan], grade: Size) -> Plan? {
-  claim (result is none) == plans.all(plan => rank_of(plan) != grade)
+fn best_ending_at(plans: [Plan], rank: Rank) -> Plan? {
+  claim (result is none) == plans.all(plan => rank_of(plan) != rank)
   claim if result is some(found) {
     plans.has(found)
-      and rank_of(found) == grade
-      and every plan in plans { rank_of(plan) != grade or not is_better(plan, found) }
+      and rank_of(found) == rank
+      and every plan in plans { rank_of(plan) != rank or not is_better(plan, found) }
   }
 
   var best: Plan? = none
   for plan in plans {
-    if plan.rank() != grade { continue }
+    if plan.rank() != rank { continue }
     if best is some(leader) and not beats(plan, leader) { continue }
     best = plan
   }

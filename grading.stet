@@ -28,7 +28,10 @@ pub fn Finding.broken_limit(self, grade: Size) -> Percent? {
   if @share.is_within(limit) { none } else { limit }
 }
 
-// Grades are counted from 0, which is the best.
+// Grades are counted from 0, which is the best. A rank is a grade, or one more than the worst for a
+// lot that's below them all. So it's how many grades are better than the lot's.
+pub type Rank = Size
+
 pub type Verdict {
   pub readonly findings: List<Finding>,
   pub readonly grade_count: Size,
@@ -36,7 +39,11 @@ pub type Verdict {
 }
   claim every finding in @findings { finding.max_percent.size == @grade_count }
   claim if @grade is some(grade) { grade < @grade_count and meets_in_full(@findings, grade) }
-  claim every better in 0..(@grade else @grade_count) { not meets_in_full(@findings, better) }
+  claim every better in 0..rank_of(self) { not meets_in_full(@findings, better) }
+
+pub spec fn rank_of(verdict: Verdict) -> Int {
+  if verdict.grade is some(grade) { grade } else { verdict.grade_count }
+}
 
 // Each grade is tried by itself, so the findings needn't come from a standard that was validated.
 pub fn Verdict.of(take findings: List<Finding>, grade_count: Size) -> Verdict {
@@ -52,19 +59,22 @@ pub fn Verdict.of(take findings: List<Finding>, grade_count: Size) -> Verdict {
   Verdict { findings, grade_count, grade: none }
 }
 
-// Returns how many grades are better than the lot's. That's its grade, if it has one.
-pub fn Verdict.rank(self) -> Size { @grade else @grade_count }
+pub fn Verdict.rank(self) -> Rank {
+  claim result == rank_of(self)
+
+  @grade else @grade_count
+}
 
 // Returns the grade just above the lot's, or none if it has the best.
 pub fn Verdict.next_better(self) -> Size? {
-  claim (result else -1) == (@grade else @grade_count) - 1
+  claim (result else -1) == rank_of(self) - 1
 
-  Size.of((@grade else @grade_count) - 1)
+  Size.of(@rank() - 1)
 }
 
 // The lot meets the limits of its own grade, and those of every grade below it.
 pub spec fn is_fit_for_worse_grades(verdict: Verdict) -> Bool {
-  every worse in verdict.rank()..verdict.grade_count { meets_in_full(verdict.findings, worse) }
+  every worse in rank_of(verdict)..verdict.grade_count { meets_in_full(verdict.findings, worse) }
 }
 
 // Returns the findings that are over this grade's limits.
@@ -83,7 +93,7 @@ pub fn Verdict.limiting(self) -> List<Finding> {
   }
 
   // Nobody is downgraded without a reason, and a lot of the best grade is blamed for nothing.
-  claim result.is_empty() == ((@grade else @grade_count) == 0)
+  claim result.is_empty() == (rank_of(self) == 0)
 
   better = @next_better() else return []
   @faults(better)

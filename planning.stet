@@ -6,7 +6,7 @@ import ./composition { leaves_nothing, something_is_left_again }
 import ./fraction {
   Fraction, Moisture, at_most, is_sum, nat, nearest, rounding_keeps_order, whole_percent,
 }
-import ./grading { is_fit_for_worse_grades }
+import ./grading { Rank, is_fit_for_worse_grades }
 import ./grain { Grain, is_cleaned_from, is_dried_from, is_no_heavier }
 import ./grain_grade {
   Assessment, Outcome, assess_under_valid, is_as_recorded, is_assessment_of, is_credible,
@@ -35,7 +35,9 @@ pub data Plan {
   net: Integer,
 }
 
-pub fn Plan.rank(self) -> Size { @outcome.verdict.rank() }
+pub spec fn rank_of(plan: Plan) -> Int { grading.rank_of(plan.outcome.verdict) }
+
+pub fn Plan.rank(self) -> Rank { @outcome.verdict.rank() }
 
 // The lot after some cleanings. `fed_grams` adds up the weight that went into each of them.
 pub data Batch { grain: Grain, fed_grams: Fraction }
@@ -146,7 +148,7 @@ pub spec fn is_plan_of(plan: Plan, planner: Planner) -> Bool {
   if not is_allowed(plan.treatment, planner) { return false }
 
   batch = planner.batches[plan.treatment.cleanings]
-  price = price_at(planner.prices, plan.outcome.verdict.grade else planner.standard.grades.size)
+  price = price_at(planner.prices, rank_of(plan))
   is_treated_from(plan.outcome.grain, batch.grain, plan.treatment.dry_to)
     and is_graded_by(plan.outcome, planner.standard)
     and plan.worth.value() == exact_worth(plan.outcome.grain.grams, price)

@@ -2,6 +2,7 @@
 pub module
 
 import json { Json }
+import ./grading { Rank }
 
 pub type Rupees = Decimal(2) where 0 <= it <= 1_000_000
 pub type Cleanings = Int where 0 <= it <= 5
@@ -47,8 +48,8 @@ pub spec fn is_valid_sheet(prices: Prices, grade_count: Int) -> Bool {
     and every rank in 0..grade_count { price_at(prices, rank + 1) <= price_at(prices, rank) }
 }
 
-// Returns the price of a quintal. Grades are counted from 0, and below them all is one more rank.
-pub fn Prices.at_rank(self, rank: Size) -> Rupees {
+// Returns the price of a quintal.
+pub fn Prices.at_rank(self, rank: Rank) -> Rupees {
   require rank <= @per_quintal.size
   claim result.units == price_at(self, rank)
 

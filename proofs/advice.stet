@@ -6,12 +6,12 @@ import ../grain { Grain, is_no_heavier, same_dry_matter }
 import ../planning { Batch, exact_charges, exact_worth, is_treated_from, points_top }
 import ../prices { Prices, is_valid_sheet, price_at }
 
-// The drying stops at the grade's moisture limit if it can, and otherwise there's none.
-spec fn is_aimed_at(dry_to: Moisture?, grade: Int, planner: Planner) -> Bool {
-  require 0 <= grade <= planner.standard.max_moisture_percent.size
+// The drying stops at the rank's moisture limit if it can, and otherwise there's none.
+spec fn is_aimed_at(dry_to: Moisture?, rank: Int, planner: Planner) -> Bool {
+  require 0 <= rank <= planner.standard.max_moisture_percent.size
 
-  if grade == planner.standard.max_moisture_percent.size { return dry_to is none }
-  limit = planner.standard.max_moisture_percent[grade] else return dry_to is none
+  if rank == planner.standard.max_moisture_percent.size { return dry_to is none }
+  limit = planner.standard.max_moisture_percent[rank] else return dry_to is none
   if limit.units < planner.standard.dry_to_percent.units
       or at_most(planner.batches[0].grain.moisture, limit) {
     dry_to is none
@@ -20,10 +20,10 @@ spec fn is_aimed_at(dry_to: Moisture?, grade: Int, planner: Planner) -> Bool {
   }
 }
 
-// Whatever `other` achieves toward this grade, `tried` does too, and it pays no worse.
-spec fn stands_in_for(tried: Plan, other: Plan, grade: Int) -> Bool {
-  (if meets_limits(other, grade) { meets_limits(tried, grade) })
-    and if rank_of(other) == grade { rank_of(tried) == grade and not is_better(other, tried) }
+// Whatever `other` achieves toward this rank, `tried` does too, and it pays no worse.
+spec fn stands_in_for(tried: Plan, other: Plan, rank: Int) -> Bool {
+  (if meets_limits(other, rank) { meets_limits(tried, rank) })
+    and if rank_of(other) == rank { rank_of(tried) == rank and not is_better(other, tried) }
 }
 
 proof fn best_tried_is_best(planner: Planner, tried: [Plan], best: Plan) {
@@ -35,29 +35,29 @@ proof fn best_tried_is_best(planner: Planner, tried: [Plan], best: Plan) {
   }
 
   require every plan in tried { rank_of(plan) != rank_of(best) or not is_better(plan, best) }
-  claim is_best_of_its_grade(best, planner)
+  claim is_best_of_its_rank(best, planner)
 }
 
-proof fn least_drying_is_enough(planner: Planner, tried: Plan, other: Plan, grade: Int) {
+proof fn least_drying_is_enough(planner: Planner, tried: Plan, other: Plan, rank: Int) {
   require is_plan_of(tried, planner), is_plan_of(other, planner)
-  require 0 <= grade <= planner.standard.grades.size
+  require 0 <= rank <= planner.standard.grades.size
   require tried.treatment.cleanings == other.treatment.cleanings
-  require is_aimed_at(tried.treatment.dry_to, grade, planner)
-  claim stands_in_for(tried, other, grade)
+  require is_aimed_at(tried.treatment.dry_to, rank, planner)
+  claim stands_in_for(tried, other, rank)
 
-  if grade == planner.standard.grades.size {
-    prove not meets(other.outcome.verdict.findings[0], grade)
-    if rank_of(other) == grade {
+  if rank == planner.standard.grades.size {
+    prove not meets(other.outcome.verdict.findings[0], rank)
+    if rank_of(other) == rank {
       // If the undried plan got any grade, so would the other.
-      if rank_of(tried) < grade { drier_meets_too(planner, tried, other, rank_of(tried)) }
+      if rank_of(tried) < rank { drier_meets_too(planner, tried, other, rank_of(tried)) }
       less_drying_pays_more(planner, tried, other)
     }
-  } else if meets_limits(other, grade) {
+  } else if meets_limits(other, rank) {
     // The tried plan is dry enough for the grade, and no drier than the other.
-    aim_is_wettest(planner, tried, other, grade)
-    only_moisture_differs(planner, tried, other, grade)
+    aim_is_wettest(planner, tried, other, rank)
+    only_moisture_differs(planner, tried, other, rank)
 
-    if rank_of(other) == grade {
+    if rank_of(other) == rank {
       // If the tried plan got a better grade, so would the other, which is at least as dry.
       drier_meets_too(planner, tried, other, rank_of(tried))
 
