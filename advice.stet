@@ -52,6 +52,19 @@ spec fn is_best_of_its_rank(plan: Plan, planner: Planner) -> Bool {
   }
 }
 
+// Each rank in this range that some plan ends at has its best plan, once and in order.
+spec fn are_best_of_each_rank(plans: [Plan], planner: Planner, from: Int, end: Int) -> Bool {
+  (every plan in plans {
+    from <= rank_of(plan) < end and is_best_of_its_rank(plan, planner)
+  })
+    and (every at in 1..plans.size { rank_of(plans[at - 1]) < rank_of(plans[at]) })
+    and every other: Plan {
+      if is_plan_of(other, planner) and from <= rank_of(other) < end {
+        any plan in plans { rank_of(plan) == rank_of(other) }
+      }
+    }
+}
+
 spec fn is_reached(grade: Int, planner: Planner) -> Bool {
   any plan: Plan { is_plan_of(plan, planner) and meets_limits(plan, grade) }
 }
@@ -117,19 +130,7 @@ pub fn advise(planner: Planner) -> Advice {
       and every plan in result.upgrades { plan.net.value() < result.best.net.value() })
 
   // Each better grade that some plan ends in has its best plan, once and in order.
-  claim every plan in result.upgrades {
-    rank_of(plan) < rank_of(result.untreated) and is_best_of_its_rank(plan, planner)
-  }
-
-  claim every at in 1..result.upgrades.size {
-    rank_of(result.upgrades[at - 1]) < rank_of(result.upgrades[at])
-  }
-
-  claim every other: Plan {
-    if is_plan_of(other, planner) and rank_of(other) < rank_of(result.untreated) {
-      any plan in result.upgrades { rank_of(plan) == rank_of(other) }
-    }
-  }
+  claim are_best_of_each_rank(result.upgrades, planner, 0, rank_of(result.untreated))
 
   // A better grade is called out of reach just when no allowed plan meets its limits.
   claim every grade in result.out_of_reach { grade < rank_of(result.untreated) }
@@ -146,56 +147,34 @@ pub fn advise(planner: Planner) -> Advice {
   claim terminates
 
   untreated = planner.plan(no_treatment)
-  var upgrades = List<Plan>(), out_of_reach = List<Size>(), best = untreated
-  for grade in 0..untreated.rank() {
-    invariant best == untreated or (best.net.value() > untreated.net.value() and upgrades.has(best))
-    invariant every plan in upgrades {
-      rank_of(plan) < grade and is_best_of_its_rank(plan, planner) and not is_better(plan, best)
-    }
-
-    invariant every other: Plan {
-      if is_plan_of(other, planner) and rank_of(other) < grade {
-        any plan in upgrades { rank_of(plan) == rank_of(other) }
-      }
-    }
-
-    invariant every missed in out_of_reach { missed < grade }
-    invariant every done in 0..grade { out_of_reach.has(done) == not is_reached(done, planner) }
-
-    plans = plans_aimed_at(planner, grade)
-    prove is_reached(grade, planner) == any plan in plans { meets_limits(plan, grade) }
-    prove every other: Plan {
-      if is_plan_of(other, planner) and rank_of(other) == grade {
-        any plan in plans {
-          meets_limits(plan, grade) and rank_of(plan) == grade and not is_better(other, plan)
-        }
-      }
-    } by {
-      prove meets_limits(other, grade)
-    }
-
-    if plans.all(plan => not plan.outcome.verdict.faults(grade).is_empty()) {
-      prove every plan in plans { not meets_limits(plan, grade) }
-      out_of_reach.push(grade)
-    } else if best_ending_at(plans, grade) is some(plan) {
-      proof best_tried_is_best(planner, plans, plan)
-      if beats(plan, best) { best = plan }
-      upgrades.push(plan)
-    }
-  }
-
-  prove every other: Plan {
-    if is_plan_of(other, planner) and rank_of(other) < rank_of(untreated) {
-      not is_better(other, best)
-    }
-  }
+  upgrades = best_of_each_rank(planner, 0, untreated.rank())
+  var best = best_of(untreated, upgrades)
 
   // A plan that gains no grade has to net more to be advised, and doesn't win a tie.
   rival = best_without_upgrade(planner, untreated)
   if rival.net.compare(best.net) > 0 { best = rival }
 
+  out_of_reach = grades_out_of_reach(planner, upgrades, untreated)
   checks = checks_for(best, untreated)
   Advice { upgrades, untreated, out_of_reach, fullest: fullest_plan(planner), best, checks }
+}
+
+// Grain that gets a grade meets the limits of every worse one too. So the grades that no plan meets
+// are those above the best that any ends in.
+fn grades_out_of_reach(planner: Planner, upgrades: [Plan], untreated: Plan) -> List<Size> {
+  proved require is_plan_of(untreated, planner)
+  proved require are_best_of_each_rank(upgrades, planner, 0, rank_of(untreated))
+  claim every grade in result { grade < rank_of(untreated) }
+  claim every grade in 0..rank_of(untreated) { result.has(grade) == not is_reached(grade, planner) }
+
+  best_rank = if upgrades.first() is some(plan) { plan.rank() } else { untreated.rank() }
+  prove every grade in 0..rank_of(untreated) {
+    is_reached(grade, planner) == (grade >= best_rank)
+  } by {
+    reached_from_first_upgrade(planner, upgrades, rank_of(untreated), grade)
+  }
+
+  List.filled_by(best_rank, grade => grade)
 }
 
 fn checks_for(plan: Plan, untreated: Plan) -> List<Check> {
@@ -242,21 +221,24 @@ fn best_without_upgrade(planner: Planner, untreated: Plan) -> Plan {
     return untreated
   }
 
-  var best = untreated
-  for rank in untreated.rank()..planner.standard.grades.size + 1 {
-    invariant every other: Plan {
-      if is_plan_of(other, planner) and rank_of(untreated) <= rank_of(other) < rank {
-        not is_better(other, best)
-      }
-    }
+  best_of(untreated, best_of_each_rank(planner, untreated.rank(), planner.standard.grades.size + 1))
+}
+
+fn best_of_each_rank(planner: Planner, from: Rank, end: Int) -> List<Plan> {
+  require end <= planner.standard.grades.size + 1
+  claim are_best_of_each_rank(result, planner, from, end)
+
+  var found = List<Plan>()
+  for rank in from..end {
+    invariant are_best_of_each_rank(found, planner, from, rank)
 
     plans = plans_aimed_at(planner, rank)
     plan = best_ending_at(plans, rank) else continue
     proof best_tried_is_best(planner, plans, plan)
-    if beats(plan, best) { best = plan }
+    found.push(plan)
   }
 
-  best
+  found
 }
 
 // Every number of cleanings is tried, since cleaning can make a factor worse as well as better.
@@ -305,6 +287,18 @@ fn best_ending_at(plans: [Plan], rank: Rank) -> Plan? {
     if plan.rank() != rank { continue }
     if best is some(leader) and not beats(plan, leader) { continue }
     best = plan
+  }
+
+  best
+}
+
+fn best_of(first: Plan, others: [Plan]) -> Plan {
+  claim result == first or (others.has(result) and is_better(result, first))
+  claim every plan in others { not is_better(plan, result) }
+
+  var best = first
+  for plan in others {
+    if beats(plan, best) { best = plan }
   }
 
   best

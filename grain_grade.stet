@@ -12,7 +12,7 @@ import ./sampling {
 }
 import ./standard {
   Factor, Name, Standard, StandardError, has_limits_in_order, is_in_a_factor, is_valid,
-  moisture_name, picks_out,
+  moisture_name, never_tighten, picks_out,
 }
 
 // Some grain, and its grade. The verdict's first finding is moisture, and the standard's factors
@@ -275,6 +275,19 @@ spec fn measures(finding: Finding, factor: Factor, standard: Standard, mix: Comp
     and is_share(finding.share, mix, factor.defects, basis)
 }
 
+// That's because a valid standard's limits never tighten.
+internal proof fn graded_grain_fits_worse_grades(outcome: Outcome, standard: Standard) {
+  require is_valid(standard) and is_graded_by(outcome, standard)
+  claim is_fit_for_worse_grades(outcome.verdict)
+
+  findings = outcome.verdict.findings
+  prove every at in 1..findings.size { never_tighten(findings[at].max_percent) } by {
+    prove findings[(at - 1) + 1].max_percent == standard.factors[at - 1].max_percent
+  }
+
+  prove every finding in findings { never_tighten(finding.max_percent) }
+}
+
 internal fn grade(standard: Standard, take grain: Grain) -> Outcome {
   proved require is_valid(standard) and grain.mix.stages.size == standard.stages.size
   claim result.grain == old grain and is_graded_by(result, standard)
@@ -292,7 +305,9 @@ internal fn grade(standard: Standard, take grain: Grain) -> Outcome {
   }
 
   findings = [moisture] + standard.factors.map(factor => measure(factor, standard, grain.mix))
-  Outcome { grain, verdict: Verdict.of(findings, standard.grades.size) }
+  outcome = Outcome { grain, verdict: Verdict.of(findings, standard.grades.size) }
+  proof graded_grain_fits_worse_grades(outcome, standard)
+  outcome
 }
 
 fn measure(factor: Factor, standard: Standard, mix: Composition) -> Finding {

@@ -3,6 +3,7 @@ part of advice
 
 import ../fraction { nearest }
 import ../grain { Grain, is_no_heavier, same_dry_matter }
+import ../grain_grade { graded_grain_fits_worse_grades }
 import ../planning { Batch, exact_charges, exact_worth, is_treated_from, points_top }
 import ../prices { Prices, is_valid_sheet, price_at }
 
@@ -36,6 +37,24 @@ proof fn best_tried_is_best(planner: Planner, tried: [Plan], best: Plan) {
 
   require every plan in tried { rank_of(plan) != rank_of(best) or not is_better(plan, best) }
   claim is_best_of_its_rank(best, planner)
+}
+
+proof fn reached_from_first_upgrade(planner: Planner, upgrades: [Plan], end: Int, grade: Int) {
+  require are_best_of_each_rank(upgrades, planner, 0, end)
+  require 0 <= grade < end <= planner.standard.grades.size
+  claim is_reached(grade, planner) == (upgrades.size > 0 and rank_of(upgrades[0]) <= grade)
+
+  if upgrades.size > 0 and rank_of(upgrades[0]) <= grade {
+    graded_grain_fits_worse_grades(upgrades[0].outcome, planner.standard)
+    prove is_plan_of(upgrades[0], planner) and meets_limits(upgrades[0], grade)
+  } else {
+    prove every plan in upgrades { rank_of(plan) > grade }
+    prove every other: Plan {
+      if is_plan_of(other, planner) { not meets_limits(other, grade) }
+    } by {
+      prove rank_of(other) > grade
+    }
+  }
 }
 
 proof fn least_drying_is_enough(planner: Planner, tried: Plan, other: Plan, rank: Int) {
