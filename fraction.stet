@@ -89,6 +89,6 @@ pub fn Fraction.rounded(self) -> Nat {
 // A weight that's no more than another is never printed as more.
 pub proof fn rounding_keeps_order(a: Fraction, b: Fraction) {
   claim if a.top.value() * b.bottom.value() <= b.top.value() * a.bottom.value() {
-    a.rounded().value() <= b.rounded().value()
+    0 <= nearest(a.top.value(), a.bottom.value()) <= nearest(b.top.value(), b.bottom.value())
   }
 }

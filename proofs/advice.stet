@@ -1,7 +1,7 @@
 // Why the few plans that `advise` tries are enough.
 part of advice
 
-import ../fraction { nearest }
+import ../fraction { rounding_keeps_order }
 import ../grain { Grain, is_no_heavier, same_dry_matter }
 import ../grain_grade { graded_grain_fits_worse_grades }
 import ../planning { Batch, exact_charges, exact_worth, is_treated_from, points_top }
@@ -236,8 +236,7 @@ proof fn lighter_is_worth_less(light: Grain, low: Int, heavy: Grain, high: Int) 
   require is_no_heavier(light, heavy), 0 <= low <= high
   claim exact_worth(light.grams, low) <= exact_worth(heavy.grams, high)
 
-  (a, b) = (light.grams, heavy.grams)
-  nearest_keeps_order(a.top.value(), a.bottom.value(), b.top.value(), b.bottom.value())
+  rounding_keeps_order(light.grams, heavy.grams)
 }
 
 proof fn drier_costs_more(batch: Batch, less: Moisture?, more: Moisture?, prices: Prices) {
@@ -250,15 +249,7 @@ proof fn drier_costs_more(batch: Batch, less: Moisture?, more: Moisture?, prices
   drying_bottom = grams.bottom.value() * (100 * moisture.bottom.value())
   cleaning = fed.top.value() * prices.cleaning_per_quintal.units * drying_bottom
   per_point = grams.top.value() * prices.drying_per_quintal_point.units
-  bottom = fed.bottom.value() * drying_bottom * 100_000
   low = cleaning + per_point * points_top(moisture, less) * fed.bottom.value()
   high = cleaning + per_point * points_top(moisture, more) * fed.bottom.value()
   prove 0 <= low <= high
-  nearest_keeps_order(low, bottom, high, bottom)
-}
-
-proof fn nearest_keeps_order(a_top: Int, a_bottom: Int, b_top: Int, b_bottom: Int) {
-  require a_top >= 0, b_top >= 0, a_bottom > 0, b_bottom > 0
-  require a_top * b_bottom <= b_top * a_bottom
-  claim 0 <= nearest(a_top, a_bottom) <= nearest(b_top, b_bottom)
 }
