@@ -3,21 +3,19 @@ pub module
 
 import ./composition { Composition, agrees_with, is_share, leaves_nothing }
 import ./fraction { Fraction, nat }
-import ./grading { Finding, Verdict, is_fit_for_worse_grades }
 import ./grain { Grain, is_cleaned_from, is_dried_from, is_no_heavier }
 import ./lot { Lot, Sample, delivered_mg }
+import ./outcome { grade, is_graded_by }
 import ./sampling {
   Balance, all_add_up, are_balances_of, are_heavy_enough, is_complete_record, is_true_of_readings,
   is_true_of_samples, readings_agree,
 }
 import ./standard {
-  Factor, Name, Standard, StandardError, has_limits_in_order, is_in_a_factor, is_valid,
-  moisture_name, never_tighten, picks_out,
+  Factor, Name, Standard, StandardError, has_limits_in_order, is_in_a_factor, is_valid, picks_out,
 }
 
-// Some grain, and its grade. The verdict's first finding is moisture, and the standard's factors
-// follow in order.
-pub data Outcome { grain: Grain, verdict: Verdict }
+// Callers can import this from here, with the rest of an assessment's types.
+pub type Outcome = outcome.Outcome
 
 // Some grain as it is, and as it would be after drying.
 pub data Prospect { undried: Outcome, dried: Outcome }
@@ -250,74 +248,5 @@ fn as_recorded(lot: Lot) -> Grain {
     grams: Fraction { top: lot.grams(), bottom: nat(1) },
     moisture: lot.moisture(),
     mix: Composition.of_samples(lot.samples),
-  }
-}
-
-// The verdict weighs every limit of the standard, each against this grain's own figure.
-pub spec fn is_graded_by(outcome: Outcome, standard: Standard) -> Bool {
-  findings = outcome.verdict.findings
-  outcome.verdict.grade_count == standard.grades.size
-    and findings.size == standard.factors.size + 1
-    and findings[0].name == "moisture"
-    and findings[0].basis == "wet weight"
-    and findings[0].share == outcome.grain.moisture
-    and findings[0].max_percent == standard.max_moisture_percent
-    and every i, factor in standard.factors {
-      measures(findings[i + 1], factor, standard, outcome.grain.mix)
-    }
-}
-
-spec fn measures(finding: Finding, factor: Factor, standard: Standard, mix: Composition) -> Bool {
-  finding.name == factor.name
-    and finding.basis == factor.basis
-    and finding.max_percent == factor.max_percent
-    and standard.stages.find_where(stage => stage.name == factor.basis) is some(basis)
-    and is_share(finding.share, mix, factor.defects, basis)
-}
-
-// That's because a valid standard's limits never tighten.
-internal proof fn graded_grain_fits_worse_grades(outcome: Outcome, standard: Standard) {
-  require is_valid(standard) and is_graded_by(outcome, standard)
-  claim is_fit_for_worse_grades(outcome.verdict)
-
-  findings = outcome.verdict.findings
-  prove every at in 1..findings.size { never_tighten(findings[at].max_percent) } by {
-    prove findings[(at - 1) + 1].max_percent == standard.factors[at - 1].max_percent
-  }
-
-  prove every finding in findings { never_tighten(finding.max_percent) }
-}
-
-internal fn grade(standard: Standard, take grain: Grain) -> Outcome {
-  proved require is_valid(standard) and grain.mix.stages.size == standard.stages.size
-  claim result.grain == old grain and is_graded_by(result, standard)
-
-  // Every grade is given here, forecasts and plans included. None goes to grain that a worse grade
-  // would turn away.
-  claim is_fit_for_worse_grades(result.verdict)
-  claim never panics except ["deep recursion"]
-
-  moisture = Finding {
-    name: moisture_name,
-    basis: "wet weight",
-    share: grain.moisture,
-    max_percent: standard.max_moisture_percent,
-  }
-
-  findings = [moisture] + standard.factors.map(factor => measure(factor, standard, grain.mix))
-  outcome = Outcome { grain, verdict: Verdict.of(findings, standard.grades.size) }
-  proof graded_grain_fits_worse_grades(outcome, standard)
-  outcome
-}
-
-fn measure(factor: Factor, standard: Standard, mix: Composition) -> Finding {
-  claim measures(result, factor, standard, mix)
-
-  basis = standard.find_stage(factor.basis) else panic("the standard was validated")
-  Finding {
-    name: factor.name,
-    basis: factor.basis,
-    share: mix.share(factor.defects, basis),
-    max_percent: factor.max_percent,
   }
 }

@@ -6,12 +6,14 @@ fn assess_changed(change: fn(edit Lot)) -> Assessment {
   assess(wheat(), changed)
 }
 
-fn Outcome.blamed(self) -> Text { @verdict.limiting().map(finding => finding.name).join(", ") }
+fn blamed(graded: Outcome) -> Text {
+  graded.verdict.limiting().map(finding => finding.name).join(", ")
+}
 
 test "the example lot is held to Grade III by moisture and stones" {
   delivered = assess(wheat(), example_lot()).delivered.undried
   expect delivered.verdict.grade == 2
-  expect delivered.blamed() == "moisture, stones"
+  expect blamed(delivered) == "moisture, stones"
 
   // Damaged is 1.75% of 97.4%, and the total is 1.5% + 98.5% of (2.6% + 1.7045%).
   expect delivered.verdict.findings.map(finding => finding.share.shown_percent())
@@ -29,7 +31,7 @@ test "a combined limit can downgrade a lot that meets every single one" {
   }).delivered.undried
 
   expect delivered.verdict.grade == 1
-  expect delivered.blamed() == "total defects"
+  expect blamed(delivered) == "total defects"
 }
 
 test "no grade is issued if any one sample is short" {
@@ -40,7 +42,7 @@ test "no grade is issued if any one sample is short" {
 test "readings may differ by just the standard's spread, in either order" {
   delivered = assess_changed(lot => lot.moisture_percent = [12, 14]).delivered.undried
   expect delivered.verdict.grade == 2
-  expect delivered.blamed() == "stones"
+  expect blamed(delivered) == "stones"
 
   expect assess_changed(lot => lot.moisture_percent = [12, 14.01]) fails :scattered_readings(
     12,
@@ -77,8 +79,8 @@ test "bad input is reported before any refusal" {
 test "the example lot needs both cleaning and drying to gain a grade" {
   assessed = assess(wheat(), example_lot())
   cleaned = assessed.cleaned else panic("most of it is left")
-  expect assessed.delivered.dried.blamed() == "stones"
-  expect cleaned.undried.blamed() == "moisture"
+  expect blamed(assessed.delivered.dried) == "stones"
+  expect blamed(cleaned.undried) == "moisture"
   expect cleaned.dried.verdict.grade == 0
 }
 
@@ -112,5 +114,5 @@ test "a forecast shows it when cleaning would lower the grade" {
 
   cleaned = assess(wasteful, example_lot()).cleaned else panic("half of it is left")
   expect cleaned.undried.verdict.grade is none
-  expect cleaned.undried.blamed() == "stones, foreign matter"
+  expect blamed(cleaned.undried) == "stones, foreign matter"
 }

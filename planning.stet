@@ -9,10 +9,10 @@ import ./fraction {
 import ./grading { Rank, is_fit_for_worse_grades }
 import ./grain { Grain, is_cleaned_from, is_dried_from, is_no_heavier }
 import ./grain_grade {
-  Assessment, Outcome, assess_under_valid, is_as_recorded, is_assessment_of, is_credible,
-  is_good_input, is_graded_by,
+  Assessment, assess_under_valid, is_as_recorded, is_assessment_of, is_credible, is_good_input,
 }
 import ./lot { Lot }
+import ./outcome { Outcome, grade, is_graded_by }
 import ./prices {
   Cleanings, Prices, PricesError, Rupees, is_valid_sheet, price_at, screenings_price,
 }
@@ -211,7 +211,7 @@ pub fn Planner.plan(self, treatment: Treatment) -> Plan {
   batch = @batches[treatment.cleanings]
   grain = if treatment.dry_to is some(stop) { batch.grain.dried(stop) } else { batch.grain }
   proof rounding_keeps_order(grain.grams, batch.grain.grams)
-  outcome = grain_grade.grade(@standard, grain)
+  outcome = grade(@standard, grain)
 
   worth = worth_of(outcome.grain.grams, @prices.at_rank(outcome.verdict.rank()))
   screenings_grams = screenings_of(@batches[0].grain, batch.grain)

@@ -10,10 +10,9 @@ import ./advice { advise }
 import ./composition { Composition }
 import ./fraction { Fraction, nat, rounding_keeps_order }
 import ./grading { Finding, Verdict }
-import ./grain_grade {
-  Assessment, Outcome, Ungraded, assess, is_assessment_of, is_credible, is_good_input,
-}
+import ./grain_grade { Assessment, Ungraded, assess, is_assessment_of, is_credible, is_good_input }
 import ./lot { Lot }
+import ./outcome { Outcome }
 import ./planning { Planner }
 import ./prices { Prices, PricesError, is_valid_sheet }
 import ./sampling { Balance, RecordError, Refusal }

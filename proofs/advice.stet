@@ -3,7 +3,7 @@ part of advice
 
 import ../fraction { rounding_keeps_order }
 import ../grain { Grain, is_no_heavier, same_dry_matter }
-import ../grain_grade { graded_grain_fits_worse_grades }
+import ../outcome { graded_grain_fits_worse_grades }
 import ../planning { Batch, exact_charges, exact_worth, is_treated_from, points_top }
 import ../prices { Prices, is_valid_sheet, price_at }
 
