@@ -1,6 +1,8 @@
 // The library's entry point: `assess` grades one lot against one standard.
 pub module
 
+part proofs/grain_grade
+
 import ./composition { Composition, agrees_with, is_share, leaves_nothing }
 import ./fraction { Fraction, nat }
 import ./grain { Grain, is_cleaned_from, is_dried_from, is_no_heavier }
@@ -11,7 +13,7 @@ import ./sampling {
   is_true_of_samples, readings_agree,
 }
 import ./standard {
-  Factor, Name, Standard, StandardError, has_limits_in_order, is_in_a_factor, is_valid, picks_out,
+  Factor, Name, Standard, StandardError, has_limits_in_order, is_in_a_factor, is_valid,
 }
 
 // Callers can import this from here, with the rest of an assessment's types.
@@ -68,13 +70,13 @@ pub fn assess(standard: Standard, lot: Lot) -> Assessment
   // Nothing that a factor counts is left out of it, to pass as 0%.
   claim if succeeds {
     every factor in standard.factors {
-      has_every_defect(result.delivered.undried.grain.mix, factor, standard)
+      drops_no_defect(result.delivered.undried.grain.mix, factor, standard)
     }
   }
 
   // Whatever was found is either graded or named.
   claim if succeeds {
-    (every sample in lot.samples { is_covered(sample, standard, result.ungraded) })
+    (every sample in lot.samples { is_all_graded_or_named(sample, standard, result.ungraded) })
       and every entry in result.ungraded {
         is_ungraded(entry, standard, lot, result.delivered.undried.grain.mix)
       }
@@ -109,7 +111,7 @@ internal fn assess_under_valid(standard: Standard, lot: Lot) -> Assessment {
   sampling.check_readings(lot, standard.max_moisture_spread_percent)
 
   grain = as_recorded(lot)
-  prove every factor in standard.factors { has_every_defect(grain.mix, factor, standard) } by {
+  prove every factor in standard.factors { drops_no_defect(grain.mix, factor, standard) } by {
     no_defect_is_dropped(standard, lot, grain.mix, factor)
   }
 
@@ -160,34 +162,20 @@ spec fn is_true_refusal(refusal: sampling.Refusal, standard: Standard, lot: Lot)
 }
 
 // The defect is among those that `is_share` adds up on this basis.
-spec fn is_counted(defect: Name, mix: Composition, basis: Size) -> Bool {
+spec fn is_within_basis(defect: Name, mix: Composition, basis: Size) -> Bool {
   any at in basis..mix.stages.size {
     any part in mix.stages[at] { part.defect == defect }
   }
 }
 
-spec fn has_every_defect(mix: Composition, factor: Factor, standard: Standard) -> Bool {
+// Each of the factor's defects goes into its share, so that none passes as 0% by being left out.
+spec fn drops_no_defect(mix: Composition, factor: Factor, standard: Standard) -> Bool {
   standard.stages.find_where(stage => stage.name == factor.basis) is some(basis)
-    and every defect in factor.defects { is_counted(defect, mix, basis) }
-}
-
-proof fn no_defect_is_dropped(standard: Standard, lot: Lot, mix: Composition, factor: Factor) {
-  require is_good_input(standard, lot) and agrees_with(mix, lot.samples)
-  require standard.factors.has(factor)
-  claim has_every_defect(mix, factor, standard)
-
-  if standard.stages.find_where(stage => stage.name == factor.basis) is some(basis) {
-    prove every defect in factor.defects { is_counted(defect, mix, basis) } by {
-      if standard.stages.find_where(stage => picks_out(stage, defect)) is some(at) {
-        prove lot.samples[at].picked_mg.has(defect)
-        prove any part in mix.stages[at] { part.defect == defect }
-      }
-    }
-  }
+    and every defect in factor.defects { is_within_basis(defect, mix, basis) }
 }
 
 // Each defect that had some weight picked from this sample is in a factor, or else is listed.
-spec fn is_covered(sample: Sample, standard: Standard, listed: [Ungraded]) -> Bool {
+spec fn is_all_graded_or_named(sample: Sample, standard: Standard, listed: [Ungraded]) -> Bool {
   every defect, mg in sample.picked_mg {
     mg == 0 or is_in_a_factor(defect, standard) or any entry in listed { entry.defect == defect }
   }
@@ -201,12 +189,14 @@ spec fn is_ungraded(entry: Ungraded, standard: Standard, lot: Lot, mix: Composit
 
 fn ungraded_defects(standard: Standard, lot: Lot, mix: Composition) -> List<Ungraded> {
   proved require is_complete_record(standard.stages, lot.samples)
-  claim every sample in lot.samples { is_covered(sample, standard, result) }
+  claim every sample in lot.samples { is_all_graded_or_named(sample, standard, result) }
   claim every entry in result { is_ungraded(entry, standard, lot, mix) }
 
   var ungraded = List<Ungraded>()
   for at, stage in standard.stages {
-    invariant every done in 0..at { is_covered(lot.samples[done], standard, ungraded) }
+    invariant every done in 0..at {
+      is_all_graded_or_named(lot.samples[done], standard, ungraded)
+    }
 
     picked = lot.samples[at].picked_mg
     found = stage.defects.filter(defect => picked.get(defect) != 0 and not standard.counts(defect))
