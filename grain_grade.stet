@@ -9,8 +9,8 @@ import ./grain { Grain, is_cleaned_from, is_dried_from, is_no_heavier }
 import ./lot { Lot, Sample, delivered_mg }
 import ./outcome { grade, is_graded_by }
 import ./sampling {
-  Balance, all_add_up, are_balances_of, are_heavy_enough, is_complete_record, is_true_of_readings,
-  is_true_of_samples, readings_agree,
+  Balance, are_balances_of, are_heavy_enough, are_samples_in_order, is_complete_record,
+  is_true_of_readings, is_true_of_samples, readings_agree,
 }
 import ./standard {
   Factor, Name, Standard, StandardError, has_limits_in_order, is_in_a_factor, is_valid,
@@ -127,10 +127,9 @@ pub spec fn is_good_input(standard: Standard, lot: Lot) -> Bool {
   is_valid(standard) and is_complete_record(standard.stages, lot.samples)
 }
 
-// The record can be trusted: its samples add up and are heavy enough, and its readings agree.
+// The record can be trusted: its samples are in order, and its readings agree.
 pub spec fn is_credible(standard: Standard, lot: Lot) -> Bool {
-  all_add_up(standard.stages, lot)
-    and are_heavy_enough(standard.stages, lot)
+  are_samples_in_order(standard.stages, lot)
     and readings_agree(lot.moisture_percent, standard.max_moisture_spread_percent)
 }
 
@@ -154,7 +153,7 @@ spec fn has_no_heavier_forecast(assessment: Assessment) -> Bool {
 
 // The readings are blamed only if the samples are in order.
 spec fn is_true_refusal(refusal: sampling.Refusal, standard: Standard, lot: Lot) -> Bool {
-  if all_add_up(standard.stages, lot) and are_heavy_enough(standard.stages, lot) {
+  if are_samples_in_order(standard.stages, lot) {
     is_true_of_readings(refusal, lot.moisture_percent, standard.max_moisture_spread_percent)
   } else {
     is_true_of_samples(refusal, standard.stages, lot)

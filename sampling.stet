@@ -119,11 +119,19 @@ spec fn source_mg(lot: Lot, at: Int) -> Int {
   if at == 0 { delivered_mg(lot) } else { lot.samples[at - 1].rest_mg }
 }
 
-pub spec fn all_add_up(stages: [Stage], lot: Lot) -> Bool {
+// Nothing is wrong with any sample's weight.
+pub spec fn are_samples_in_order(stages: [Stage], lot: Lot) -> Bool {
+  all_add_up(stages, lot) and none_outweighs_its_source(lot) and are_heavy_enough(stages, lot)
+}
+
+spec fn all_add_up(stages: [Stage], lot: Lot) -> Bool {
   lot.samples.size == stages.size and every at, sample in lot.samples {
     is_accounted_for(sample, stages[at].allowed_loss_percent)
-      and sample.weight_mg <= source_mg(lot, at)
   }
+}
+
+spec fn none_outweighs_its_source(lot: Lot) -> Bool {
+  every at, sample in lot.samples { sample.weight_mg <= source_mg(lot, at) }
 }
 
 // No sample is below its stage's least weight while there was more to take.
@@ -190,7 +198,7 @@ pub spec fn is_true_of_samples(refusal: Refusal, stages: [Stage], lot: Lot) -> B
 // Returns each sample's balance, or fails with a Refusal for the first that's at fault.
 pub fn balance_all(stages: [Stage], lot: Lot) -> List<Balance> fails Refusal {
   require lot.samples.size == stages.size
-  claim succeeds == (all_add_up(stages, lot) and are_heavy_enough(stages, lot))
+  claim succeeds == are_samples_in_order(stages, lot)
   claim if succeeds { are_balances_of(result, stages, lot.samples) }
   claim if succeeds {
     every sample in lot.samples { sample.weight_mg <= delivered_mg(lot) }
