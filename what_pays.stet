@@ -15,7 +15,20 @@ fn grade_change(advice: Advice) -> GradeChange {
   if after < before { :rises } else if after == before { :stays } else { :falls }
 }
 
+// Each grade that the advice speaks of is one of this standard's.
+spec fn is_advice_under(advice: Advice, standard: Standard) -> Bool {
+  count = standard.grades.size
+  (every plan in advice.upgrades { plan.outcome.verdict.grade_count == count })
+    and advice.untreated.outcome.verdict.grade_count == count
+    and advice.fullest.outcome.verdict.grade_count == count
+    and advice.best.outcome.verdict.grade_count == count
+    and every grade in advice.out_of_reach { grade < count }
+}
+
 fn what_pays(standard: Standard, prices: Prices, advice: Advice) -> Text {
+  proved require is_advice_under(advice, standard)
+  claim never panics except ["deep recursion"]
+
   change = grade_change(advice)
   plans_table(standard, prices, advice, change)
     + out_of_reach_remarks(standard, advice)
