@@ -1,63 +1,106 @@
 # Grain lot grading
 
-A library, and a small command, that grade a delivery of grain from its moisture and its successively divided samples. The report gives the grade, the factors that decided it, and the grade and weight to expect after drying, cleaning or both. Given a price sheet, it also says which treatment pays. All arithmetic is exact.
+This program tells a farmer at a grain depot what grade a delivery gets, and why. The inspector weighs the bags, reads the moisture, and picks stones, broken kernels and damaged grain out of smaller and smaller samples. The program holds those findings against the depot's limits, names the ones that decided the grade, and says what to expect after drying, cleaning or both. Given the depot's prices, it also says which treatment pays. It's a library with a small command, and all of its arithmetic is exact.
 
-    stet release
-    out/grain-grade examples/wheat.json examples/lot.json
-    out/grain-grade examples/wheat.json - --dry-to 13 < examples/lot.json
-    out/grain-grade examples/wheat.json examples/lot.json --prices examples/prices.json
+## Grade a lot
+First build the command, from this folder. This proves the claims, runs the tests and writes out/grain-grade.
 
-This is from the first report. [The rest](examples/report.txt) shows every limit, finding and sample weight.
+```sh
+stet release
+```
 
-    Result: Grade III
-    It missed Grade II because of:
-      moisture: 13.40% of wet weight, where the limit is 13.00%
-      stones: 0.62% of whole lot, where the limit is 0.50%
+The command reads two JSON files. The *standard* has the depot's grades and their limits, and the *lot* is the inspector's record of one delivery. This grades the example lot under the example standard:
 
-    What to expect
-      After             Grade      Limited by            Weight        Loss
-      drying to 12.00%  Grade III  stones 0.62%     5838.119 kg   94.381 kg
-      cleaning          Grade III  moisture 13.40%  5763.423 kg  169.077 kg
-      both              Grade I    nothing          5671.732 kg  260.768 kg
+```sh
+out/grain-grade examples/wheat.json examples/lot.json
+```
 
-If a defect was found that none of the standard's factors counts, the "Result" paragraph ends by saying so:
+The report begins as below, and [the rest](examples/report.txt) shows every limit, finding and sample weight.
+
+```text
+Lot:       WH-0117, Asha Devi
+Standard:  Example wheat standard
+Delivered: 119 bags, 5932.500 kg
+Moisture:  3 readings, from 13.20% to 13.60%
+
+Result: Grade III
+It missed Grade II because of:
+  moisture: 13.40% of wet weight, where the limit is 13.00%
+  stones: 0.62% of whole lot, where the limit is 0.50%
+
+What to expect
+  After             Grade      Limited by            Weight        Loss
+  drying to 12.00%  Grade III  stones 0.62%     5838.119 kg   94.381 kg
+  cleaning          Grade III  moisture 13.40%  5763.423 kg  169.077 kg
+  both              Grade I    nothing          5671.732 kg  260.768 kg
+```
+
+So this lot is too wet and too stony for Grade II. Neither drying nor cleaning would be enough alone, but together they would make it Grade I.
+
+If a sample is too light or its weights don't add up, or the moisture readings are too far apart, the command issues no grade and says why.
+
+## Get advice
+To learn whether a treatment is worth its cost, add a *price sheet*, which has what the depot pays for each grade and what it charges for cleaning and drying:
+
+```sh
+out/grain-grade examples/wheat.json examples/lot.json --prices examples/prices.json
+```
+
+The report then has one more section:
+
+```text
+What pays, in rupees
+  Grade      After                              Weight      Worth  Charges        Net
+  Grade I    1 cleaning, drying to 12.00%  5671.732 kg  137539.50  1535.38  136004.12
+  Grade II   1 cleaning, drying to 13.00%  5736.924 kg  137686.18  1074.30  136611.88
+  Grade III  no treatment                  5932.500 kg  134964.38     0.00  134964.38
+  Advice: 1 cleaning, drying to 13.00%, for Grade II and Rs 1647.50 more.
+  To get Grade II, check after treating:
+    moisture: expect 13.00%, where the limit is 13.00% (no margin)
+    stones: expect 0.04%, where the limit is 0.50%
+```
+
+Each row is the best plan for a better grade, even if it loses money, and the last is the lot as delivered. The advice is the plan that nets the most. Here that's the one for Grade II, since Grade I's higher price doesn't make up for the extra drying and the weight that it takes off.
+
+## What's proved and what's only tested
+These are proved of the library's answers, for every input:
+- A lot gets the best grade whose limits it meets in full, and a downgraded lot is told just the limits that kept it out of the next better grade.
+- No grade is issued unless every sample's portions account for its weight, within the allowed loss.
+- Drying never changes the amount of dry matter, and no forecast is heavier than the delivery.
+- No plan that the depot allows nets more than the one advised.
+
+Reading the files, the text of the report, the wording of errors and the exit codes are only tested. [The last section](#the-proofs-and-tests-in-full) has both lists in full.
+
+## What it can't catch
+- **A tiny early sample excuses tiny later ones.** A sample may be below its least weight if it's all that the one before it left. So a standard should set a least weight at every stage. Without the example's first one, a lot whose samples all weigh 1 mg is graded.
+- **A spill can move the grade, either way.** Weight that's lost within the allowance counts as rest, and the lot is graded. Under the example standard, 2,200 mg of stones in 500 g is Grade II, and with 1,000 mg of them lost it's Grade I. Lost chaff counts as grain, which can take broken kernels from 2.00% of the whole lot to 2.01%.
+- **A wrong moisture reading is caught only by differing from the others.** It gets through if it's the only one, if they're all wrong alike, or if the standard sets no limit on their spread.
+- **The advice leaves no margin.** Each cleaning is taken to work as well as the first, and drying stops right at a grade's limit. In the example, a dryer that stops at 13.01% leaves the lot in Grade III, with the charges still to pay. The checklist leaves out a limit that the lot already meets, even if cleaning brings it close.
+- **A library caller can bypass the checks in two ways.** Using the steps of `assess` by themselves, such as `Verdict.of`, skips the checks on the standard, the samples and the readings. And `json.decode` ignores a misspelled optional field, which silently drops a sample's least weight, the limit on readings or the price of screenings. Use `json.decode_strict`, as the command does.
+
+## The command's answers
+The command exits with 0 after a report, even for a lot below every grade. It exits with 1 if no grade is issued, 2 if the input is wrong, and 3 if the report couldn't be written. To read the lot from standard input, give `-` in place of its file.
+
+**Defects that aren't graded.** If a defect was found that none of the standard's factors counts, the "Result" paragraph ends by saying so:
 
     Not graded, since no factor counts it: weevilled, 47.97% of the lot
 
-With `--prices`, this section comes next:
+**Plans.** A plan cleans the lot up to `max_cleanings` times, each time working on what the last one left, and then may dry it as far as the drying target. Its net is its worth, plus what its screenings sell for, less its charges. A better grade whose limits no plan meets is said to be out of reach.
 
-    What pays, in rupees
-      Grade      After                              Weight      Worth  Charges        Net
-      Grade I    1 cleaning, drying to 12.00%  5671.732 kg  137539.50  1535.38  136004.12
-      Grade II   1 cleaning, drying to 13.00%  5736.924 kg  137686.18  1074.30  136611.88
-      Grade III  no treatment                  5932.500 kg  134964.38     0.00  134964.38
-      Advice: 1 cleaning, drying to 13.00%, for Grade II and Rs 1647.50 more.
-      To get Grade II, check after treating:
-        moisture: expect 13.00%, where the limit is 13.00% (no margin)
-        stones: expect 0.04%, where the limit is 0.50%
+**The checklist.** Advice that gains a grade is followed by each limit of that grade that the lot is over as delivered, and the figure to expect after the plan. "(no margin)" marks a figure that's printed the same as its limit.
 
-A plan cleans the lot up to `max_cleanings` times, and then may dry it, as far as the drying target. Each row is the best plan for a better grade, even if it loses money, and the last is the lot as delivered. A better grade whose limits no plan meets is said to be out of reach. The advice is the plan with the highest net, which is worth, plus what the screenings sell for, less charges. Each cleaning is taken to work as well as the first.
-
-Advice that gains a grade is followed by each limit of that grade that the lot is over as delivered, and the figure to expect after the plan. "(no margin)" marks a figure that's printed the same as its limit. Here, a dryer that stops at 13.01% leaves the lot in Grade III, with the charges still to pay.
-
-The screenings are all that the cleaner takes out, stones and sound grain included, and never the water that the dryer does. They count for nothing unless the sheet has a price for them. With `"screenings_per_quintal": 900` added to the example, the section is:
+**Screenings.** These are all that the cleaner takes out, stones and sound grain included, and never the water that the dryer does. They count for nothing unless the sheet has a price for them. With `"screenings_per_quintal": 900` added to the example, the table is:
 
     What pays, in rupees
       Grade      After                              Weight      Worth  Screenings  Sold for  Charges        Net
       Grade I    1 cleaning, drying to 12.00%  5671.732 kg  137539.50  169.077 kg   1521.69  1535.38  137525.81
       Grade II   1 cleaning, drying to 13.00%  5736.924 kg  137686.18  169.077 kg   1521.69  1074.30  138133.57
       Grade III  no treatment                  5932.500 kg  134964.38    0.000 kg      0.00     0.00  134964.38
-      Advice: 1 cleaning, drying to 13.00%, for Grade II and Rs 3169.19 more.
-      To get Grade II, check after treating:
-        moisture: expect 13.00%, where the limit is 13.00% (no margin)
-        stones: expect 0.04%, where the limit is 0.50%
 
 Where screenings fetch more than the grain, cleaning can pay with no better grade, or even with a worse one. If such a plan nets more than every row, it gets a row too, just above the last, and is advised. The advice then says what becomes of the grade:
 
     Advice: 1 cleaning, for Rs 335.92 more from the screenings. The lot is still Grade III.
     Advice: 3 cleanings, for Rs 24393.73 more from the screenings. The lot falls from Grade III to below every grade.
-
-It exits with 0 after a report, even for a lot below every grade. 1 means that no grade is issued, because a sample is too light or doesn't add up, or the moisture readings are too far apart. 2 means that the input is wrong, and 3 that the report couldn't be written.
 
 ## The input
 The files are JSON. A name can't be blank, or only white space and direction marks. Every field is required except `min_sample_mg`, `max_moisture_spread_percent` and `screenings_per_quintal`, and a percentage has at most two decimal places.
@@ -70,9 +113,9 @@ The files are JSON. A name can't be blank, or only white space and direction mar
 | `stages` | Each division of the sample: its `name`, the `defects` that are picked out, and its `allowed_loss_percent`. The next sample is taken from the rest. |
 | `min_sample_mg`, in a stage | The least that its sample may weigh, as a whole number from 0. A lighter sample means no grade, unless it's all of what it came from: the delivery, or the rest before it. If it's left out or `null`, there's no least weight, and even 1 mg is graded. |
 | `max_moisture_percent` | One limit for each grade, or `null` where a grade sets none. No limit may be stricter than that of the grade above it, so only `null` can follow `null`. |
-| `max_moisture_spread_percent` | The most that a lot's highest reading may be above its lowest. If it's left out or `null`, there's no limit. It can't catch readings that are all wrong alike, or a wrong one that's the only reading. |
+| `max_moisture_spread_percent` | The most that a lot's highest reading may be above its lowest. If it's left out or `null`, there's no limit. |
 | `factors` | Each has a `name`, one or more `defects` to add together, a `basis`, and `max_percent` for each grade, as above. The basis names a stage, and means all that's left once the earlier stages' defects are out. |
-| `dry_to_percent` | The drying target: the moisture that the forecasts dry to, and the lowest that a plan may. `--dry-to` replaces it. |
+| `dry_to_percent` | The drying target: the moisture that the forecasts dry to, and the lowest that a plan may. The option `--dry-to 13` replaces it with 13%. |
 | `cleaning` | `removes_percent` for each defect that the cleaner takes out, and the `sound_loss_percent` of good grain that goes too. |
 
 **The lot** ([example](examples/lot.json)):
@@ -86,8 +129,6 @@ The files are JSON. A name can't be blank, or only white space and direction mar
 
 In the example, 2.6% of the second sample is broken. That's 2.6% of the clean grain, but 2.561% of the whole lot, since stones and chaff were 1.5% of the first sample.
 
-Weight that's lost within the allowance counts as rest, and the lot is graded. So spilling a defect can move the grade, either way. Under the example standard, 2,200 mg of stones in 500 g is Grade II, and with 1,000 mg of them lost it's Grade I. Lost chaff counts as grain, which can take broken kernels from 2.00% of the whole lot to 2.01%.
-
 **The price sheet** ([example](examples/prices.json), whose prices are made up) is given with `--prices`. Money is in rupees, from 0 to 1,000,000, with at most two decimals. A quintal is 100 kg.
 
 | Field | Meaning |
@@ -100,7 +141,7 @@ Weight that's lost within the allowance counts as rest, and the lot is graded. S
 | `screenings_per_quintal` | What the screenings sell for. They weigh the delivery less the grain after its last cleaning, before any drying, with both taken to the nearest gram. Any price, even 0, adds their two columns. If it's left out or `null`, they aren't counted or shown. |
 
 ## The library
-The modules in this folder are the library, which does no input or output, and the command is in src/grain-grade. Add the library to your project with `stet add THIS_FOLDER depot/grain_grade`. Build a `Standard` and a `Lot`, or decode them from JSON, and call `assess`. Show its answer's `ungraded` with any grade, since those defects were found but count for nothing. `report`, in `depot/grain_grade/report`, takes the same two, and returns the answer in words.
+The library does no input or output. Add it to your project with `stet add THIS_FOLDER depot/grain_grade`. Build a `Standard` and a `Lot`, or decode them from JSON, and call `assess`. Show its answer's `ungraded` with any grade, since those defects were found but count for nothing. `report`, in `depot/grain_grade/report`, takes the same two, and returns the answer in words.
 
 For advice, make a `Planner` from those two and a `Prices`, and pass it to `advise`. The answer holds each `Plan` that the report shows, with its treatment, grade and weight, its `screenings_grams`, and its `worth`, `sold_for`, `charges` and `net` in paise. If the sheet has no price for screenings, they're still weighed, and `sold_for` is 0. The answer's `checks` are the limits that the lot must newly meet, each with its `name`, its `limit`, the `expected` figure and `has_margin()`. `planner.plan(treatment)` works out any other, and requires `planner.allows(treatment)`. `report_with_advice` takes the same three as a `Planner`, and returns the report with its section on what pays.
 
@@ -127,7 +168,22 @@ pub fn paise_to_gain(standard: Standard, lot: Lot, prices: Prices) -> Integer {
 }
 ```
 
-## What's proved and what's tested
+## The code
+| Where | What |
+|-|-|
+| standard.stet, lot.stet, prices.stet | The three inputs. |
+| grain_grade.stet | `assess`, which checks a record with sampling.stet and grades it with outcome.stet and grading.stet. |
+| fraction.stet, composition.stet, grain.stet | Exact shares and weights, and what drying and cleaning do to them. |
+| planning.stet, advice.stet | What each plan fetches and costs, and the choice among them. |
+| report.stet, what_pays.stet | The report's text. |
+| proofs/ | The longer proofs. |
+| src/grain-grade/ | The command, with a file of tests for each subject. |
+| examples.tests, model.tests | What the tests share: the example files with ways to change them, and an independent model. |
+| test/ | Scripts that try the built command, this page's examples, and the library from another project. |
+
+`stet test --scripts` runs the tests, and `stet prove` proves the claims. [NOTES.md](NOTES.md) has the rules that must always hold, and the smaller ones that this page leaves out.
+
+## The proofs and tests in full
 These are proved of the answers of `assess`, for every input:
 - A lot gets the best grade whose limits it meets in full, as delivered and in each forecast. Under the same limits, a lot that's no worse in any factor never gets a lower grade.
 - No lot is assessed under a standard whose better grade allows more than a worse one. Grain that gets a grade meets the limits of every worse grade too.
@@ -158,11 +214,7 @@ It's also proved that `report` succeeds just when `assess` does, and `report_wit
 
 The proofs start from a `Standard`, a `Lot` and any `Prices` that have been read, and rely on the claims of Stet's own libraries. They're about the library's answers, and not the report's text.
 
-A library caller can bypass the checks in two ways. Using the steps of `assess` by themselves, such as `Verdict.of`, skips the checks on the standard, the samples and the readings. And `json.decode` ignores a misspelled optional field, which silently drops a sample's least weight, the limit on readings or the price of screenings. Use `json.decode_strict`, as the command does.
-
 These are only tested:
 - Reading the files and `--dry-to`. The range of each number, and that a name isn't blank and a lot has bags and readings, are checked at run time as the value is read or built.
 - Which mistake an error about the standard, the record or the sheet names, which one a refusal names if the samples have several, the wording of `--help` and of every error, and the exit codes.
 - The report's text. Every line is compared with an independent model, on generated lots and standards of up to four grades, with three stages, five defects, three factors and three readings. For "What pays", the model tries every allowed plan, and the rest of the report must be the same as without a sheet. Its spacing is compared on the example. So it's only tested that the columns for screenings are shown just when the sheet has their price, that the plan advised always has a row, that the checks and the ungraded defects come once each and in order, that "(no margin)" is where it's due, and that the "Loss" column and the advice's "Rs … more" and its words on the grade are right.
-
-[NOTES.md](NOTES.md) has the rules that were settled where the spec is silent.
