@@ -154,6 +154,9 @@ pub fn advise(planner: Planner) -> Advice {
   rival = best_without_upgrade(planner, untreated)
   if rival.net.compare(best.net) > 0 { best = rival }
 
+  // Whichever won is this lot's plan, so its findings pair up with the untreated lot's.
+  prove is_plan_of(best, planner)
+
   out_of_reach = grades_out_of_reach(planner, upgrades, untreated)
   checks = checks_for(best, untreated)
   Advice { upgrades, untreated, out_of_reach, fullest: fullest_plan(planner), best, checks }

@@ -4,7 +4,7 @@ pub module
 import ./composition { Composition, is_share }
 import ./grading { Finding, Verdict, is_fit_for_worse_grades }
 import ./grain { Grain }
-import ./standard { Factor, Standard, is_valid, moisture_name, never_tighten }
+import ./standard { Factor, Standard, is_valid, moisture_name }
 
 // Some grain, and its grade. The verdict's first finding is moisture, and the standard's factors
 // follow in order.
@@ -32,17 +32,10 @@ spec fn measures(finding: Finding, factor: Factor, standard: Standard, mix: Comp
     and is_share(finding.share, mix, factor.defects, basis)
 }
 
-// That's because a valid standard's limits never tighten.
+// Grain meets the limits of every grade below its own, since a valid standard's never tighten.
 internal proof fn graded_grain_fits_worse_grades(outcome: Outcome, standard: Standard) {
   require is_valid(standard) and is_graded_by(outcome, standard)
   claim is_fit_for_worse_grades(outcome.verdict)
-
-  findings = outcome.verdict.findings
-  prove every at in 1..findings.size { never_tighten(findings[at].max_percent) } by {
-    prove findings[(at - 1) + 1].max_percent == standard.factors[at - 1].max_percent
-  }
-
-  prove every finding in findings { never_tighten(finding.max_percent) }
 }
 
 internal fn grade(standard: Standard, take grain: Grain) -> Outcome {

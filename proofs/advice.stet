@@ -46,14 +46,8 @@ proof fn reached_from_first_upgrade(planner: Planner, upgrades: [Plan], end: Int
 
   if upgrades.size > 0 and rank_of(upgrades[0]) <= grade {
     graded_grain_fits_worse_grades(upgrades[0].outcome, planner.standard)
-    prove is_plan_of(upgrades[0], planner) and meets_limits(upgrades[0], grade)
   } else {
     prove every plan in upgrades { rank_of(plan) > grade }
-    prove every other: Plan {
-      if is_plan_of(other, planner) { not meets_limits(other, grade) }
-    } by {
-      prove rank_of(other) > grade
-    }
   }
 }
 
