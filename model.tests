@@ -57,8 +57,7 @@ pub fn Scene.grams(self) -> Int { full_bag_grams * @full_bags + part_bag_grams *
 fn Scene.reaches(self, stage: Int) -> Bool { stage <= (@emptied else 2) }
 
 fn Scene.weight_at(self, stage: Int, extra: Step) -> Int {
-  // A lone part bag's sample is all of it at the middle step, and a little less or more at the
-  // rest.
+  // A lone part bag's sample is all of it at the middle step, and less or more at the others.
   if stage == 0 and @full_bags == 0 { return 1000 * part_bag_grams + step_mg * (extra - 5) }
   base_mg[stage] + step_mg * extra
 }

@@ -17,8 +17,8 @@ data Sheet {
   screenings_steps: FeedSteps?,
 }
 
-// Otherwise a step of a price is Rs 100.01 and one of a charge is Rs 1.03. Those are about a
-// depot's size, and aren't round, so that worth and charges need rounding to the paisa.
+// Unless a sheet is in paise, a step of a price is Rs 100.01 and one of a charge is Rs 1.03. Those
+// are about a depot's size, and aren't round, so that worth and charges need rounding to the paisa.
 const price_step_paise = 10_001
 const charge_step_paise = 103
 
